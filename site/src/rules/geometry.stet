@@ -1,0 +1,66 @@
+// Points, lines and rings in the plane of the map.
+
+// A place or a step on the map, where x runs east and y runs south.
+pub data Point { x: F64, y: F64 }
+pub Point is vector
+
+pub fn Point.new(x: F64, y: F64) -> Point { Point { x, y } }
+pub fn Point.dot(self, other: Point) -> F64 { @x * other.x + @y * other.y }
+pub fn Point.cross(self, other: Point) -> F64 { @x * other.y - @y * other.x }
+pub fn Point.length(self) -> F64 { @dot(self).sqrt() }
+pub fn Point.distance(self, other: Point) -> F64 { (other - self).length() }
+pub fn Point.degrees(self) -> F64 { @y.atan2(@x).to_degrees() }
+
+// The point that's this share of the way to `other`.
+pub fn Point.toward(self, other: Point, share: F64) -> Point { self + (other - self) * share }
+
+// A step of length 1 to the right of this direction.
+pub fn Point.rightward(self) -> Point { Point(-@y, @x) * (1.0 / @length()) }
+
+pub fn distance_to_segment(point: Point, from: Point, to: Point) -> F64 {
+  step = to - from
+  if step.dot(step) == 0.0 { return point.distance(from) }
+  share = (point - from).dot(step) / step.dot(step)
+  point.distance(from.toward(to, share.clamp(0.0, 1.0)))
+}
+
+// Whether any part of the line comes within `reach` of the point.
+pub fn is_within(point: Point, reach: F64, line: [Point]) -> Bool {
+  for i in 1..line.size {
+    (from, to) = (line[i - 1], line[i])
+    if point.x < min(from.x, to.x) - reach or point.x > max(from.x, to.x) + reach { continue }
+    if distance_to_segment(point, from, to) <= reach { return true }
+  }
+
+  false
+}
+
+// Where the segment from a to b crosses the one from c to d.
+pub fn crossing(a: Point, b: Point, c: Point, d: Point) -> Point? {
+  (side_of_a, side_of_b) = ((d - c).cross(a - c), (d - c).cross(b - c))
+  if (side_of_a > 0.0) == (side_of_b > 0.0) { return none }
+  if ((b - a).cross(c - a) > 0.0) == ((b - a).cross(d - a) > 0.0) { return none }
+  a.toward(b, side_of_a / (side_of_a - side_of_b))
+}
+
+// This is 1 if the segment passes due south of the point going east, -1 if it does so going west,
+// and otherwise 0. Its sum over a ring is how many times the ring winds counterclockwise round it.
+pub fn passes(point: Point, from: Point, to: Point) -> Int {
+  if (from.x <= point.x) == (to.x <= point.x) { return 0 }
+  y = from.y + (to.y - from.y) * (point.x - from.x) / (to.x - from.x)
+  if y <= point.y { 0 } else if from.x < to.x { 1 } else { -1 }
+}
+
+// The sum of `passes` along a line.
+pub fn passes_along(point: Point, line: [Point]) -> Int {
+  var total = 0
+  for i in 1..line.size { total += passes(point, line[i - 1], line[i]) }
+
+  total
+}
+
+// How many times a ring, whose last point joins its first, winds counterclockwise round the point.
+pub fn winding(point: Point, ring: [Point]) -> Int {
+  if ring.is_empty() { return 0 }
+  passes_along(point, ring) + passes(point, ring[ring.size - 1], ring[0])
+}

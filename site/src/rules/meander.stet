@@ -1,0 +1,113 @@
+// How a river moves. Its course is a list of nodes along the middle of the stream, from west to
+// east. Nothing here knows about the border.
+import extra/perlin
+import ./geometry { Point }
+import ./sheet
+
+pub const river_width = 22.0
+
+// In a year, no node creeps as far as the bank that it had.
+pub const most_creep = 4.5
+
+pub const spacing = 13.0
+const least_spacing = 8.0
+const most_spacing = 18.0
+
+// A whole year's erosion in one step would make the course zigzag.
+const seasons = 3
+const erosion_rate = 16.0
+
+// How far downstream the current remembers a bend. This sets the size of the meanders.
+const memory = 44.0
+
+// The hills begin this far from the middle of the valley.
+pub const plain_reach = 300.0
+
+// A loop has at least this many nodes, so that neighbors aren't mistaken for a neck.
+const least_loop = 16
+
+// The two nodes at which a loop nearly touches itself.
+pub data Neck { upstream: Size, downstream: Size } where upstream < downstream
+
+// A course with its nodes evenly spaced again, and the new index of each of the old nodes.
+pub data Respaced { course: List<Point>, new_index: List<Size> }
+
+// Where each node is after a year's erosion. `flow` is 1 in an ordinary year.
+pub fn crept(course: [Point], soil: perlin.Noise, flow: F64) -> List<Point> {
+  rates = course.map(node => erosion_rate * flow * (1.0 + 0.6 * soil.sample(node.x, node.y)))
+  var moved: List<Point> = course
+  for _ in 0..seasons { moved = after_season(moved, rates) }
+
+  moved
+}
+
+// This is Howard and Knutson's model. The fastest water lags behind each bend, so a bank wears by
+// the curvature upstream of it, and bends both swell and travel down the valley.
+fn after_season(course: [Point], rates: [F64]) -> List<Point> {
+  limit = most_creep / F64(seasons)
+  var moved: List<Point> = course, remembered = 0.0
+  for i in 1..course.size - 1 {
+    (before, here, after) = (course[i - 1], course[i], course[i + 1])
+    bend = curvature(before, here, after)
+    remembered += (bend - remembered) * (1.0 - (-before.distance(here) / memory).exp())
+    wear = (rates[i] * (2.5 * remembered - bend)).clamp(-limit, limit)
+    step = (after - before).rightward() * -wear
+    moved[i] = here + step * softness(here, step)
+  }
+
+  moved
+}
+
+// One over the radius of the circle through three points. It's positive for a turn to the right.
+fn curvature(a: Point, b: Point, c: Point) -> F64 {
+  2.0 * (b - a).cross(c - b) / (a.distance(b) * b.distance(c) * a.distance(c))
+}
+
+// The share of a step that the ground allows, which falls to nothing as it climbs into the hills.
+fn softness(from: Point, step: Point) -> F64 {
+  offset = from.y - sheet.middle
+  if offset * step.y <= 0.0 { return 1.0 }
+  ((plain_reach - offset.abs()) / 80.0).clamp(0.0, 1.0)
+}
+
+// Adds nodes where a bend has stretched, and drops them where they crowd. The ends are kept.
+pub fn respaced(course: [Point]) -> Respaced {
+  var even = List<Point>(), new_index = List<Size>()
+  for i, node in course {
+    gap = if even.last() is some(last) { last.distance(node) } else { spacing }
+    if gap > most_spacing { even.push(halfway_to(course, i)) }
+    if gap >= least_spacing or i == course.size - 1 { even.push(node) }
+    new_index.push(even.size - 1)
+  }
+
+  Respaced { course: even, new_index }
+}
+
+// The point on the curve halfway from the node before to this one. The middle of the straight line
+// between them would leave a flat spot in the bend.
+fn halfway_to(course: [Point], i: Int) -> Point {
+  inner = course[i - 1].toward(course[i], 0.5)
+  if i < 2 or i + 1 >= course.size { return inner }
+  bend = curvature(course[i - 2], course[i - 1], course[i])
+    + curvature(course[i - 1], course[i], course[i + 1])
+  chord = course[i] - course[i - 1]
+  inner - chord.rightward() * (bend * chord.dot(chord) / 16.0).clamp(-1.0, 1.0)
+}
+
+// The first neck that's narrower than `reach`, if the river has one.
+pub fn find_neck(course: [Point], reach: F64) -> Neck? {
+  claim if result is some(neck) { neck.downstream < course.size }
+
+  for upstream, node in course {
+    var downstream = upstream + least_loop
+    while downstream < course.size {
+      gap = node.distance(course[downstream])
+      if gap < reach { return Neck { upstream, downstream } }
+
+      // The river needs at least this many nodes to come back within reach.
+      downstream += ((gap - reach) / most_spacing).to_int_clamped(1, 1000)
+    }
+  }
+
+  none
+}

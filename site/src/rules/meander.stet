@@ -30,7 +30,8 @@ const least_loop = 16
 pub data Neck { upstream: Size, downstream: Size } where upstream < downstream
 
 // A course with its nodes evenly spaced again, and the new index of each of the old nodes.
-pub data Respaced { course: List<Point>, new_index: List<Size> }
+pub type Respaced { pub readonly course: List<Point>, pub readonly new_index: List<Size> }
+  claim @new_index.all(index => index < @course.size)
 
 // Where each node is after a year's erosion. `flow` is 1 in an ordinary year.
 pub fn crept(course: [Point], soil: perlin.Noise, flow: F64) -> List<Point> {

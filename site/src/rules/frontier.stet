@@ -1,0 +1,153 @@
+// The treaty: the border follows the river when it creeps, and stays put when it jumps.
+import ./geometry { Point }
+import ./meander { Neck }
+
+// Where the border leaves the river, a stone is set each time the river has moved this far.
+const stone_gap = 5.0
+
+// A corner of the border. One that's afloat has no place of its own, but names a node of the river.
+pub type Post = afloat(Size) | stone(Point)
+
+// A closed line of posts, with the northern country on its left.
+pub type Ring = List<Post>
+
+// The river and the border. One ring runs down the valley and closes far to the north of the sheet.
+// Any others are enclaves.
+pub type Frontier { pub readonly river: List<Point>, pub readonly rings: List<Ring> }
+  claim every ring in @rings { ring.all(post => post.fits(@river.size)) }
+
+// On the day of the treaty, the border is the middle of the stream from end to end.
+pub fn Frontier.new(take river: List<Point>) -> Frontier {
+  require river.size >= 2
+
+  far_north = -2000.0
+  var ring = List.filled_by(river.size, node => Post.afloat(node))
+  ring.push(:stone(Point(river[river.size - 1].x, far_north)))
+  ring.push(:stone(Point(river[0].x, far_north)))
+  Frontier { river, rings: [ring] }
+}
+
+pub fn Post.place(self, river: [Point]) -> Point {
+  match self {
+    :afloat(node) => river[node]
+    :stone(at) => at
+  }
+}
+
+// Whether the post makes sense beside a river with this many nodes.
+pub fn Post.fits(self, node_count: Int) -> Bool {
+  if self is :afloat(node) { node < node_count } else { true }
+}
+
+// Where the border runs on the ground.
+pub fn Frontier.border(self) -> List<List<Point>> {
+  @rings.map(ring => ring.map(post => post.place(@river)))
+}
+
+// The river erodes its banks, and each of its nodes comes to its place in `moved`.
+pub fn Frontier.creep(edit self, moved: [Point]) {
+  require moved.size == @river.size
+
+  // The border goes with the river wherever it's in the river, and nowhere else.
+  claim every r, ring in old @rings {
+    every p, post in ring {
+      match post {
+        :afloat(node) => identical(@border()[r][p], moved[node])
+        :stone(_) => identical(@border()[r][p], (old @border())[r][p])
+      }
+    }
+  }
+
+  claim identical(@river[..], moved) and identical(@rings, old @rings)
+
+  @river = moved
+}
+
+// The river breaks through a neck, and abandons the loop between its two sides.
+pub fn Frontier.cut_off(edit self, neck: Neck) {
+  require neck.downstream < @river.size
+
+  claim identical(@river, (old @river)[..neck.upstream + 1] + (old @river)[neck.downstream..])
+  claim identical(@border(), old @border())
+
+  // The border in the abandoned bed is set in stone, and the rest of it stays afloat.
+  claim every r, ring in old @rings {
+    every p, post in ring {
+      (@rings[r][p] is :afloat(_))
+        == (post is :afloat(node) and not (neck.upstream < node < neck.downstream))
+    }
+  }
+
+  @rings = @rings.map(ring => ring.map(post => post.after_cutoff(neck, @river)))
+  @river.remove_range(neck.upstream + 1, neck.downstream)
+}
+
+fn Post.after_cutoff(self, neck: Neck, river: [Point]) -> Post {
+  lost = neck.downstream - neck.upstream - 1
+  match self {
+    :afloat(node) if node >= neck.downstream => :afloat(node - lost)
+    :afloat(node) if node > neck.upstream => :stone(river[node])
+    else => self
+  }
+}
+
+// Sets a stone wherever the border is about to be drawn out behind the river. Without this trail,
+// the line from the last stone to the water would swing across dry fields.
+pub fn Frontier.set_stones(edit self) { @rings = @rings.map(ring => with_stones(ring, @river)) }
+
+fn with_stones(ring: [Post], river: [Point]) -> Ring {
+  proved require ring.all(post => post.fits(river.size))
+  claim result.all(post => post.fits(river.size))
+
+  var marked = List<Post>()
+  for i, post in ring {
+    if post is :stone(_) {
+      marked.push(post)
+      continue
+    }
+
+    at = post.place(river)
+    (before, after) = (ring[(i + ring.size - 1) % ring.size], ring[(i + 1) % ring.size])
+
+    // A lone post has no stretch of river to follow, and would only draw a spike.
+    if before is :stone(_) and after is :stone(_) {
+      marked.push(:stone(at))
+      continue
+    }
+
+    if before.is_stone_far_from(at) { marked.push(:stone(at)) }
+    marked.push(post)
+    if after.is_stone_far_from(at) { marked.push(:stone(at)) }
+  }
+
+  marked
+}
+
+fn Post.is_stone_far_from(self, point: Point) -> Bool {
+  self is :stone(at) and at.distance(point) > stone_gap
+}
+
+// Spaces the river's nodes evenly again, with a post at each one where the border is afloat.
+pub fn Frontier.respace(edit self) {
+  even = meander.respaced(@river)
+  @rings = @rings.map(ring => renumbered(ring, even))
+  @river = even.course
+}
+
+fn renumbered(ring: [Post], even: meander.Respaced) -> Ring {
+  claim result.all(post => post.fits(even.course.size))
+
+  new_index = even.new_index
+  var posts = List<Post>()
+  for i, post in ring {
+    match (ring[(i + ring.size - 1) % ring.size], post) {
+      (:afloat(before), :afloat(node)) => {
+        for between in new_index[before] + 1..=new_index[node] { posts.push(:afloat(between)) }
+      }
+      (:stone(_), :afloat(node)) => posts.push(:afloat(new_index[node]))
+      (_, :stone(_)) => posts.push(post)
+    }
+  }
+
+  posts
+}

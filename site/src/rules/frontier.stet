@@ -1,6 +1,7 @@
 // The treaty: the border follows the river when it creeps, and stays put when it jumps.
 import ./geometry { Point }
 import ./meander { Neck }
+import ./untangle { untangled }
 
 // Where the border leaves the river, a stone is set each time the river has moved this far.
 const stone_gap = 5.0
@@ -151,3 +152,6 @@ fn renumbered(ring: [Post], even: meander.Respaced) -> Ring {
 
   posts
 }
+
+// Removes the stretches of border that creeping has left with the same country on both sides.
+pub fn Frontier.untangle(edit self) { @rings = untangled(@rings, @river) }

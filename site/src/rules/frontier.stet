@@ -1,10 +1,8 @@
 // The treaty: the border follows the river when it creeps, and stays put when it jumps.
 import ./geometry { Point }
 import ./meander { Neck }
+import ./mooring { moored }
 import ./untangle { untangled }
-
-// Where the border leaves the river, a stone is set each time the river has moved this far.
-const stone_gap = 5.0
 
 // A corner of the border. One that's afloat has no place of its own, but names a node of the river.
 pub type Post = afloat(Size) | stone(Point)
@@ -92,41 +90,8 @@ fn Post.after_cutoff(self, neck: Neck, river: [Point]) -> Post {
   }
 }
 
-// Sets a stone wherever the border is about to be drawn out behind the river. Without this trail,
-// the line from the last stone to the water would swing across dry fields.
-pub fn Frontier.set_stones(edit self) { @rings = @rings.map(ring => with_stones(ring, @river)) }
-
-fn with_stones(ring: [Post], river: [Point]) -> Ring {
-  proved require ring.all(post => post.fits(river.size))
-  claim result.all(post => post.fits(river.size))
-
-  var marked = List<Post>()
-  for i, post in ring {
-    if post is :stone(_) {
-      marked.push(post)
-      continue
-    }
-
-    at = post.place(river)
-    (before, after) = (ring[(i + ring.size - 1) % ring.size], ring[(i + 1) % ring.size])
-
-    // A lone post has no stretch of river to follow, and would only draw a spike.
-    if before is :stone(_) and after is :stone(_) {
-      marked.push(:stone(at))
-      continue
-    }
-
-    if before.is_stone_far_from(at) { marked.push(:stone(at)) }
-    marked.push(post)
-    if after.is_stone_far_from(at) { marked.push(:stone(at)) }
-  }
-
-  marked
-}
-
-fn Post.is_stone_far_from(self, point: Point) -> Bool {
-  self is :stone(at) and at.distance(point) > stone_gap
-}
+// Makes fast the ends of each floating stretch, which has to be done before the river creeps.
+pub fn Frontier.set_stones(edit self) { @rings = moored(@rings, @river) }
 
 // Spaces the river's nodes evenly again, with a post at each one where the border is afloat.
 pub fn Frontier.respace(edit self) {

@@ -14,14 +14,17 @@ const least_spacing = 8.0
 const most_spacing = 18.0
 
 // A whole year's erosion in one step would make the course zigzag.
-const seasons = 3
-const erosion_rate = 16.0
+const seasons = 6
+const erosion_rate = 12.5
 
 // How far downstream the current remembers a bend. This sets the size of the meanders.
-const memory = 44.0
+const memory = 45.0
+
+// A bend that's tighter than this only chokes the current, and wears its bank no faster.
+const tightest_bend = 1.0 / (2.2 * river_width)
 
 // The hills begin this far from the middle of the valley.
-pub const plain_reach = 300.0
+pub const plain_reach = 400.0
 
 // A loop has at least this many nodes, so that neighbors aren't mistaken for a neck.
 const least_loop = 16
@@ -33,9 +36,13 @@ pub data Neck { upstream: Size, downstream: Size } where upstream < downstream
 pub type Respaced { pub readonly course: List<Point>, pub readonly new_index: List<Size> }
   claim @new_index.all(index => index < @course.size)
 
+pub fn covers(course: [Point], point: Point) -> Bool {
+  geometry.is_within(point, river_width / 2.0, course)
+}
+
 // Where each node is after a year's erosion. `flow` is 1 in an ordinary year.
 pub fn crept(course: [Point], soil: perlin.Noise, flow: F64) -> List<Point> {
-  rates = course.map(node => erosion_rate * flow * (1.0 + 0.6 * soil.sample(node.x, node.y)))
+  rates = course.map(node => erosion_rate * flow * (1.0 + 0.5 * soil.sample(node.x, node.y)))
   var moved: List<Point> = course
   for _ in 0..seasons { moved = after_season(moved, rates) }
 
@@ -50,7 +57,8 @@ fn after_season(course: [Point], rates: [F64]) -> List<Point> {
   for i in 1..course.size - 1 {
     (before, here, after) = (course[i - 1], course[i], course[i + 1])
     bend = curvature(before, here, after)
-    remembered += (bend - remembered) * (1.0 - (-before.distance(here) / memory).exp())
+    felt = bend.clamp(-tightest_bend, tightest_bend)
+    remembered += (felt - remembered) * min(before.distance(here) / memory, 1.0)
     wear = (rates[i] * (2.5 * remembered - bend)).clamp(-limit, limit)
     step = (after - before).rightward() * -wear
     moved[i] = here + step * softness(here, step)
@@ -68,7 +76,7 @@ fn curvature(a: Point, b: Point, c: Point) -> F64 {
 fn softness(from: Point, step: Point) -> F64 {
   offset = from.y - sheet.middle
   if offset * step.y <= 0.0 { return 1.0 }
-  ((plain_reach - offset.abs()) / 80.0).clamp(0.0, 1.0)
+  ((plain_reach - offset.abs()) / 220.0).clamp(0.0, 1.0)
 }
 
 // Adds nodes where a bend has stretched, and drops them where they crowd. The ends are kept.

@@ -3,9 +3,7 @@
 // them, and keeps as an enclave any pocket that they closed off.
 import ./frontier { Post, Ring }
 import ./geometry { Point }
-
-// A ring that's shorter than this is a speck, which lies under the river when it's closed off.
-const least_ring_length = 20.0
+import ./meander
 
 // A post, and the index of the link that comes after it in its ring.
 data Link { post: Post, at: Point, next: Size }
@@ -18,14 +16,16 @@ pub fn untangled(rings: [Ring], river: [Point]) -> List<Ring> {
   claim every ring in result { ring.all(post => post.fits(river.size)) }
 
   var links = linked(rings, river)
+  join_stretches(edit links)
   crossings = find_crossings(links)
-  if crossings.is_empty() { return rings }
-
   reconnect(edit links, crossings)
+
   cycles = trace_cycles(links)
   outlines = cycles.map(cycle => cycle.map(i => links[i].at))
   var kept = List<Ring>()
   for c, outline in outlines {
+    // A pocket that lies wholly under the river has no land in it.
+    if outline.all(corner => meander.covers(river, corner)) { continue }
     if divides_countries(outline, outlines) { kept.push(cycles[c].map(i => links[i].post)) }
   }
 
@@ -45,6 +45,29 @@ fn linked(rings: [Ring], river: [Point]) -> List<Link> {
   }
 
   links
+}
+
+// Where one floating stretch ends at the node at which another begins, the river has worn away the
+// last of the land between them. They become one, and what lies behind becomes an enclave.
+fn join_stretches(edit links: List<Link>) {
+  claim links.size == old links.size
+  claim every i, link in links { identical(link.post, (old links)[i].post) }
+
+  var ends = Map<Size, Size>()
+  for i, link in links {
+    if link.post is :afloat(node) and links[link.next].post is :stone(_) { ends[node] = i }
+  }
+
+  for stone in 0..links.size {
+    start = links[stone].next
+    if links[stone].post is not :stone(_) { continue }
+    :afloat(node) = links[start].post else continue
+    end = ends.get(node) else continue
+    if end == start { continue }
+
+    links[stone].next = links[end].next
+    links[end].next = replace(edit links[start].next, start)
+  }
 }
 
 // Sweeps from west to east, so that each edge is only compared with those beside it.
@@ -119,7 +142,6 @@ fn trace_cycles(links: [Link]) -> List<List<Size>> {
 // makes the ground to its left northern.
 fn divides_countries(outline: [Point], all: [List<Point>]) -> Bool {
   edges = List.filled_by(outline.size, i => (outline[i], outline[(i + 1) % outline.size]))
-  if edges.sum(((a, b)) => a.distance(b)) < least_ring_length { return false }
   (from, to) = edges.max_by(((a, b)) => a.distance(b)) else panic("a ring has edges")
   beside = from.toward(to, 0.5) + (to - from).rightward() * 1e-7
   all.sum(ring => geometry.winding(beside, ring)) == 0

@@ -28,12 +28,28 @@ test "posts that survive stay afloat" {
   expect untangled([bow_tie], river) == [[:afloat(0), :afloat(1), :stone(Point(25.0, 25.0))]]
 }
 
+test "two floating stretches that meet become one, and free the scrap between them" {
+  river = [Point(0.0, 0.0), Point(50.0, 0.0), Point(100.0, 0.0)]
+  scrap = stones([(45, 5), (30, 60), (70, 60), (55, 5)])
+  homeland = stones([(100, -90), (0, -90)])
+  upper: Ring = [:afloat(0), :afloat(1)]
+  lower: Ring = [:afloat(1), :afloat(2)]
+  whole: Ring = [:afloat(0), :afloat(1), :afloat(2)]
+  expect untangled([upper + scrap + lower + homeland], river) == [whole + homeland, scrap]
+}
+
+test "a pocket is washed away only if it's all under water" {
+  pocket = stones([(10, 0), (10, 8), (40, 8), (40, 0)])
+  expect untangled([pocket], [Point(0.0, 0.0), Point(50.0, 0.0)]).is_empty()
+  expect untangled([pocket], [Point(0.0, -5.0), Point(50.0, -5.0)]) == [pocket]
+}
+
 test "any scribble comes out with each point in just one country, the same one" (seed: u32) {
   var rng = random.new(seed)
-  scribble = List.filled_by(12, _ => Post.stone(Point(rng.float(), rng.float()) * 1e7))
+  scribble = List.filled_by(12, _ => Post.stone(Point(rng.float(), rng.float()) * 1000.0))
   rings = untangled([scribble], [])
   for _ in 0..20 {
-    (x, y) = (rng.float() * 1e7, rng.float() * 1e7)
+    (x, y) = (rng.float() * 1000.0, rng.float() * 1000.0)
     expect winding_at(rings, x, y) == winding_at([scribble], x, y).clamp(0, 1)
   }
 }

@@ -1,0 +1,62 @@
+fn is_border_after(survey: Survey, node: Size) -> Bool {
+  survey.frontier.rings.any(ring => {
+    ring.find(:afloat(node)) is some(i) and ring[(i + 1) % ring.size] is :afloat(_)
+  })
+}
+
+// Whether all of the river near this point is the border.
+fn is_beside_floating_border(survey: Survey, point: Point) -> Bool {
+  river = survey.river()
+  for node in 0..river.size - 1 {
+    is_near = geometry.distance_to_segment(point, river[node], river[node + 1]) < 20.0
+    if is_near and not is_border_after(survey, node) { return false }
+  }
+
+  true
+}
+
+test "the treaty holds for any ground, in every year" {
+  set_time_limit(5m)
+  seed: u32 = each(1, 2, 3, 9999)
+  years = surveys(seed)
+  var rng = random.new(seed), swept = 0, jumped = 0
+  for _ in 0..200 {
+    point = Point(rng.float() * sheet.width, sheet.middle + (rng.float() - 0.5) * 800.0)
+    var before = years[0].standing_at(point)
+    expect not before.is_stranded()
+    for i in 1..years.size {
+      now = years[i].standing_at(point)
+      is_jumped = years[i].has_jumped_over(point)
+      is_swept = (now.bank != before.bank) != is_jumped
+
+      // Dry ground never changes country, and changes bank only by a cutoff.
+      if now.country != before.country or is_swept { expect years[i - 1].is_in_river(point) }
+
+      if is_swept and not is_jumped and is_beside_floating_border(years[i - 1], point) {
+        expect not now.is_stranded()
+        swept += 1
+      }
+
+      if is_jumped { jumped += 1 }
+      before = now
+    }
+  }
+
+  expect swept > 50 and jumped > 20
+}
+
+test "the river never crosses itself, and keeps to its plain" {
+  set_time_limit(5m)
+  for survey in surveys(each(4, 5)) {
+    river = survey.river()
+    expect river.all(node => (node.y - sheet.middle).abs() <= meander.plain_reach)
+    expect meander.find_neck(river, meander.river_width) is none
+
+    // A knot that's too small to have a neck would be among near neighbors.
+    for i in 1..river.size {
+      for j in i + 2..min(i + 18, river.size) {
+        expect geometry.crossing(river[i - 1], river[i], river[j - 1], river[j]) is none
+      }
+    }
+  }
+}

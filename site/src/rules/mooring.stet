@@ -1,0 +1,78 @@
+// The points where the border leaves the river for dry land. As the river creeps, each draws out a
+// trail of stones behind it, which divides the new ground between the two countries.
+import ./frontier { Post, Ring }
+import ./geometry { Point }
+
+// A stone is set each time the river has moved this far from the last one.
+const stone_gap = 5.0
+
+// The same border, with the posts that it needs in order to follow the river for another year.
+pub fn moored(rings: [Ring], river: [Point]) -> List<Ring> {
+  proved require every ring in rings { ring.all(post => post.fits(river.size)) }
+  claim every ring in result { ring.all(post => post.fits(river.size)) }
+
+  var is_border = List.filled(river.size, false)
+  for ring in rings {
+    for post in ring {
+      if post is :afloat(node) { is_border[node] = true }
+    }
+  }
+
+  rings.map(ring => with_stones(rounded_out(ring, river, is_border), river))
+}
+
+// A floating stretch that has run into old stones ends between two nodes. This carries it on to the
+// second, so that its last piece creeps too, and leaves no slivers. Untangling trims the excess.
+fn rounded_out(ring: [Post], river: [Point], is_border: [Bool]) -> Ring {
+  proved require ring.all(post => post.fits(river.size))
+  claim result.all(post => post.fits(river.size))
+
+  var posts = List<Post>()
+  for i, post in ring {
+    posts.push(post)
+    (stone, end, beyond) = match (post, ring[(i + 1) % ring.size]) {
+      (:afloat(node), :stone(at)) => (at, node, node + 1)
+      (:stone(at), :afloat(node)) => (at, node, node - 1)
+      else => continue
+    }
+
+    if not (0 <= beyond < river.size) or is_border[beyond] { continue }
+    is_midstream = geometry.distance_to_segment(stone, river[end], river[beyond]) < 1e-6
+    if is_midstream { posts.push(:afloat(beyond)) }
+  }
+
+  posts
+}
+
+// Without new stones, the line from the last one to the water would swing across dry fields.
+fn with_stones(ring: [Post], river: [Point]) -> Ring {
+  proved require ring.all(post => post.fits(river.size))
+  claim result.all(post => post.fits(river.size))
+
+  var marked = List<Post>()
+  for i, post in ring {
+    if post is :stone(_) {
+      marked.push(post)
+      continue
+    }
+
+    at = post.place(river)
+    (before, after) = (ring[(i + ring.size - 1) % ring.size], ring[(i + 1) % ring.size])
+
+    // A lone post has no stretch of river to follow, and would only draw a spike.
+    if before is :stone(_) and after is :stone(_) {
+      marked.push(:stone(at))
+      continue
+    }
+
+    if is_stone_far_from(before, at) { marked.push(:stone(at)) }
+    marked.push(post)
+    if is_stone_far_from(after, at) { marked.push(:stone(at)) }
+  }
+
+  marked
+}
+
+fn is_stone_far_from(post: Post, point: Point) -> Bool {
+  post is :stone(at) and at.distance(point) > stone_gap
+}

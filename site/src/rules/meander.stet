@@ -29,6 +29,9 @@ pub const plain_reach = 400.0
 // A loop has at least this many nodes, so that neighbors aren't mistaken for a neck.
 const least_loop = 16
 
+// No loop reaches this far down the valley and then returns.
+const most_backtrack = 700.0
+
 // The two nodes at which a loop nearly touches itself.
 pub data Neck { upstream: Size, downstream: Size } where upstream < downstream
 
@@ -110,6 +113,7 @@ pub fn find_neck(course: [Point], reach: F64) -> Neck? {
   for upstream, node in course {
     var downstream = upstream + least_loop
     while downstream < course.size {
+      if course[downstream].x > node.x + most_backtrack { break }
       gap = node.distance(course[downstream])
       if gap < reach { return Neck { upstream, downstream } }
 

@@ -25,12 +25,14 @@ pub fn untangled(rings: [Ring], river: [Point]) -> List<Ring> {
   var kept = List<Ring>()
   for c, outline in outlines {
     // A pocket that lies wholly under the river has no land in it.
-    if outline.all(corner => meander.covers(river, corner)) { continue }
+    if cycles[c].all(i => links[i].is_under(river)) { continue }
     if divides_countries(outline, outlines) { kept.push(cycles[c].map(i => links[i].post)) }
   }
 
   kept
 }
+
+fn Link.is_under(self, river: [Point]) -> Bool { @post is :afloat(_) or meander.covers(river, @at) }
 
 fn linked(rings: [Ring], river: [Point]) -> List<Link> {
   proved require every ring in rings { ring.all(post => post.fits(river.size)) }
@@ -77,11 +79,12 @@ fn find_crossings(links: [Link]) -> List<Crossing> {
   order.sort_with((i, j) => west_ends[i] < west_ends[j])
   for position, first in order {
     (a, b) = (links[first].at, links[links[first].next].at)
-    for second in order[position + 1..] {
-      if west_ends[second] > max(a.x, b.x) { break }
+    east_end = max(a.x, b.x)
+    for later in position + 1..order.size {
+      second = order[later]
+      if west_ends[second] > east_end { break }
       (c, d) = (links[second].at, links[links[second].next].at)
-      if b == c or d == a { continue }
-      if geometry.crossing(a, b, c, d) is some(at) {
+      if geometry.crossing(a, b, c, d) is some(at) and b != c and d != a {
         crossings.push(Crossing { first, second, at })
       }
     }

@@ -1,0 +1,26 @@
+/* The map's inks and colors, which its key and the overview share. */
+
+:root {
+  --water: #8fbccb;
+  --deep-water: #a9cfd9;
+  --water-ink: #2f5f75;
+  --border-ink: #8c1f2f;
+}
+
+.aldermark { --wash: #dd6b78; --country-ink: #962f40 }
+.serrava { --wash: #c2b02c; --country-ink: #5f5a0c }
+
+.map { display: block; width: 100%; background: var(--paper); stroke-linejoin: round; user-select: none }
+
+/* As in a hand-colored atlas, each country has a pale wash, and a stronger band along its border. */
+.wash { fill: var(--wash); fill-opacity: 0.2; stroke: var(--wash); stroke-opacity: 0.32; stroke-width: 42 }
+.hatch { stroke: var(--ink); stroke-opacity: 0.3; stroke-width: 0.8 }
+
+.river { fill: none }
+.river.banks { stroke: var(--water-ink) }
+.river.shallows { stroke: var(--water) }
+.river.deeps { stroke: var(--deep-water) }
+
+.border { fill: none; stroke: var(--border-ink); stroke-width: 1.5 }
+.border.floating { stroke-dasharray: 7 3 1.5 3 }
+.stones { fill: var(--paper); stroke: var(--border-ink); stroke-width: 1.1 }

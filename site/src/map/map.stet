@@ -1,0 +1,16 @@
+// The map of the valley in one year.
+import extra/zoomable { Zoomable }
+import ../rules/atlas { Atlas }
+import ../rules/sheet { Year }
+import ./countries { Border, Countries }
+import ./water { River }
+
+pub view ValleyMap(atlas: Atlas, year: Year, edit zoom: zoomable.Zoom) {
+  <Zoomable label="Map of the valley" zoom={edit @zoom} most={14.0} wheel_zooms={true}>
+    <svg class="map" viewBox="0 0 {sheet.width} {sheet.height}">
+      <Countries survey={atlas.survey(year)}/>
+      <River survey={atlas.survey(year)}/>
+      <Border survey={atlas.survey(year)}/>
+    </svg>
+  </Zoomable>
+}

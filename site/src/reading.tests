@@ -1,0 +1,36 @@
+// Helpers that read the drawing back, without using the code that drew it.
+import test_tabs { BrowserTab, css }
+
+pub type Spot = (F64, F64)
+
+pub fn spot(text: Str) -> Spot {
+  (x, some(y)) = text.cut(' ') else panic("a spot has two numbers")
+  (x.to_float() else panic("x is a number"), y.to_float() else panic("y is a number"))
+}
+
+// The lines of a path that has only M, L and Z in it.
+pub fn drawn_lines(tab: BrowserTab, selector: Str) -> List<List<Spot>> {
+  path = tab.attribute(css(selector), "d") else panic("the path is drawn")
+  var lines = List<List<Spot>>()
+  for line in path.replace("Z", "").split('M') {
+    if not line.is_empty() { lines.push(line.split('L').list().map(spot)) }
+  }
+
+  lines
+}
+
+// The even-odd rule. This casts its ray to the east, where the rules cast theirs to the south.
+pub fn is_filled(rings: [List<Spot>], at: Spot) -> Bool {
+  (x, y) = at
+  var is_inside = false
+  for ring in rings {
+    for i, (ax, ay) in ring {
+      (bx, by) = ring[(i + 1) % ring.size]
+      if (ay > y) != (by > y) and x < ax + (bx - ax) * (y - ay) / (by - ay) {
+        is_inside = not is_inside
+      }
+    }
+  }
+
+  is_inside
+}

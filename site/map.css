@@ -21,6 +21,22 @@
 .river.shallows { stroke: var(--water) }
 .river.deeps { stroke: var(--deep-water) }
 
+.old-courses { fill: none; stroke: #6b5a3c; stroke-opacity: 0.2; stroke-width: 0.7 }
+.bed { fill: none; stroke: #8fae8b; stroke-opacity: 0.5; stroke-linecap: round }
+.pool { fill: #9cc7c4; stroke: var(--water-ink); stroke-width: 0.7 }
+
+.map text {
+  font-family: var(--serif);
+  text-anchor: middle;
+  dominant-baseline: central;
+  text-rendering: geometricPrecision;
+  paint-order: stroke;
+  stroke: var(--paper);
+  stroke-opacity: 0.75;
+  stroke-width: 2.6;
+}
+.lake-name { fill: var(--water-ink); font-size: 13px; font-style: italic; letter-spacing: 0.6px }
+
 .border { fill: none; stroke: var(--border-ink); stroke-width: 1.5 }
 .border.floating { stroke-dasharray: 7 3 1.5 3 }
 .stones { fill: var(--paper); stroke: var(--border-ink); stroke-width: 1.1 }

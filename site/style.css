@@ -6,6 +6,7 @@
 :root {
   --paper: #f6eedb;
   --ink: #3a2f26;
+  --serif: "Iowan Old Style", "Palatino Linotype", Palatino, Georgia, "Liberation Serif", serif;
 }
 
 .atlas {

@@ -1,5 +1,5 @@
-import test_tabs { open_tab }
-import ./reading { drawn_lines, is_filled }
+import test_tabs { css, open_tab }
+import ./reading { drawn_lines, is_filled, passes_through }
 
 with test_tabs
 
@@ -10,4 +10,20 @@ test "the border starts in the river, with Aldermark to its north" {
 
   aldermark = drawn_lines(tab, "#aldermark")
   expect is_filled(aldermark, (2000.0, 50.0)) and not is_filled(aldermark, (2000.0, 1150.0))
+}
+
+test "a cutoff leaves a lake, with the border running through it" {
+  tab = open_tab("/")
+  lake = Atlas(1).lakes[0]
+  tab.type("Year", "{lake.formed - 1}")
+  expect tab.count(css(".map .pool")) == 0
+
+  tab.type("Year", "{lake.formed}")
+  expect tab.texts(css(".lake-name")).has(lake.name)
+  middle = lake.bed[lake.bed.size / 2]
+  expect not passes_through(drawn_lines(tab, "#river"), middle.x, middle.y)
+  expect passes_through(drawn_lines(tab, ".map .border.fixed"), middle.x, middle.y)
+
+  tab.type("Year", "{lake.formed + 25}")
+  expect passes_through(drawn_lines(tab, ".map .border.fixed"), middle.x, middle.y)
 }

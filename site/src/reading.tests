@@ -4,15 +4,15 @@ import test_tabs { BrowserTab, css }
 pub type Spot = (F64, F64)
 
 pub fn spot(text: Str) -> Spot {
-  (x, some(y)) = text.cut(' ') else panic("a spot has two numbers")
+  (x, some(y)) = text.cut(',').0.cut(' ') else panic("a spot has two numbers")
   (x.to_float() else panic("x is a number"), y.to_float() else panic("y is a number"))
 }
 
-// The lines of a path that has only M, L and Z in it.
+// The corners of each line in a path that has only M, L, Q and Z in it.
 pub fn drawn_lines(tab: BrowserTab, selector: Str) -> List<List<Spot>> {
   path = tab.attribute(css(selector), "d") else panic("the path is drawn")
   var lines = List<List<Spot>>()
-  for line in path.replace("Z", "").split('M') {
+  for line in path.replace("Z", "").replace("Q", "L").split('M') {
     if not line.is_empty() { lines.push(line.split('L').list().map(spot)) }
   }
 
@@ -33,4 +33,8 @@ pub fn is_filled(rings: [List<Spot>], at: Spot) -> Bool {
   }
 
   is_inside
+}
+
+pub fn passes_through(lines: [List<Spot>], x: F64, y: F64) -> Bool {
+  lines.any(line => line.any(corner => (corner.0 - x).hypot(corner.1 - y) < 0.01))
 }

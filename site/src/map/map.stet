@@ -3,14 +3,19 @@ import extra/zoomable { Zoomable }
 import ../rules/atlas { Atlas }
 import ../rules/sheet { Year }
 import ./countries { Border, Countries }
-import ./water { River }
+import ./water { LakeName, OldCourses, Oxbow, River }
 
 pub view ValleyMap(atlas: Atlas, year: Year, edit zoom: zoomable.Zoom) {
   <Zoomable label="Map of the valley" zoom={edit @zoom} most={14.0} wheel_zooms={true}>
     <svg class="map" viewBox="0 0 {sheet.width} {sheet.height}">
       <Countries survey={atlas.survey(year)}/>
+      <OldCourses atlas={atlas} year={year}/>
+      for lake in atlas.lakes if lake.formed <= year { <Oxbow lake={lake} year={year}/> }
       <River survey={atlas.survey(year)}/>
       <Border survey={atlas.survey(year)}/>
+      for index, lake in atlas.lakes if lake.has_water(year) {
+        <LakeName lake={lake} index={index}/>
+      }
     </svg>
   </Zoomable>
 }

@@ -9,6 +9,16 @@ pub fn line(points: [Point]) -> Text {
   if points.is_empty() { "" } else { "M" + points.map(pair).join("L") }
 }
 
+// A line with its corners rounded off.
+pub fn curve(points: [Point]) -> Text {
+  var path = "M{pair(points[0])}"
+  for i in 1..points.size - 1 {
+    path.add("Q{pair(points[i])},{pair(points[i].toward(points[i + 1], 0.5))}")
+  }
+
+  path + "L{pair(points[points.size - 1])}"
+}
+
 pub fn lines(all: [List<Point>]) -> Text { all.map(points => line(points)).join("") }
 
 pub fn rings(all: [List<Point>]) -> Text { all.map(points => line(points) + "Z").join("") }

@@ -1,11 +1,57 @@
 // The river, and the marks that it leaves.
+import ../rules/atlas { Atlas }
+import ../rules/geometry { Point }
+import ../rules/lakes { Lake }
 import ../rules/meander { river_width }
+import ../rules/sheet { Year }
 import ../rules/survey { Survey }
 import ./paths
 
+const years_between_ridges = 10
+
 pub view River(survey: Survey) {
-  <defs><path id="river" d={paths.line(survey.river())}/></defs>
+  <defs><path id="river" d={paths.curve(survey.river())}/></defs>
   <use class="river banks" href="#river" stroke-width={river_width + 1.6}/>
   <use class="river shallows" href="#river" stroke-width={river_width}/>
   <use class="river deeps" href="#river" stroke-width={river_width - 8.0}/>
+}
+
+// A faint line for each of the river's earlier courses, like the ridges that it leaves in the
+// fields.
+pub view OldCourses(atlas: Atlas, year: Year) {
+  <g class="old-courses">
+    for earlier in sheet.first_year..year by years_between_ridges {
+      <OldCourse atlas={atlas} year={earlier}/>
+    }
+  </g>
+}
+
+view OldCourse(atlas: Atlas, year: Year) { <path d={paths.line(atlas.survey(year).river())}/> }
+
+pub view Oxbow(lake: Lake, year: Year) {
+  live shores = lake.pools(year).map(pool => shore(pool))
+  live bed = paths.curve(lake.bed)
+
+  <g class="lake">
+    <path class="bed" d={@bed} stroke-width={river_width}/>
+    if not @shores.is_empty() { <path class="pool" d={paths.rings(@shores)}/> }
+  </g>
+}
+
+// The outline of a pool, which narrows to a blunt point at each end.
+fn shore(pool: [(Point, F64)]) -> List<Point> {
+  middle = pool.map(((node, _)) => node)
+  reaches = List.filled_by(pool.size, i => {
+    from_end = min(i, pool.size - 1 - i)
+    min(pool[i].1 / 2.0, 1.5 + 5.5 * F64(from_end).sqrt())
+  })
+
+  geometry.offset(middle, i => reaches[i]) + geometry.offset(middle, i => -reaches[i]).reversed()
+}
+
+pub view LakeName(lake: Lake, index: Int) {
+  <path id="lake-name-{index}" fill="none" d={paths.curve(lake.name_line())}/>
+  <text class="lake-name">
+    <textPath href="#lake-name-{index}" startOffset="50%">{lake.name}</textPath>
+  </text>
 }

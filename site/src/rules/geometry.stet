@@ -11,11 +11,38 @@ pub fn Point.length(self) -> F64 { @dot(self).sqrt() }
 pub fn Point.distance(self, other: Point) -> F64 { (other - self).length() }
 pub fn Point.degrees(self) -> F64 { @y.atan2(@x).to_degrees() }
 
+pub fn Point.is_near(self, other: Point, reach: F64) -> Bool {
+  (@x - other.x).abs() < reach and @distance(other) < reach
+}
+
 // The point that's this share of the way to `other`.
 pub fn Point.toward(self, other: Point, share: F64) -> Point { self + (other - self) * share }
 
 // A step of length 1 to the right of this direction.
 pub fn Point.rightward(self) -> Point { Point(-@y, @x) * (1.0 / @length()) }
+
+pub fn length(line: [Point]) -> F64 {
+  var total = 0.0
+  for i in 1..line.size { total += line[i - 1].distance(line[i]) }
+
+  total
+}
+
+// A ring's area, which is negative if it runs clockwise.
+pub fn area(ring: [Point]) -> F64 {
+  var total = 0.0
+  for i, corner in ring { total += ring[(i + 1) % ring.size].cross(corner) }
+
+  total / 2.0
+}
+
+// A line that runs to the right of this one, at a distance that's given for each index.
+pub fn offset(line: [Point], distance: fn(Int) -> F64) -> List<Point> {
+  List.filled_by(line.size, i => {
+    heading = line[min(i + 1, line.size - 1)] - line[max(i - 1, 0)]
+    line[i] + heading.rightward() * distance(i)
+  })
+}
 
 pub fn distance_to_segment(point: Point, from: Point, to: Point) -> F64 {
   step = to - from

@@ -25,3 +25,5 @@ test "nearness to a line counts its middle and its ends" {
 }
 
 expect Point(3.0, 0.0).rightward() == Point(0.0, 1.0)
+expect area(diamond) == 50.0 and area(diamond.reversed()) == -50.0
+expect length([Point(0.0, 0.0), Point(3.0, 4.0), Point(3.0, 6.0)]) == 7.0

@@ -1,0 +1,31 @@
+// The names that a valley's places are given.
+import random
+
+pub const lakes: List<Text> = [
+  "Horseshoe Lake", "Dead Arm", "Sickle Mere", "Old Wend", "Heron Water", "Lago Morto", "Eel Pool",
+  "Widow's Elbow", "Halfmoon Lake", "Bittern Mere", "La Falce", "Crook Water", "Lily Lake",
+  "Monk's Pool", "Still Reach", "Lago Storto", "Otter Mere", "Yoke Lake", "Black Water", "La Luna",
+  "Pike Pool", "Swan's Neck", "Lost Reach", "Lago Verde", "Teal Water", "Bishop's Hook",
+  "Sedge Mere", "Lago Muto", "Kettle Lake", "Idle Water", "Carp Pool", "La Serpe",
+]
+
+// Deals out names in a random order. When they run out it numbers them, so no two are the same.
+pub type Deck { names: List<Text>, dealt: Int = 0 }
+
+pub fn Deck.new(take names: List<Text>, edit rng: random.Rng) -> Deck {
+  rng.shuffle(edit names)
+  Deck { names }
+}
+
+pub fn Deck.draw(edit self) -> Text {
+  (round, index) = (@dealt / @names.size, @dealt % @names.size)
+  @dealt += 1
+  if round == 0 { @names[index] } else { "{@names[index]} {round + 1}" }
+}
+
+test "a deck never repeats a name" {
+  var rng = random.new(1), deck = Deck(["Mere", "Pool"], edit rng), drawn = List<Text>()
+  for _ in 0..4 { drawn.push(deck.draw()) }
+
+  expect drawn.sorted() == ["Mere", "Mere 2", "Pool", "Pool 2"]
+}

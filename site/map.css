@@ -25,6 +25,12 @@
 .bed { fill: none; stroke: #8fae8b; stroke-opacity: 0.5; stroke-linecap: round }
 .pool { fill: #9cc7c4; stroke: var(--water-ink); stroke-width: 0.7 }
 
+.road { fill: none; stroke: #fbf5e4; stroke-width: 2.6 }
+.road.verges { stroke: #7b6850; stroke-width: 3.8 }
+.deck { fill: #fffaf0 }
+.parapets { fill: none; stroke: var(--ink); stroke-width: 1.6 }
+.ferry { fill: #fffaf0; stroke: var(--ink); stroke-width: 0.9 }
+
 .map text {
   font-family: var(--serif);
   text-anchor: middle;
@@ -40,3 +46,4 @@
 .border { fill: none; stroke: var(--border-ink); stroke-width: 1.5 }
 .border.floating { stroke-dasharray: 7 3 1.5 3 }
 .stones { fill: var(--paper); stroke: var(--border-ink); stroke-width: 1.1 }
+.map .note { fill: var(--ink); font-size: 11px; font-style: italic; text-anchor: start }

@@ -3,6 +3,7 @@ import extra/zoomable { Zoomable }
 import ../rules/atlas { Atlas }
 import ../rules/sheet { Year }
 import ./countries { Border, Countries }
+import ./crossings { BridgeMark, Ferries, Roads }
 import ./water { LakeName, OldCourses, Oxbow, River }
 
 pub view ValleyMap(atlas: Atlas, year: Year, edit zoom: zoomable.Zoom) {
@@ -11,8 +12,13 @@ pub view ValleyMap(atlas: Atlas, year: Year, edit zoom: zoomable.Zoom) {
       <Countries survey={atlas.survey(year)}/>
       <OldCourses atlas={atlas} year={year}/>
       for lake in atlas.lakes if lake.formed <= year { <Oxbow lake={lake} year={year}/> }
+      <Roads across={atlas.roads}/>
       <River survey={atlas.survey(year)}/>
       <Border survey={atlas.survey(year)}/>
+      <Ferries atlas={atlas} year={year}/>
+      for bridge in atlas.bridges if bridge.built <= year {
+        <BridgeMark bridge={bridge} year={year}/>
+      }
       for index, lake in atlas.lakes if lake.has_water(year) {
         <LakeName lake={lake} index={index}/>
       }

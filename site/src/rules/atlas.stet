@@ -1,7 +1,9 @@
 // Everything that's known about one valley. The same number always gives the same valley.
 import random
+import ./bridges { Bridge, build_bridges, lay_roads }
 import ./centuries
 import ./lakes { Lake, find_lakes }
+import ./roads { Road }
 import ./sheet { Year }
 import ./survey { Survey }
 
@@ -9,6 +11,8 @@ pub type Atlas {
   pub readonly number: u32,
   pub readonly surveys: List<Survey>,
   pub readonly lakes: List<Lake>,
+  pub readonly roads: List<Road>,
+  pub readonly bridges: List<Bridge>,
 }
   claim @surveys.size == sheet.year_count
 
@@ -16,7 +20,9 @@ pub fn Atlas.new(number: u32) -> Atlas {
   surveys = centuries.surveys(number)
   var rng = random.stream(number, 1)
   lakes = find_lakes(surveys, edit rng)
-  Atlas { number, surveys, lakes }
+  roads = lay_roads(surveys, edit rng)
+  bridges = build_bridges(roads, surveys, lakes, edit rng)
+  Atlas { number, surveys, lakes, roads, bridges }
 }
 
 pub fn Atlas.survey(self, year: Year) -> read Survey { @surveys[year - sheet.first_year] }

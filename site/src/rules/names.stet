@@ -9,6 +9,14 @@ pub const lakes: List<Text> = [
   "Sedge Mere", "Lago Muto", "Kettle Lake", "Idle Water", "Carp Pool", "La Serpe",
 ]
 
+pub const bridges: List<Text> = [
+  "Treaty Bridge", "Toll Bridge", "Ponte Grigio", "Drovers' Bridge", "Queen's Bridge",
+  "Ponte Lungo", "Salt Bridge", "Pilgrims' Bridge", "Ponte Rosso", "Friendship Bridge",
+  "Tanners' Bridge", "Ponte Alto", "Five Arches", "Customs Bridge", "Ponte Bianco",
+  "Bishop's Bridge", "Penny Bridge", "Ponte Stretto", "Wool Bridge", "Masons' Bridge",
+  "Ponte Gobbo", "Lantern Bridge",
+]
+
 // Deals out names in a random order. When they run out it numbers them, so no two are the same.
 pub type Deck { names: List<Text>, dealt: Int = 0 }
 

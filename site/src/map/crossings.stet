@@ -1,0 +1,34 @@
+// Roads, bridges and ferries.
+import ../rules/atlas { Atlas }
+import ../rules/bridges { Bridge }
+import ../rules/roads { Road }
+import ../rules/sheet { Year }
+import ./paths
+
+pub view Roads(across: [Road]) {
+  live lines = across.map(road => road.line()) + [roads.highway(:north), roads.highway(:south)]
+  live path = @lines.map(line => paths.curve(line)).join("")
+
+  <path class="road verges" d={@path}/>
+  <path class="road" d={@path}/>
+}
+
+pub view Ferries(atlas: Atlas, year: Year) {
+  for i, at in bridges.ferries(atlas.roads, atlas.bridges, atlas.survey(year).river(), year) key i {
+    <g transform={paths.moved_to(at)}><FerrySign/></g>
+  }
+}
+
+pub view FerrySign() { <path class="ferry" d="M-7 1h14l-3 4h-8ZM-1 1V-8l6 7h-6"/> }
+
+pub view BridgeSign() {
+  <rect class="deck" x="-16" y="-4" width="32" height="8"/>
+  <path class="parapets" d="M-20 -8l4 4h32l4 -4M-20 8l4 -4h32l4 4M-6 -4v-3M6 -4v-3M-6 4v3M6 4v3"/>
+}
+
+pub view BridgeMark(bridge: Bridge, year: Year) {
+  <g class="bridge" transform={paths.moved_to(bridge.at)}>
+    <g transform="rotate({bridge.heading.degrees()})"><BridgeSign/></g>
+    if bridge.underneath(year) == :grass { <text class="note" x="11">"dry bridge"</text> }
+  </g>
+}

@@ -1,0 +1,26 @@
+// Small valleys for tests, whose histories can be worked out by hand.
+import ./frontier { Frontier }
+import ./geometry { Point }
+import ./meander { Neck }
+import ./sheet
+import ./survey { Survey }
+
+// A straight river that starts at y = 100.5, and creeps south by 1 each year.
+pub fn creeping() -> List<Survey> {
+  List.filled_by(sheet.year_count, age => {
+    y = 100.5 + F64(age)
+    Survey(Frontier([Point(0.0, y), Point(1000.0, y)]))
+  })
+}
+
+// A still river along y = 100, with a loop from x = 400 to 600 that reaches south to y = 300. The
+// loop is cut off in 1800.
+pub fn jumping() -> List<Survey> {
+  bed = List.filled_by(10, i => Point(400.0, 100.0 + 20.0 * F64(i)))
+    + List.filled_by(10, i => Point(400.0 + 20.0 * F64(i), 300.0))
+    + List.filled_by(11, i => Point(600.0, 300.0 - 20.0 * F64(i)))
+  var frontier = Frontier([Point(0.0, 100.0)] + bed + [Point(1000.0, 100.0)])
+  before = Survey(frontier)
+  frontier.cut_off(Neck { upstream: 1, downstream: bed.size })
+  List.filled(100, before) + [Survey(frontier, loops: [bed])] + List.filled(200, Survey(frontier))
+}

@@ -47,3 +47,10 @@
 .border.floating { stroke-dasharray: 7 3 1.5 3 }
 .stones { fill: var(--paper); stroke: var(--border-ink); stroke-width: 1.1 }
 .map .note { fill: var(--ink); font-size: 11px; font-style: italic; text-anchor: start }
+
+.houses { fill: var(--country-ink); stroke: var(--paper); stroke-width: 1.6; paint-order: stroke }
+.halo { fill: transparent }
+.stranded > .halo { fill: #fffaf0; stroke: var(--country-ink); stroke-width: 1.4 }
+.flooded > .houses { fill-opacity: 0.35 }
+.place text { fill: var(--ink); font-size: 12.5px }
+.place.village text { font-size: 16px; font-weight: 700; letter-spacing: 0.6px }

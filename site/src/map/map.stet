@@ -4,6 +4,7 @@ import ../rules/atlas { Atlas }
 import ../rules/sheet { Year }
 import ./countries { Border, Countries }
 import ./crossings { BridgeMark, Ferries, Roads }
+import ./settlements { PlaceMark }
 import ./water { LakeName, OldCourses, Oxbow, River }
 
 pub view ValleyMap(atlas: Atlas, year: Year, edit zoom: zoomable.Zoom) {
@@ -22,6 +23,7 @@ pub view ValleyMap(atlas: Atlas, year: Year, edit zoom: zoomable.Zoom) {
       for index, lake in atlas.lakes if lake.has_water(year) {
         <LakeName lake={lake} index={index}/>
       }
+      for place in atlas.places { <PlaceMark place={place} survey={atlas.survey(year)}/> }
     </svg>
   </Zoomable>
 }

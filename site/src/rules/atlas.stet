@@ -3,8 +3,10 @@ import random
 import ./bridges { Bridge, build_bridges, lay_roads }
 import ./centuries
 import ./lakes { Lake, find_lakes }
+import ./places { Place, matches_map, settle }
 import ./roads { Road }
 import ./sheet { Year }
+import ./sites { choose_sites }
 import ./survey { Survey }
 
 pub type Atlas {
@@ -13,8 +15,11 @@ pub type Atlas {
   pub readonly lakes: List<Lake>,
   pub readonly roads: List<Road>,
   pub readonly bridges: List<Bridge>,
+  pub readonly places: List<Place>,
 }
   claim @surveys.size == sheet.year_count
+  // Each place's history matches the map, year for year.
+  claim every place in @places { matches_map(place, @surveys) }
 
 pub fn Atlas.new(number: u32) -> Atlas {
   surveys = centuries.surveys(number)
@@ -22,7 +27,8 @@ pub fn Atlas.new(number: u32) -> Atlas {
   lakes = find_lakes(surveys, edit rng)
   roads = lay_roads(surveys, edit rng)
   bridges = build_bridges(roads, surveys, lakes, edit rng)
-  Atlas { number, surveys, lakes, roads, bridges }
+  places = settle(choose_sites(surveys, lakes, roads, edit rng), surveys, edit rng)
+  Atlas { number, surveys, lakes, roads, bridges, places }
 }
 
 pub fn Atlas.survey(self, year: Year) -> read Survey { @surveys[year - sheet.first_year] }

@@ -11,7 +11,8 @@ import ./survey { Survey }
 const road_count = 6
 
 // A bridge and its ramps reach this far each way from its middle.
-pub const reach = 20.0
+const reach = 20.0
+const arch_spacing = 14.0
 
 // The masons choose well, and only build where the river will stay for this long.
 const least_service = 18
@@ -22,7 +23,7 @@ pub data Spell { from: Year, until: Year, underneath: Underneath }
 
 pub data Bridge { key name: Text, at: Point, heading: Point, built: Year, spells: List<Spell> }
 
-data Site { at: Point, built: Year }
+data Site { at: Point, heading: Point, built: Year }
 
 // This is none before the bridge is built.
 pub fn Bridge.underneath(self, year: Year) -> Underneath? {
@@ -53,7 +54,7 @@ pub fn build_bridges(
       bridges.push(Bridge {
         name: unused.draw(),
         at: site.at,
-        heading: road.heading(site.at.y),
+        heading: site.heading,
         built: site.built,
         spells: spells_at(site, surveys, lakes),
       })
@@ -72,7 +73,7 @@ fn find_sites(road: Road, surveys: [Survey]) -> List<Site> {
     if sites.any(site => has_crossing_near(coming[0], site.at, 2.5 * reach)) { continue }
     for crossing in coming[0] {
       if crossing.is_square and coming.all(later => has_crossing_near(later, crossing.at, reach)) {
-        sites.push(Site { at: crossing.at, built: year })
+        sites.push(Site { at: crossing.at, heading: road.heading(crossing.at.y), built: year })
         break
       }
     }
@@ -86,10 +87,10 @@ fn has_crossing_near(crossings: [Crossing], point: Point, distance: F64) -> Bool
 }
 
 fn spells_at(site: Site, surveys: [Survey], lakes: [Lake]) -> List<Spell> {
-  nearby = lakes.filter(lake => geometry.is_within(site.at, reach, lake.bed))
+  nearby = lakes.filter(lake => geometry.is_within(site.at, 2.0 * reach, lake.bed))
   var spells = List<Spell>()
   for year in site.built..=last_year {
-    underneath = what_is_under(site.at, surveys[year - first_year], nearby, year)
+    underneath = what_is_under(site, surveys[year - first_year], nearby, year)
     if spells.last()?.underneath == underneath {
       spells[spells.size - 1].until = year
     } else {
@@ -100,11 +101,11 @@ fn spells_at(site: Site, surveys: [Survey], lakes: [Lake]) -> List<Spell> {
   spells
 }
 
-fn what_is_under(at: Point, survey: Survey, lakes: [Lake], year: Year) -> Underneath {
-  // The river's near bank is still under an arch when its middle has moved a little past the end.
-  if geometry.is_within(at, reach + 5.0, survey.river()) { return :river }
-  pools = lakes.flat_map(lake => lake.pools(year))
-  if pools.any(pool => pool.any(((node, _)) => node.is_near(at, reach))) { :lake } else { :grass }
+fn what_is_under(site: Site, survey: Survey, lakes: [Lake], year: Year) -> Underneath {
+  step = site.heading * (arch_spacing / site.heading.length())
+  arches = [site.at - step, site.at, site.at + step]
+  if arches.any(arch => survey.is_in_river(arch)) { return :river }
+  if arches.any(arch => lakes.any(lake => lake.covers(arch, year))) { :lake } else { :grass }
 }
 
 // A ferry works wherever a road meets the river without a bridge.

@@ -26,7 +26,7 @@ test "the treaty holds for any ground, in every year" {
     expect not before.is_stranded()
     for i in 1..years.size {
       now = years[i].standing_at(point)
-      is_jumped = years[i].has_jumped_over(point)
+      is_jumped = years[i].loops.any(bed => geometry.winding(point, bed) != 0)
       is_swept = (now.bank != before.bank) != is_jumped
 
       // Dry ground never changes country, and changes bank only by a cutoff.

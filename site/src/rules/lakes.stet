@@ -66,6 +66,13 @@ pub fn Lake.pools(self, year: Year) -> List<List<(Point, F64)>> {
 
 pub fn Lake.has_water(self, year: Year) -> Bool { not @pools(year).is_empty() }
 
+pub fn Lake.covers(self, point: Point, year: Year) -> Bool {
+  @pools(year).any(pool => meander.covers(pool.map(((node, _)) => node), point))
+}
+
+// Whether the point is inside the loop, so that the cutoff put it on the other bank.
+pub fn Lake.encloses(self, point: Point) -> Bool { geometry.winding(point, @bed) != 0 }
+
 // The middle of the part of the loop that's on the sheet.
 pub fn Lake.center(self) -> Point {
   shown = @bed.filter(node => sheet.holds(node))

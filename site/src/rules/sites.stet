@@ -76,7 +76,7 @@ fn crossroads(road: Road, side: Bank) -> Site {
 }
 
 fn suits_village(at: Point, lake: Lake, others: [Site]) -> Bool {
-  geometry.winding(at, lake.bed) != 0
+  lake.encloses(at)
     and not geometry.is_within(at, 40.0, lake.bed)
     and not others.any(other => other.at.is_near(at, village_spacing))
 }

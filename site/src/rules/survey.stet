@@ -43,8 +43,3 @@ pub fn Survey.standing_at(self, point: Point) -> Standing {
 }
 
 pub fn Survey.is_in_river(self, point: Point) -> Bool { meander.covers(@river(), point) }
-
-// Whether the river jumped from one side of the point to the other in this year.
-pub fn Survey.has_jumped_over(self, point: Point) -> Bool {
-  @loops.any(bed => geometry.winding(point, bed) != 0)
-}

@@ -1,0 +1,103 @@
+// Puts a place's story into words.
+import ./lakes { Lake }
+import ./local_color
+import ./places { Place }
+import ./sheet { Year, first_year, last_year }
+import ./story { Chapter }
+import ./survey { Standing, Survey }
+
+pub data Passage { chapter: Chapter, text: Text }
+
+pub fn years_text(from: Year, until: Year) -> Text {
+  if from == until { "{from}" } else { "{from}–{until}" }
+}
+
+pub fn standing_text(standing: Standing) -> Text {
+  how = if standing.is_stranded() { "stranded on" } else { "on" }
+  "{standing.country.title}, {how} the {standing.bank.name} bank"
+}
+
+pub fn summary(place: Place) -> Text {
+  moves = match place.story.changes_of_country() {
+    0 => "never changes country"
+    1 => "changes country once"
+    2 => "changes country twice"
+    else => "changes country {place.story.changes_of_country()} times"
+  }
+
+  years = place.story.years_stranded()
+  exile = if years == 0 {
+    "is never stranded"
+  } else {
+    "is stranded for {years.with_noun("year", "years")}"
+  }
+
+  "In three centuries, this {place.kind.name} {moves} and {exile}."
+}
+
+pub fn passages(place: Place, surveys: [Survey], lakes: [Lake]) -> List<Passage> {
+  claim result.map(passage => passage.chapter) == place.story.chapters
+
+  chapters = place.story.chapters
+  List.filled_by(chapters.size, i => {
+    sentences = if i == 0 { opening(place) } else { turn(place, i, surveys, lakes) }
+    Passage { chapter: chapters[i], text: sentences.join(" ") }
+  })
+}
+
+fn opening(place: Place) -> List<Text> {
+  country = place.story.chapters[0].standing.country
+  [
+    "The treaty draws the border down the middle of the Wend, and gives the {place.kind.name} to {country.title}.",
+    local_color.founding(place),
+  ]
+}
+
+// What happened at the start of a chapter. The river can both creep and jump in one year.
+fn turn(place: Place, index: Int, surveys: [Survey], lakes: [Lake]) -> List<Text> {
+  (before, chapter) = (place.story.chapters[index - 1], place.story.chapters[index])
+  (was, now) = (before.standing, chapter.standing)
+  cutoff = lakes.first_where(lake => lake.formed == chapter.from and lake.encloses(place.at))
+  creeps = "The river creeps across the {place.kind.name}"
+  var sentences = List<Text>()
+  if now.country != was.country {
+    sentences.push(
+      "{creeps}, and the border with it, so it passes from {was.country.title} to {now.country.title}."
+    )
+  } else if cutoff is none {
+    sentences.push(
+      "{creeps}, but this stretch is no longer the border, so it stays in {now.country.title}."
+    )
+  }
+
+  if cutoff is some(lake) {
+    sentences.push(
+      "The river cuts through the neck of its loop, and the old bed becomes {lake.name}."
+    )
+    sentences.push(
+      "A jump moves no border, so the {place.kind.name} changes banks and keeps its country."
+    )
+  }
+
+  if flood_around(place, chapter.from, surveys) is some((from, until)) and from > before.from {
+    sentences.push(flood_text(from, until))
+  }
+
+  sentences.push(local_color.aftermath(place, index))
+  sentences
+}
+
+// The run of years, including this one, in which the place is in the river.
+fn flood_around(place: Place, year: Year, surveys: [Survey]) -> (Year, Year)? {
+  if not surveys[year - first_year].is_in_river(place.at) { return none }
+  var from: Year = year, until: Year = year
+  while from > first_year and surveys[from - 1 - first_year].is_in_river(place.at) { from -= 1 }
+  while until < last_year and surveys[until + 1 - first_year].is_in_river(place.at) { until += 1 }
+
+  (from, until)
+}
+
+fn flood_text(from: Year, until: Year) -> Text {
+  if until == last_year { return "It’s under water from {from} on." }
+  "Under water in {years_text(from, until)}, it’s rebuilt on the same spot."
+}

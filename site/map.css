@@ -41,16 +41,21 @@
   stroke-opacity: 0.75;
   stroke-width: 2.6;
 }
-.lake-name { fill: var(--water-ink); font-size: 13px; font-style: italic; letter-spacing: 0.6px }
+.lake-name { fill: var(--water-ink); font-size: 14.5px; font-style: italic; letter-spacing: 0.6px }
 
 .border { fill: none; stroke: var(--border-ink); stroke-width: 1.5 }
 .border.floating { stroke-dasharray: 7 3 1.5 3 }
 .stones { fill: var(--paper); stroke: var(--border-ink); stroke-width: 1.1 }
-.map .note { fill: var(--ink); font-size: 11px; font-style: italic; text-anchor: start }
+.map .note { fill: var(--ink); font-size: 12.5px; font-style: italic; text-anchor: start }
+
+.map [role=button] { cursor: pointer }
+.target { fill: transparent }
+[role=button]:hover > .target { fill: #fffaf080 }
+.map .target.chosen { fill: #fffaf0b0; stroke: var(--ink); stroke-width: 2.5; stroke-dasharray: 1 5; stroke-linecap: round }
 
 .houses { fill: var(--country-ink); stroke: var(--paper); stroke-width: 1.6; paint-order: stroke }
 .halo { fill: transparent }
 .stranded > .halo { fill: #fffaf0; stroke: var(--country-ink); stroke-width: 1.4 }
 .flooded > .houses { fill-opacity: 0.35 }
-.place text { fill: var(--ink); font-size: 12.5px }
-.place.village text { font-size: 16px; font-weight: 700; letter-spacing: 0.6px }
+.place text { fill: var(--ink); font-size: 14px }
+.place.village text { font-size: 18px; font-weight: 700; letter-spacing: 0.6px }

@@ -1,21 +1,60 @@
 @import "stet/look";
 @import "./map.css";
+@import "./panel.css";
 
 @palette { color: #8c2f39; gray: warm }
 
 :root {
   --paper: #f6eedb;
+  --bright-paper: #fffaf0;
   --ink: #3a2f26;
+  --faint-ink: #6e5f4f;
+  --rule: #cdbd9e;
   --serif: "Iowan Old Style", "Palatino Linotype", Palatino, Georgia, "Liberation Serif", serif;
+  --font-sans: var(--serif);
+  --font-heading: var(--serif);
+  --font-size: 1rem;
+  --radius: 4px;
 }
 
 .atlas {
   display: grid;
-  grid-template: "plate" minmax(0, 1fr) "timeline" auto / minmax(0, 1fr);
+  grid-template:
+    "masthead plate" auto
+    "panel plate" minmax(0, 1fr)
+    "panel timeline" auto
+    / clamp(19rem, 27vw, 25rem) minmax(0, 1fr);
   height: 100dvh;
+  background: var(--paper);
+  color: var(--ink);
+}
+
+.masthead { margin: 0 1.5rem; padding: 1.4rem 0 0.9rem; border-bottom: 3px double var(--rule); text-align: center }
+.masthead h1 { margin: 0; font-size: clamp(1.4rem, 2.1vw, 1.9rem); font-weight: 400; line-height: 1.15 }
+.masthead p { margin: 0.2rem 0 0; color: var(--faint-ink); font-style: italic }
+
+.plate {
+  grid-area: plate;
+  position: relative;
+  margin: 1rem 1rem 4px 4px;
+  border: 1px solid var(--ink);
+  outline: 2px solid var(--ink);
+  outline-offset: 2px;
+  background: #e6dcc4;
 }
 
 /* The picture has the sheet's shape and not the frame's, so that panning stops at the sheet's edges. */
 .plate .zoomable { height: 100% }
-.plate .zoomable > .zoomable-frame { display: flex; flex-direction: column; justify-content: center; height: 100% }
-.plate .zoomable > .zoomable-frame > .zoomable-picture { flex: none; width: 100%; height: auto }
+.plate .zoomable > .zoomable-frame {
+  display: flex;
+  flex-direction: column;
+  justify-content: center;
+  height: 100%;
+  border-radius: 0;
+  background: none;
+}
+.plate .zoomable-picture { flex: none }
+
+.surveying { display: grid; place-content: center; height: 100%; margin: 0; font-style: italic }
+
+.timeline { grid-area: timeline }

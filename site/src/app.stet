@@ -1,24 +1,54 @@
-import extra/zoomable
 import ./map/map { ValleyMap }
+import ./panel/place_story { PlaceStory }
 import ./rules/atlas { Atlas }
-import ./rules/sheet { Year }
+import ./rules/geometry { Point }
+import ./rules/sheet
+import ./state/calendar
+import ./state/camera
+import ./state/selection
 
-var atlas = Frozen.of(Atlas(1))
-var year: Year = 1850
-var zoom = zoomable.Zoom.new(scale: 3.5)
+var atlas: Frozen<Atlas>? = none
+
+task survey_valley {
+  // The work takes a second or two, so let the page say that it has begun.
+  await sleep(50ms)
+  @atlas = Frozen.of(Atlas(1))
+  camera.jump_to(Point(sheet.width / 2.0, sheet.middle))
+}
 
 view Page() {
-  <main class="atlas">
-    <div class="plate"><ValleyMap atlas={@atlas.value} year={@year} zoom={edit @zoom}/></div>
+  <main class="atlas light">
+    <header class="masthead">
+      <h1>"The Wandering Border"</h1>
+      <p>"An atlas of the river Wend, 1700–2000"</p>
+    </header>
+    <div class="plate">
+      if @atlas is some(atlas) {
+        <camera.Frame><ValleyMap atlas={atlas.value} year={calendar.year}/></camera.Frame>
+      } else {
+        <p class="surveying" role="status">"Letting the river run for three hundred years…"</p>
+      }
+    </div>
     <footer class="timeline">
-      <output>{@year}</output>
+      <output>{calendar.year}</output>
       <input
         type="range"
         aria-label="Year"
         min={sheet.first_year}
         max={sheet.last_year}
-        value={edit @year}
+        value={calendar.year}
+        on.input={calendar.turn_to(value)}
       />
     </footer>
+    <aside class="panel">
+      if @atlas is some(atlas) { <Panel atlas={atlas.value}/> }
+    </aside>
   </main>
+}
+
+view Panel(atlas: Atlas) {
+  match selection.subject {
+    some(:place(index)) => <PlaceStory key={index} atlas={atlas} place={atlas.places[index]}/>
+    none => <p>"Tap a farm to read its story."</p>
+  }
 }

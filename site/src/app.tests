@@ -1,10 +1,11 @@
-import test_tabs { css, open_tab }
-import ./reading { drawn_lines, is_filled, passes_through }
+import test_tabs { css }
+import ./reading { drawn_lines, is_filled, open_atlas, passes_through }
 
 with test_tabs
 
 test "the border starts in the river, with Aldermark to its north" {
-  tab = open_tab("/")
+  set_time_limit(3m)
+  tab = open_atlas()
   tab.type("Year", "1700")
   expect drawn_lines(tab, ".map .border.floating") == drawn_lines(tab, "#river")
 
@@ -13,7 +14,8 @@ test "the border starts in the river, with Aldermark to its north" {
 }
 
 test "a cutoff leaves a lake, with the border running through it" {
-  tab = open_tab("/")
+  set_time_limit(3m)
+  tab = open_atlas()
   lake = Atlas(1).lakes[0]
   tab.type("Year", "{lake.formed - 1}")
   expect tab.count(css(".map .pool")) == 0

@@ -1,5 +1,12 @@
 // Helpers that read the drawing back, without using the code that drew it.
-import test_tabs { BrowserTab, css }
+import test_tabs { BrowserTab, css, open_tab, wait }
+
+// Opens the page, and waits for the valley.
+pub fn open_atlas(address: Str = "/") -> BrowserTab {
+  tab = open_tab(address)
+  wait(100ms)
+  tab
+}
 
 pub type Spot = (F64, F64)
 

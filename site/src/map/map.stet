@@ -1,5 +1,4 @@
 // The map of the valley in one year.
-import extra/zoomable { Zoomable }
 import ../rules/atlas { Atlas }
 import ../rules/sheet { Year }
 import ./countries { Border, Countries }
@@ -7,23 +6,21 @@ import ./crossings { BridgeMark, Ferries, Roads }
 import ./settlements { PlaceMark }
 import ./water { LakeName, OldCourses, Oxbow, River }
 
-pub view ValleyMap(atlas: Atlas, year: Year, edit zoom: zoomable.Zoom) {
-  <Zoomable label="Map of the valley" zoom={edit @zoom} most={14.0} wheel_zooms={true}>
-    <svg class="map" viewBox="0 0 {sheet.width} {sheet.height}">
-      <Countries survey={atlas.survey(year)}/>
-      <OldCourses atlas={atlas} year={year}/>
-      for lake in atlas.lakes if lake.formed <= year { <Oxbow lake={lake} year={year}/> }
-      <Roads across={atlas.roads}/>
-      <River survey={atlas.survey(year)}/>
-      <Border survey={atlas.survey(year)}/>
-      <Ferries atlas={atlas} year={year}/>
-      for bridge in atlas.bridges if bridge.built <= year {
-        <BridgeMark bridge={bridge} year={year}/>
-      }
-      for index, lake in atlas.lakes if lake.has_water(year) {
-        <LakeName lake={lake} index={index}/>
-      }
-      for place in atlas.places { <PlaceMark place={place} survey={atlas.survey(year)}/> }
-    </svg>
-  </Zoomable>
+pub view ValleyMap(atlas: Atlas, year: Year) {
+  <svg class="map" viewBox="0 0 {sheet.width} {sheet.height}">
+    <Countries survey={atlas.survey(year)}/>
+    <OldCourses atlas={atlas} year={year}/>
+    for lake in atlas.lakes if lake.formed <= year { <Oxbow lake={lake} year={year}/> }
+    <Roads across={atlas.roads}/>
+    <River survey={atlas.survey(year)}/>
+    <Border survey={atlas.survey(year)}/>
+    <Ferries atlas={atlas} year={year}/>
+    for bridge in atlas.bridges if bridge.built <= year {
+      <BridgeMark bridge={bridge} year={year}/>
+    }
+    for index, lake in atlas.lakes if lake.has_water(year) { <LakeName lake={lake} index={index}/> }
+    for index, place in atlas.places {
+      <PlaceMark place={place} index={index} survey={atlas.survey(year)}/>
+    }
+  </svg>
 }

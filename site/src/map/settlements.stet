@@ -2,10 +2,11 @@
 import ../rules/places { Place }
 import ../rules/sites { Kind }
 import ../rules/survey { Survey }
+import ../state/selection
 import ./paths
 
 // A place takes its color from the year's survey, and not from its own story.
-pub view PlaceMark(place: Place, survey: Survey) {
+pub view PlaceMark(place: Place, index: Size, survey: Survey) {
   live standing = survey.standing_at(place.at)
 
   <g
@@ -13,7 +14,15 @@ pub view PlaceMark(place: Place, survey: Survey) {
     class.stranded={@standing.is_stranded()}
     class.flooded={survey.is_in_river(place.at)}
     transform={paths.moved_to(place.at)}
+    role="button"
+    aria-label={place.name}
+    on.click={selection.open(:place(index))}
   >
+    <circle
+      class="target"
+      class.chosen={selection.subject == :place(index)}
+      r={0.6 * place.kind.room}
+    />
     <PlaceSign kind={place.kind}/>
     <text y={if place.kind == :farm { 17 } else { 29 }}>
       {place.name}

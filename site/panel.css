@@ -1,0 +1,27 @@
+/* The column of text beside the map. */
+
+.panel { grid-area: panel; display: grid; grid-template: minmax(0, 1fr) / minmax(0, 1fr); line-height: 1.4 }
+.panel > * { padding: 1rem 1.5rem 1.5rem; overflow-y: auto; scrollbar-width: thin }
+.panel p { margin: 0 }
+
+.eyebrow { color: var(--faint-ink); font-size: 0.75rem; font-weight: 400; letter-spacing: 0.14em; text-transform: uppercase }
+
+.story > header { display: flex; justify-content: space-between; align-items: start; margin-bottom: 0.4rem }
+.story h2 { margin: 0; outline: none; font-size: 1.7rem; font-weight: 400; line-height: 1.15 }
+.summary { font-style: italic }
+
+.ribbon { margin: 0.8rem 0 0 }
+.ribbon svg { display: block; width: 100%; overflow: visible }
+.ribbon .band { fill: color-mix(in srgb, var(--wash) 70%, var(--paper)); shape-rendering: crispEdges }
+.ribbon .needle { fill: var(--ink); stroke: var(--ink); stroke-width: 0.8 }
+.ribbon figcaption { display: flex; justify-content: space-between; margin: 0; font-size: 0.875rem }
+.ribbon figcaption span { color: var(--country-ink) }
+
+.periods { display: grid; gap: 0.3rem; margin: 1rem 0 0; padding: 0; list-style: none }
+.periods > li { margin: 0; border-left: 5px solid var(--wash, var(--water)) }
+.periods > li.stranded { border-left-style: double }
+button.period { display: grid; gap: 0.1rem; width: 100%; padding: 0.5rem 0.7rem 0.6rem; border-radius: 0; line-height: 1.35; text-align: start }
+button.period:hover { background: #fffaf080 }
+button.period[aria-current] { background: var(--bright-paper); box-shadow: 0 1px 4px #3a2f2640 }
+.period strong { color: var(--country-ink, var(--water-ink)) }
+.years { color: var(--faint-ink); font-size: 0.875rem; font-variant-numeric: lining-nums tabular-nums; letter-spacing: 0.04em }

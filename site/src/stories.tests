@@ -1,0 +1,69 @@
+import test_tabs { BrowserTab, css }
+import ./reading { Spot, drawn_lines, is_filled, open_atlas, spot }
+import ./rules/atlas { Atlas }
+
+with test_tabs
+
+fn mark(name: Str) -> Text { ".map [aria-label=\"{name}\"]" }
+
+fn drawn_at(tab: BrowserTab, name: Str) -> Spot {
+  transform = tab.attribute(css(mark(name)), "transform") else panic("it's on the map")
+  spot(transform.replace("translate(", "").replace(")", ""))
+}
+
+// What someone would say of a spot, going only by the shapes on the map.
+fn read_from_map(tab: BrowserTab, at: Spot) -> Text {
+  river = drawn_lines(tab, "#river")[0]
+  is_north = is_filled([river + [(9000.0, 600.0), (9000.0, -9000.0), (-9000.0, -9000.0)]], at)
+  match (is_filled(drawn_lines(tab, "#aldermark"), at), is_north) {
+    (true, true) => "Aldermark, on the north bank"
+    (true, false) => "Aldermark, stranded on the south bank"
+    (false, true) => "Serrava, stranded on the north bank"
+    (false, false) => "Serrava, on the south bank"
+  }
+}
+
+// The stranded place with the longest story.
+fn busiest() -> Text {
+  stranded = Atlas(1).places.filter(place => place.story.years_stranded() > 0)
+  stranded.max_by(place => place.story.chapters.size)?.name else panic("there are places")
+}
+
+test "a farm's story matches the drawn map, year for year" {
+  set_time_limit(10m)
+  (tab, name) = (open_atlas(), busiest())
+  tab.click("Show all")
+  tab.click(css(mark(name)))
+  expect tab.texts(css(".story h2")) == [name]
+
+  at = drawn_at(tab, name)
+  var northern_years = 0
+  for year in 1700..=2000 {
+    tab.type("Year", "{year}")
+    seen = read_from_map(tab, at)
+    expect tab.texts(css(".period[aria-current] strong")) == [seen]
+
+    sign = tab.attribute(css(mark(name)), "class") else ""
+    expect sign.contains("aldermark") == seen.contains("Aldermark")
+    expect sign.contains("stranded") == seen.contains("stranded")
+    if seen.contains("Aldermark") { northern_years += 1 }
+  }
+
+  expect tab.texts(css(".ribbon span")).sorted()
+    == ["{northern_years} years in Aldermark", "{301 - northern_years} years in Serrava"].sorted()
+}
+
+test "a chapter takes the map to its first year, and the story can be closed" {
+  set_time_limit(3m)
+  tab = open_atlas()
+  tab.click("Show all")
+  tab.click(css(mark(busiest())))
+  tab.click(css(".periods > :nth-child(2) button"))
+  year = tab.value("Year")
+  expect tab.texts(css(".period .years"))[1].starts_with(year)
+  expect tab.attribute(css(".needle"), "x") == year
+  expect tab.count(css(".band[x=\"{year}\"]")) == 1
+
+  tab.click("Close the story")
+  expect tab.count(css(".story")) == 0
+}

@@ -1,6 +1,7 @@
 @import "stet/look";
 @import "./map.css";
 @import "./panel.css";
+@import "./timeline.css";
 
 @palette { color: #8c2f39; gray: warm }
 
@@ -56,5 +57,3 @@
 .plate .zoomable-picture { flex: none }
 
 .surveying { display: grid; place-content: center; height: 100%; margin: 0; font-style: italic }
-
-.timeline { grid-area: timeline }

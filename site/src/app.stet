@@ -6,6 +6,7 @@ import ./rules/sheet
 import ./state/calendar
 import ./state/camera
 import ./state/selection
+import ./timeline { Timeline }
 
 var atlas: Frozen<Atlas>? = none
 
@@ -30,15 +31,7 @@ view Page() {
       }
     </div>
     <footer class="timeline">
-      <output>{calendar.year}</output>
-      <input
-        type="range"
-        aria-label="Year"
-        min={sheet.first_year}
-        max={sheet.last_year}
-        value={calendar.year}
-        on.input={calendar.turn_to(value)}
-      />
+      if @atlas is some(atlas) { <Timeline atlas={atlas.value}/> }
     </footer>
     <aside class="panel">
       if @atlas is some(atlas) { <Panel atlas={atlas.value}/> }

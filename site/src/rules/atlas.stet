@@ -32,3 +32,18 @@ pub fn Atlas.new(number: u32) -> Atlas {
 }
 
 pub fn Atlas.survey(self, year: Year) -> read Survey { @surveys[year - sheet.first_year] }
+
+// The indexes of the places that are on the wrong bank.
+pub fn Atlas.stranded(self, year: Year) -> List<Size> {
+  // This reads the places' stories, and finds just those that the year's map shows.
+  claim every index, place in @places {
+    result.has(index) == @survey(year).standing_at(place.at).is_stranded()
+  }
+
+  var found = List<Size>()
+  for index, place in @places {
+    if place.story.standing_in(year).is_stranded() { found.push(index) }
+  }
+
+  found
+}

@@ -25,6 +25,8 @@
 .bed { fill: none; stroke: #8fae8b; stroke-opacity: 0.5; stroke-linecap: round }
 .pool { fill: #9cc7c4; stroke: var(--water-ink); stroke-width: 0.7 }
 
+.lake:hover > .bed, .lake[aria-pressed=true] > .bed { stroke: var(--bright-paper); stroke-opacity: 0.9; stroke-width: 32 }
+
 .road { fill: none; stroke: #fbf5e4; stroke-width: 2.6 }
 .road.verges { stroke: #7b6850; stroke-width: 3.8 }
 .deck { fill: #fffaf0 }
@@ -48,10 +50,12 @@
 .stones { fill: var(--paper); stroke: var(--border-ink); stroke-width: 1.1 }
 .map .note { fill: var(--ink); font-size: 12.5px; font-style: italic; text-anchor: start }
 
-.map [role=button] { cursor: pointer }
+.map * { pointer-events: none }
+.map [role=button] { outline: none; cursor: pointer }
+.map [role=button] * { pointer-events: visiblePainted }
 .target { fill: transparent }
 [role=button]:hover > .target { fill: #fffaf080 }
-.map .target.chosen { fill: #fffaf0b0; stroke: var(--ink); stroke-width: 2.5; stroke-dasharray: 1 5; stroke-linecap: round }
+.map [aria-pressed=true] > .target { fill: #fffaf0b0; stroke: var(--ink); stroke-width: 2.5; stroke-dasharray: 1 5; stroke-linecap: round }
 
 .houses { fill: var(--country-ink); stroke: var(--paper); stroke-width: 1.6; paint-order: stroke }
 .halo { fill: transparent }

@@ -25,3 +25,9 @@ button.period:hover { background: #fffaf080 }
 button.period[aria-current] { background: var(--bright-paper); box-shadow: 0 1px 4px #3a2f2640 }
 .period strong { color: var(--country-ink, var(--water-ink)) }
 .years { color: var(--faint-ink); font-size: 0.875rem; font-variant-numeric: lining-nums tabular-nums; letter-spacing: 0.04em }
+
+.panel h3 { margin: 1.2rem 0 0.35rem }
+
+.names { display: flex; flex-wrap: wrap; gap: 0.3rem 0.85rem; margin: 0; padding: 0; list-style: none }
+.names li { margin: 0 }
+.names button { color: var(--country-ink, var(--ink)); font-weight: inherit; text-decoration: underline dotted; text-underline-offset: 0.2em }

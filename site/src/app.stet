@@ -1,4 +1,5 @@
 import ./map/map { ValleyMap }
+import ./panel/landmark_stories { BridgeStory, LakeStory }
 import ./panel/place_story { PlaceStory }
 import ./rules/atlas { Atlas }
 import ./rules/geometry { Point }
@@ -42,6 +43,8 @@ view Page() {
 view Panel(atlas: Atlas) {
   match selection.subject {
     some(:place(index)) => <PlaceStory key={index} atlas={atlas} place={atlas.places[index]}/>
+    some(:lake(index)) => <LakeStory key={index} atlas={atlas} lake={atlas.lakes[index]}/>
+    some(:bridge(index)) => <BridgeStory key={index} bridge={atlas.bridges[index]}/>
     none => <p>"Tap a farm to read its story."</p>
   }
 }

@@ -67,3 +67,37 @@ test "a chapter takes the map to its first year, and the story can be closed" {
   tab.click("Close the story")
   expect tab.count(css(".story")) == 0
 }
+
+test "a bridge is called dry on the map in just the years that its story says" {
+  set_time_limit(3m)
+  name = Atlas(1).bridges.first_where(bridge => bridge.underneath(1900) == :grass)?.name else ""
+  tab = open_atlas()
+  tab.type("Year", "1900")
+  tab.click("Show all")
+  tab.click(css("{mark(name)} .deck"))
+  expect tab.texts(css(".story h2")) == [name]
+
+  for i, title in tab.texts(css(".period strong")) {
+    tab.click(css(".periods > :nth-child({i + 1}) button"))
+    expect tab.is_visible(css("{mark(name)} .note")) == (title == "A dry bridge")
+  }
+
+  tab.click(css(".periods > :first-child button"))
+  expect tab.has_text(css(".summary"), "Built in {tab.value("Year")},")
+}
+
+test "a lake's story leads to the places that its cutoff moved" {
+  set_time_limit(3m)
+  atlas = Atlas(1)
+  name = atlas.lakes.max_by(lake => atlas.places_inside(lake).size)?.name else ""
+  tab = open_atlas()
+  tab.type("Year", "2000")
+  tab.press_in(css(mark(name)), "enter")
+  for i, title in tab.texts(css(".period strong")) {
+    tab.click(css(".periods > :nth-child({i + 1}) button"))
+    expect (tab.count(css("{mark(name)} .pool")) == 1) == (title == "A lake")
+  }
+
+  tab.click(css(".names > :first-child button"))
+  expect tab.has_text(css(".periods"), "the old bed becomes {name}.")
+}

@@ -4,6 +4,7 @@ import ../rules/bridges { Bridge }
 import ../rules/roads { Road }
 import ../rules/sheet { Year }
 import ./paths
+import ./tappable { Tappable }
 
 pub view Roads(across: [Road]) {
   live lines = across.map(road => road.line()) + [roads.highway(:north), roads.highway(:south)]
@@ -26,9 +27,15 @@ pub view BridgeSign() {
   <path class="parapets" d="M-20 -8l4 4h32l4 -4M-20 8l4 -4h32l4 4M-6 -4v-3M6 -4v-3M-6 4v3M6 4v3"/>
 }
 
-pub view BridgeMark(bridge: Bridge, year: Year) {
-  <g class="bridge" transform={paths.moved_to(bridge.at)}>
+pub view BridgeMark(bridge: Bridge, index: Size, year: Year) {
+  <Tappable
+    subject={:bridge(index)}
+    name={bridge.name}
+    class="bridge"
+    transform={paths.moved_to(bridge.at)}
+  >
+    <circle class="target" r="25"/>
     <g transform="rotate({bridge.heading.degrees()})"><BridgeSign/></g>
     if bridge.underneath(year) == :grass { <text class="note" x="11">"dry bridge"</text> }
-  </g>
+  </Tappable>
 }

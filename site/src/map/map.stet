@@ -4,21 +4,22 @@ import ../rules/sheet { Year }
 import ./countries { Border, Countries }
 import ./crossings { BridgeMark, Ferries, Roads }
 import ./settlements { PlaceMark }
-import ./water { LakeName, OldCourses, Oxbow, River }
+import ./water { OldCourses, Oxbow, River }
 
 pub view ValleyMap(atlas: Atlas, year: Year) {
   <svg class="map" viewBox="0 0 {sheet.width} {sheet.height}">
     <Countries survey={atlas.survey(year)}/>
     <OldCourses atlas={atlas} year={year}/>
-    for lake in atlas.lakes if lake.formed <= year { <Oxbow lake={lake} year={year}/> }
+    for index, lake in atlas.lakes if lake.formed <= year {
+      <Oxbow lake={lake} index={index} year={year}/>
+    }
     <Roads across={atlas.roads}/>
     <River survey={atlas.survey(year)}/>
     <Border survey={atlas.survey(year)}/>
     <Ferries atlas={atlas} year={year}/>
-    for bridge in atlas.bridges if bridge.built <= year {
-      <BridgeMark bridge={bridge} year={year}/>
+    for index, bridge in atlas.bridges if bridge.built <= year {
+      <BridgeMark bridge={bridge} index={index} year={year}/>
     }
-    for index, lake in atlas.lakes if lake.has_water(year) { <LakeName lake={lake} index={index}/> }
     for index, place in atlas.places {
       <PlaceMark place={place} index={index} survey={atlas.survey(year)}/>
     }

@@ -2,32 +2,27 @@
 import ../rules/places { Place }
 import ../rules/sites { Kind }
 import ../rules/survey { Survey }
-import ../state/selection
 import ./paths
+import ./tappable { Tappable }
 
 // A place takes its color from the year's survey, and not from its own story.
 pub view PlaceMark(place: Place, index: Size, survey: Survey) {
   live standing = survey.standing_at(place.at)
 
-  <g
+  <Tappable
+    subject={:place(index)}
+    name={place.name}
     class="place {place.kind.name} {@standing.country.name}"
     class.stranded={@standing.is_stranded()}
     class.flooded={survey.is_in_river(place.at)}
     transform={paths.moved_to(place.at)}
-    role="button"
-    aria-label={place.name}
-    on.click={selection.open(:place(index))}
   >
-    <circle
-      class="target"
-      class.chosen={selection.subject == :place(index)}
-      r={0.6 * place.kind.room}
-    />
+    <circle class="target" r={0.6 * place.kind.room}/>
     <PlaceSign kind={place.kind}/>
     <text y={if place.kind == :farm { 17 } else { 29 }}>
       {place.name}
     </text>
-  </g>
+  </Tappable>
 }
 
 pub view PlaceSign(kind: Kind) {

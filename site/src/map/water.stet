@@ -6,6 +6,7 @@ import ../rules/meander { river_width }
 import ../rules/sheet { Year }
 import ../rules/survey { Survey }
 import ./paths
+import ./tappable { Tappable }
 
 const years_between_ridges = 10
 
@@ -28,14 +29,17 @@ pub view OldCourses(atlas: Atlas, year: Year) {
 
 view OldCourse(atlas: Atlas, year: Year) { <path d={paths.line(atlas.survey(year).river())}/> }
 
-pub view Oxbow(lake: Lake, year: Year) {
+pub view Oxbow(lake: Lake, index: Size, year: Year) {
   live shores = lake.pools(year).map(pool => shore(pool))
   live bed = paths.curve(lake.bed)
 
-  <g class="lake">
+  <Tappable subject={:lake(index)} name={lake.name} class="lake">
     <path class="bed" d={@bed} stroke-width={river_width}/>
-    if not @shores.is_empty() { <path class="pool" d={paths.rings(@shores)}/> }
-  </g>
+    if not @shores.is_empty() {
+      <path class="pool" d={paths.rings(@shores)}/>
+      <LakeName lake={lake} index={index}/>
+    }
+  </Tappable>
 }
 
 // The outline of a pool, which narrows to a blunt point at each end.
@@ -49,7 +53,7 @@ fn shore(pool: [(Point, F64)]) -> List<Point> {
   geometry.offset(middle, i => reaches[i]) + geometry.offset(middle, i => -reaches[i]).reversed()
 }
 
-pub view LakeName(lake: Lake, index: Int) {
+view LakeName(lake: Lake, index: Int) {
   <path id="lake-name-{index}" fill="none" d={paths.curve(lake.name_line())}/>
   <text class="lake-name">
     <textPath href="#lake-name-{index}" startOffset="50%">{lake.name}</textPath>

@@ -40,9 +40,17 @@ pub fn Atlas.stranded(self, year: Year) -> List<Size> {
     result.has(index) == @survey(year).standing_at(place.at).is_stranded()
   }
 
+  indexes_where(@places, place => place.story.standing_in(year).is_stranded())
+}
+
+pub fn Atlas.places_inside(self, lake: Lake) -> List<Size> {
+  indexes_where(@places, place => lake.encloses(place.at))
+}
+
+fn indexes_where<T>(items: [T], is_wanted: fn(T) -> Bool) -> List<Size> {
   var found = List<Size>()
-  for index, place in @places {
-    if place.story.standing_in(year).is_stranded() { found.push(index) }
+  for index, item in items {
+    if is_wanted(item) { found.push(index) }
   }
 
   found

@@ -30,6 +30,10 @@ pub fn Bridge.underneath(self, year: Year) -> Underneath? {
   @spells.last_where(spell => spell.from <= year)?.underneath
 }
 
+pub fn Bridge.years_of_use(self) -> Int {
+  @spells.filter(spell => spell.underneath == :river).sum(spell => spell.until - spell.from + 1)
+}
+
 // Lays a road across each part of the valley, on the line that has had the most bridges.
 pub fn lay_roads(surveys: [Survey], edit rng: random.Rng) -> List<Road> {
   List.filled_by(road_count, part => {

@@ -25,6 +25,7 @@ test "a cutoff leaves a bridge over a lake, until that silts up" {
   expect built.map(bridge => (bridge.built, bridge.at.y)) == [(1700, 300.0), (1800, 100.0)]
   expect built[0].spells.map(spell => spell.underneath) == [:river, :lake, :grass]
   expect built[0].spells[0].until == 1799 and built[0].spells[1].from == 1800
+  expect built.map(bridge => bridge.years_of_use()) == [100, 201]
 }
 
 test "a river that runs alongside a bridge isn't under it" {

@@ -66,6 +66,15 @@ pub fn Lake.pools(self, year: Year) -> List<List<(Point, F64)>> {
 
 pub fn Lake.has_water(self, year: Year) -> Bool { not @pools(year).is_empty() }
 
+pub fn Lake.last_year_of_water(self) -> Year {
+  var year = @formed
+  while year < last_year and @has_water(year + 1) { year += 1 }
+
+  year
+}
+
+pub fn Lake.kilometers(self) -> F64 { geometry.length(@bed) * sheet.meters_per_unit / 1000.0 }
+
 pub fn Lake.covers(self, point: Point, year: Year) -> Bool {
   @pools(year).any(pool => meander.covers(pool.map(((node, _)) => node), point))
 }

@@ -13,6 +13,7 @@ test "a lake fills its bed when it's cut off, and silts up from both ends" {
   expect lake.extents(1800) == [(0.0, 200.0)]
   expect lake.extents(1835) == [(50.0, 150.0)]
   expect not lake.has_water(1872)
+  expect lake.last_year_of_water() == 1860 and lake.kilometers() == 1.0
 }
 
 test "a river that comes back divides the lake" {

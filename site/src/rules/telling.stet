@@ -57,7 +57,8 @@ fn opening(place: Place) -> List<Text> {
 fn turn(place: Place, index: Int, surveys: [Survey], lakes: [Lake]) -> List<Text> {
   (before, chapter) = (place.story.chapters[index - 1], place.story.chapters[index])
   (was, now) = (before.standing, chapter.standing)
-  cutoff = lakes.first_where(lake => lake.formed == chapter.from and lake.encloses(place.at))
+  cutoff: read Lake? =
+    lakes.first_where(lake => lake.formed == chapter.from and lake.encloses(place.at))
   creeps = "The river creeps across the {place.kind.name}"
   var sentences = List<Text>()
   if now.country != was.country {

@@ -31,3 +31,15 @@ button.period[aria-current] { background: var(--bright-paper); box-shadow: 0 1px
 .names { display: flex; flex-wrap: wrap; gap: 0.3rem 0.85rem; margin: 0; padding: 0; list-style: none }
 .names li { margin: 0 }
 .names button { color: var(--country-ink, var(--ink)); font-weight: inherit; text-decoration: underline dotted; text-underline-offset: 0.2em }
+.lakes .names button { color: var(--water-ink); font-style: italic }
+
+.front-page { outline: none }
+.lead { font-size: 1.0625rem }
+.lead b { color: var(--country-ink) }
+.hint { color: var(--faint-ink); font-style: italic }
+.panel .lead + .hint { margin-top: 0.5rem }
+.actions { display: flex; gap: 0.5rem; margin: 0.9rem 0 0.7rem }
+.actions button { flex: 1 }
+.count { float: right; color: var(--ink); font-size: 1rem; line-height: 1; letter-spacing: 0 }
+.panel [role=tabpanel] { margin: 0; padding: 0 }
+.chronicle > .to-come { border-left-color: var(--rule) }

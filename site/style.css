@@ -57,3 +57,10 @@
 .plate .zoomable-picture { flex: none }
 
 .surveying { display: grid; place-content: center; height: 100%; margin: 0; font-style: italic }
+
+.overview { position: absolute; bottom: 0.5rem; left: 0.5rem; width: min(14rem, 38%); border: 1px solid var(--ink); box-shadow: 0 0 0 3px var(--paper) }
+.overview:has(:focus-visible) { outline: 2px solid var(--border-ink); outline-offset: 3px }
+.overview svg { display: block; width: 100% }
+.overview .land { fill: color-mix(in srgb, var(--wash) 45%, var(--paper)) }
+.overview .window { fill: #fff4; stroke: var(--ink); stroke-width: 2; vector-effect: non-scaling-stroke }
+.overview input { position: absolute; inset: 0; width: 100%; height: 100%; margin: 0; opacity: 0; cursor: ew-resize }

@@ -1,4 +1,6 @@
 import ./map/map { ValleyMap }
+import ./overview { Overview }
+import ./panel/front_page { FrontPage }
 import ./panel/landmark_stories { BridgeStory, LakeStory }
 import ./panel/place_story { PlaceStory }
 import ./rules/atlas { Atlas }
@@ -27,6 +29,7 @@ view Page() {
     <div class="plate">
       if @atlas is some(atlas) {
         <camera.Frame><ValleyMap atlas={atlas.value} year={calendar.year}/></camera.Frame>
+        <Overview/>
       } else {
         <p class="surveying" role="status">"Letting the river run for three hundred years…"</p>
       }
@@ -45,6 +48,6 @@ view Panel(atlas: Atlas) {
     some(:place(index)) => <PlaceStory key={index} atlas={atlas} place={atlas.places[index]}/>
     some(:lake(index)) => <LakeStory key={index} atlas={atlas} lake={atlas.lakes[index]}/>
     some(:bridge(index)) => <BridgeStory key={index} bridge={atlas.bridges[index]}/>
-    none => <p>"Tap a farm to read its story."</p>
+    none => <FrontPage atlas={atlas}/>
   }
 }

@@ -45,3 +45,10 @@ pub fn is_filled(rings: [List<Spot>], at: Spot) -> Bool {
 pub fn passes_through(lines: [List<Spot>], x: F64, y: F64) -> Bool {
   lines.any(line => line.any(corner => (corner.0 - x).hypot(corner.1 - y) < 0.01))
 }
+
+// The selector for something on the map.
+pub fn mark(name: Str) -> Text { ".map [aria-label=\"{name}\"]" }
+
+pub fn is_in_view(tab: BrowserTab, name: Str) -> Bool {
+  tab.bounding_box(css(mark(name))).overlaps(tab.bounding_box(css(".plate")))
+}

@@ -1,10 +1,8 @@
 import test_tabs { BrowserTab, css }
-import ./reading { Spot, drawn_lines, is_filled, open_atlas, spot }
+import ./reading { Spot, drawn_lines, is_filled, mark, open_atlas, spot }
 import ./rules/atlas { Atlas }
 
 with test_tabs
-
-fn mark(name: Str) -> Text { ".map [aria-label=\"{name}\"]" }
 
 fn drawn_at(tab: BrowserTab, name: Str) -> Spot {
   transform = tab.attribute(css(mark(name)), "transform") else panic("it's on the map")

@@ -1,4 +1,5 @@
-import ../state/selection { Subject }
+import ../rules/atlas { Subject }
+import ../state/selection
 
 // Something on the map that has a story. It isn't a stop for the Tab key, since there are far too
 // many. The panel's lists lead to the same stories.

@@ -3,8 +3,7 @@ import ../rules/atlas { Atlas }
 import ../rules/bridges { Bridge, Underneath }
 import ../rules/lakes { Lake }
 import ../rules/sheet { first_year, last_year }
-import ../state/selection
-import ./story_parts { Period, StoryCard }
+import ./story_parts { NameLink, Period, StoryCard }
 
 pub view LakeStory(atlas: Atlas, lake: Lake) {
   live last_water = lake.last_year_of_water()
@@ -44,13 +43,7 @@ pub view LakeStory(atlas: Atlas, lake: Lake) {
     <h3 class="eyebrow">"Put on the other bank overnight"</h3>
     if @inside.is_empty() { <p>"Nobody lived inside this loop."</p> }
     <ul class="names">
-      for index in @inside {
-        <li>
-          <button class="link" on.click={selection.open(:place(index))}>
-            {atlas.places[index].name}
-          </button>
-        </li>
-      }
+      for index in @inside { <NameLink atlas={atlas} subject={:place(index)}/> }
     </ul>
   </StoryCard>
 }

@@ -1,5 +1,6 @@
 // The parts that every story has.
 import icons { Icon }
+import ../rules/atlas { Atlas, Subject }
 import ../rules/sheet { Year }
 import ../rules/telling
 import ../state/calendar
@@ -31,4 +32,10 @@ pub view Period(from: Year, until: Year, title: Str, text: Str) {
     <strong>{title}</strong>
     <span>{text}</span>
   </button>
+}
+
+pub view NameLink(atlas: Atlas, subject: Subject) {
+  <li>
+    <button class="link" on.click={selection.visit(atlas, subject)}>{atlas.name(subject)}</button>
+  </li>
 }

@@ -8,6 +8,7 @@ import ./roads { Road }
 import ./sheet { Year }
 import ./sites { choose_sites }
 import ./survey { Survey }
+import ./geometry { Point }
 
 pub type Atlas {
   pub readonly number: u32,
@@ -21,6 +22,9 @@ pub type Atlas {
   // Each place's history matches the map, year for year.
   claim every place in @places { matches_map(place, @surveys) }
 
+// Something that has a story. Each case holds an index into one of the atlas's lists.
+pub type Subject = place(Size) | lake(Size) | bridge(Size)
+
 pub fn Atlas.new(number: u32) -> Atlas {
   surveys = centuries.surveys(number)
   var rng = random.stream(number, 1)
@@ -33,6 +37,22 @@ pub fn Atlas.new(number: u32) -> Atlas {
 
 pub fn Atlas.survey(self, year: Year) -> read Survey { @surveys[year - sheet.first_year] }
 
+pub fn Atlas.name(self, subject: Subject) -> Str {
+  match subject {
+    :place(index) => @places[index].name
+    :lake(index) => @lakes[index].name
+    :bridge(index) => @bridges[index].name
+  }
+}
+
+pub fn Atlas.location(self, subject: Subject) -> Point {
+  match subject {
+    :place(index) => @places[index].at
+    :lake(index) => @lakes[index].center()
+    :bridge(index) => @bridges[index].at
+  }
+}
+
 // The indexes of the places that are on the wrong bank.
 pub fn Atlas.stranded(self, year: Year) -> List<Size> {
   // This reads the places' stories, and finds just those that the year's map shows.
@@ -41,6 +61,23 @@ pub fn Atlas.stranded(self, year: Year) -> List<Size> {
   }
 
   indexes_where(@places, place => place.story.standing_in(year).is_stranded())
+}
+
+pub fn Atlas.open_lakes(self, year: Year) -> List<Size> {
+  indexes_where(@lakes, lake => lake.has_water(year))
+}
+
+pub fn Atlas.dry_bridges(self, year: Year) -> List<Size> {
+  indexes_where(@bridges, bridge => bridge.underneath(year) == :grass)
+}
+
+// The indexes of all the places. Those that are ever stranded come first, by the length of their
+// stories.
+pub fn Atlas.oddest_first(self) -> List<Size> {
+  indexes_where(@places, _ => true).sorted_by(i => {
+    story = @places[i].story
+    (story.years_stranded() == 0, -story.changes_of_country(), -story.chapters.size)
+  })
 }
 
 pub fn Atlas.places_inside(self, lake: Lake) -> List<Size> {

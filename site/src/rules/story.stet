@@ -79,3 +79,9 @@ pub fn Story.years_in(self, country: Country) -> Int {
 pub fn Story.years_stranded(self) -> Int {
   @chapters.filter(chapter => chapter.standing.is_stranded()).sum(chapter => chapter.length())
 }
+
+// The best year in which to see the place: when it's first stranded, or else its last change.
+pub fn Story.turning_point(self) -> Year {
+  stranding = @chapters.first_where(chapter => chapter.standing.is_stranded())
+  (stranding else @chapters[@chapters.size - 1]).from
+}

@@ -1,9 +1,26 @@
 // Whose story is open.
-
-// Each case holds an index into one of the atlas's lists.
-pub type Subject = place(Size) | lake(Size) | bridge(Size)
+import ../rules/atlas { Atlas, Subject }
+import ./calendar
+import ./camera
 
 pub var subject: Subject? = none
 
+var curiosities_shown = 0
+
 pub fn open(chosen: Subject) { @subject = chosen }
 pub fn close() { @subject = none }
+
+// Opens a story from somewhere other than the map, and brings its subject into view.
+pub fn visit(atlas: Atlas, chosen: Subject) {
+  open(chosen)
+  camera.fly_to(atlas.location(chosen))
+}
+
+// Visits the next of the places with the oddest stories.
+pub fn visit_next_curiosity(atlas: Atlas) {
+  oddest = atlas.oddest_first()
+  index = oddest[@curiosities_shown % oddest.size]
+  @curiosities_shown += 1
+  calendar.turn_to(atlas.places[index].story.turning_point())
+  visit(atlas, :place(index))
+}

@@ -1,0 +1,99 @@
+import test_tabs { BrowserTab, css, wait }
+import ./reading { is_in_view, mark, open_atlas }
+
+with test_tabs
+
+fn drag(tab: BrowserTab, target: Str, dx: F64, dy: F64) {
+  (start, plate) = (tab.bounding_box(target), tab.bounding_box(css(".plate")))
+  (x, y) = (start.x + start.width / 2.0 - plate.x, start.y + start.height / 2.0 - plate.y)
+  tab.point_at(css(".plate"), x, y)
+  tab.pointer_down()
+  tab.point_at(css(".plate"), x + dx, y + dy)
+  tab.pointer_up()
+}
+
+test "the year's lists name just what's on the map" {
+  set_time_limit(5m)
+  tab = open_atlas()
+  for year in ["1700", "1850", "2000"] {
+    tab.type("Year", year)
+    for (list, drawn) in [
+      ("section.aldermark", ".map .stranded.aldermark text"),
+      ("section.serrava", ".map .stranded.serrava text"),
+      ("section.lakes", ".map .lake-name"),
+    ] {
+      expect tab.texts(css("{list} li")) == tab.texts(css(drawn))
+      expect tab.texts(css("{list} .count")) == ["{tab.count(css(drawn))}"]
+      expect (tab.count(css(drawn)) == 0) == (year == "1700")
+    }
+
+    dry = tab.texts(css(".dry-bridges li"))
+    expect dry.size == tab.count(css(".map .bridge .note"))
+    expect dry.all(name => tab.count(css("{mark(name)} .note")) == 1)
+  }
+}
+
+test "each story that's found is new, stranded and in view" {
+  set_time_limit(5m)
+  tab = open_atlas()
+  tab.set_frame_rate(4)
+  var found = Set<Text>()
+  for _ in 0..3 {
+    tab.click("Find a story")
+    wait(2s)
+    name = tab.texts(css(".story h2"))[0]
+    expect is_in_view(tab, name) and tab.count(css("{mark(name)}.stranded")) == 1
+    found.add(name)
+    tab.click("Close the story")
+  }
+
+  expect found.size == 3
+}
+
+test "a cutoff in the list opens the map at its year and its place" {
+  set_time_limit(3m)
+  tab = open_atlas()
+  tab.set_reduced_motion(true)
+  tab.click("Cutoffs")
+  entry = tab.texts(css(".chronicle strong"))[2]
+  tab.click(css(".chronicle > :nth-child(3) button"))
+  name = tab.texts(css(".story h2"))[0]
+  expect entry == "{tab.value("Year")} {name}" and is_in_view(tab, name)
+  tab.click("A year earlier")
+  expect tab.count(css(mark(name))) == 0
+}
+
+test "a drag that starts on a farm pans the map, and one in midflight ends the flight" {
+  set_time_limit(3m)
+  tab = open_atlas()
+  tab.set_frame_rate(10)
+  tab.click("Find a story")
+  wait(2s)
+  farm = css("{mark(tab.texts(css(".story h2"))[0])} .houses")
+  tab.click("Close the story")
+  before = tab.bounding_box(farm)
+  drag(tab, farm, 0.0, 40.0)
+  expect tab.bounding_box(farm).y.is_near(before.y + 40.0, 1.0) and tab.count(css(".story")) == 0
+
+  tab.click("Find a story")
+  wait(300ms)
+  drag(tab, css(".plate"), 30.0, 30.0)
+  left_at = tab.bounding_box(farm)
+  wait(2s)
+  expect tab.bounding_box(farm) == left_at
+}
+
+test "the overview's window is the part of the valley that's in view, up to its very end" {
+  set_time_limit(3m)
+  tab = open_atlas()
+  for distance in ["0.3", "1", "0"] {
+    tab.type("Distance along the valley", distance)
+    (map, plate) =
+      (tab.bounding_box(css(".zoomable-picture")), tab.bounding_box(css(".zoomable-frame")))
+    x = tab.attribute(css(".window"), "x")?.to_float() else panic("the window has a place")
+    width = tab.attribute(css(".window"), "width")?.to_float() else panic("and a width")
+    expect x.is_near((plate.x - map.x) / map.width * 4200.0, 2.0)
+    expect width.is_near(plate.width / map.width * 4200.0, 2.0)
+    if distance == "0.3" { expect (x + width / 2.0).is_near(1260.0, 2.0) }
+  }
+}

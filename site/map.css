@@ -1,8 +1,8 @@
 /* The map's inks and colors, which its key and the overview share. */
 
 :root {
-  --water: #8fbccb;
-  --deep-water: #a9cfd9;
+  --water: #6fa8c4;
+  --deep-water: #93c3d8;
   --water-ink: #2f5f75;
   --border-ink: #8c1f2f;
 }
@@ -10,11 +10,21 @@
 .aldermark { --wash: #dd6b78; --country-ink: #962f40 }
 .serrava { --wash: #c2b02c; --country-ink: #5f5a0c }
 
-.map { display: block; width: 100%; background: var(--paper); stroke-linejoin: round; user-select: none }
+.scenery, .map { display: block; width: 100%; stroke-linejoin: round; user-select: none }
+.scenery { position: absolute; background: var(--paper) }
+
+/* This gives the map a layer of its own. Naming transform would too, but would blur it when zoomed. */
+.map { position: relative; will-change: opacity }
+
+.fields { fill: #efe0b6; stroke: #c2ab80; stroke-width: 0.7 }
+.woods { fill: #b9cca0; stroke: #6f805c; stroke-width: 0.7 }
+.hills { fill: var(--paper); stroke: #85735a; stroke-width: 1.1 }
+.strokes { fill: none; stroke-width: 0.6 }
 
 /* As in a hand-colored atlas, each country has a pale wash, and a stronger band along its border. */
 .wash { fill: var(--wash); fill-opacity: 0.2; stroke: var(--wash); stroke-opacity: 0.32; stroke-width: 42 }
-.hatch { stroke: var(--ink); stroke-opacity: 0.3; stroke-width: 0.8 }
+.land { fill: color-mix(in srgb, var(--wash) 40%, var(--paper)) }
+.hatch { stroke: var(--ink); stroke-opacity: 0.34; stroke-width: 1 }
 
 .river { fill: none }
 .river.banks { stroke: var(--water-ink) }
@@ -23,7 +33,7 @@
 
 .old-courses { fill: none; stroke: #6b5a3c; stroke-opacity: 0.2; stroke-width: 0.7 }
 .bed { fill: none; stroke: #8fae8b; stroke-opacity: 0.5; stroke-linecap: round }
-.pool { fill: #9cc7c4; stroke: var(--water-ink); stroke-width: 0.7 }
+.pool { fill: #b0d6d2; stroke: var(--water-ink); stroke-width: 0.7 }
 
 .lake:hover > .bed, .lake[aria-pressed=true] > .bed { stroke: var(--bright-paper); stroke-opacity: 0.9; stroke-width: 32 }
 
@@ -48,7 +58,7 @@
 .border { fill: none; stroke: var(--border-ink); stroke-width: 1.5 }
 .border.floating { stroke-dasharray: 7 3 1.5 3 }
 .stones { fill: var(--paper); stroke: var(--border-ink); stroke-width: 1.1 }
-.map .note { fill: var(--ink); font-size: 12.5px; font-style: italic; text-anchor: start }
+.map .note { fill: var(--ink); font-size: 12px; font-style: italic }
 
 .map * { pointer-events: none }
 .map [role=button] { outline: none; cursor: pointer }
@@ -63,3 +73,4 @@
 .flooded > .houses { fill-opacity: 0.35 }
 .place text { fill: var(--ink); font-size: 14px }
 .place.village text { font-size: 18px; font-weight: 700; letter-spacing: 0.6px }
+.country-name { fill: var(--country-ink); font-size: 27px; letter-spacing: 11px; text-transform: uppercase }

@@ -20,7 +20,7 @@
 .periods { display: grid; gap: 0.3rem; margin: 1rem 0 0; padding: 0; list-style: none }
 .periods > li { margin: 0; border-left: 5px solid var(--wash, var(--water)) }
 .periods > li.stranded { border-left-style: double }
-button.period { display: grid; gap: 0.1rem; width: 100%; padding: 0.5rem 0.7rem 0.6rem; border-radius: 0; line-height: 1.35; text-align: start }
+button.period { display: grid; justify-content: stretch; gap: 0.1rem; width: 100%; padding: 0.5rem 0.7rem 0.6rem; border-radius: 0; line-height: 1.35; text-align: start }
 button.period:hover { background: #fffaf080 }
 button.period[aria-current] { background: var(--bright-paper); box-shadow: 0 1px 4px #3a2f2640 }
 .period strong { color: var(--country-ink, var(--water-ink)) }
@@ -43,3 +43,8 @@ button.period[aria-current] { background: var(--bright-paper); box-shadow: 0 1px
 .count { float: right; color: var(--ink); font-size: 1rem; line-height: 1; letter-spacing: 0 }
 .panel [role=tabpanel] { margin: 0; padding: 0 }
 .chronicle > .to-come { border-left-color: var(--rule) }
+
+.key { display: grid; gap: 0.55rem; margin: 1rem 0 0; padding: 0; list-style: none; line-height: 1.2 }
+.key li { display: flex; align-items: center; gap: 0.8rem; margin: 0 }
+.key svg { flex: none; width: 4.25rem; border: 1px solid var(--rule) }
+.key .old-courses { stroke-opacity: 0.5 }

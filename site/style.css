@@ -16,6 +16,16 @@
   --font-heading: var(--serif);
   --font-size: 1rem;
   --radius: 4px;
+
+  /* The look's surfaces, in the colors of old paper. */
+  --background: #f6eedb;
+  --popover: #fffaf0;
+  --card: #fffaf0;
+  --muted: #f6eedb;
+  --secondary: #ebdfc3;
+  --accent: #f0e6cf;
+  --foreground: #3a2f26;
+  --border: #ddd0b5;
 }
 
 .atlas {
@@ -55,12 +65,30 @@
   background: none;
 }
 .plate .zoomable-picture { flex: none }
+.plate .zoomable button { border: 1px solid var(--faint-ink); background: var(--paper) }
 
 .surveying { display: grid; place-content: center; height: 100%; margin: 0; font-style: italic }
 
 .overview { position: absolute; bottom: 0.5rem; left: 0.5rem; width: min(14rem, 38%); border: 1px solid var(--ink); box-shadow: 0 0 0 3px var(--paper) }
 .overview:has(:focus-visible) { outline: 2px solid var(--border-ink); outline-offset: 3px }
 .overview svg { display: block; width: 100% }
-.overview .land { fill: color-mix(in srgb, var(--wash) 45%, var(--paper)) }
 .overview .window { fill: #fff4; stroke: var(--ink); stroke-width: 2; vector-effect: non-scaling-stroke }
 .overview input { position: absolute; inset: 0; width: 100%; height: 100%; margin: 0; opacity: 0; cursor: ew-resize }
+
+.scale-bar {
+  position: absolute;
+  top: 0.7rem;
+  right: 0.8rem;
+  margin: 0;
+  font-size: 0.8125rem;
+  text-align: center;
+  text-shadow: 0 0 3px var(--paper), 0 0 3px var(--paper);
+  pointer-events: none;
+}
+.scale-bar::before {
+  content: "";
+  display: block;
+  height: 6px;
+  border: 1px solid var(--ink);
+  background: repeating-linear-gradient(90deg, var(--ink) 0 20%, var(--paper) 20% 40%);
+}

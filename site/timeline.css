@@ -31,6 +31,7 @@
   width: var(--thumb);
   height: var(--thumb);
   margin: 0;
+  box-shadow: none;
   border: 6px solid var(--border-ink);
   border-radius: 50%;
   background: var(--bright-paper);

@@ -1,5 +1,5 @@
 import ./map/map { ValleyMap }
-import ./overview { Overview }
+import ./overview { Overview, ScaleBar }
 import ./panel/front_page { FrontPage }
 import ./panel/landmark_stories { BridgeStory, LakeStory }
 import ./panel/place_story { PlaceStory }
@@ -30,6 +30,7 @@ view Page() {
       if @atlas is some(atlas) {
         <camera.Frame><ValleyMap atlas={atlas.value} year={calendar.year}/></camera.Frame>
         <Overview/>
+        <ScaleBar/>
       } else {
         <p class="surveying" role="status">"Letting the river run for three hundred years…"</p>
       }

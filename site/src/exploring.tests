@@ -94,6 +94,7 @@ test "the overview's window is the part of the valley that's in view, up to its 
     width = tab.attribute(css(".window"), "width")?.to_float() else panic("and a width")
     expect x.is_near((plate.x - map.x) / map.width * 4200.0, 2.0)
     expect width.is_near(plate.width / map.width * 4200.0, 2.0)
+    expect tab.bounding_box(css(".scale-bar")).width.is_near(map.width * 500.0 / 21_000.0, 1.0)
     if distance == "0.3" { expect (x + width / 2.0).is_near(1260.0, 2.0) }
   }
 }

@@ -1,7 +1,8 @@
-// The whole river in miniature, with a window that shows and sets how far along it the map is.
+// The insets in the corners of the map.
 import ./rules/sheet
 import ./state/camera
 
+// The whole river in miniature, with a window that shows and sets how far along it the map is.
 pub view Overview() {
   <div class="overview">
     <svg viewBox="0 0 {sheet.width} {sheet.height}" aria-hidden="true">
@@ -25,4 +26,12 @@ pub view Overview() {
       on.input={camera.slide_to(value)}
     />
   </div>
+}
+
+const bar_meters = 500
+
+pub view ScaleBar() {
+  live share = F64(bar_meters) / sheet.meters_per_unit / sheet.width * camera.zoom.scale
+
+  <p class="scale-bar" style.width="{100.0 * @share}%">"{bar_meters} m"</p>
 }

@@ -36,6 +36,10 @@ pub view BridgeMark(bridge: Bridge, index: Size, year: Year) {
   >
     <circle class="target" r="25"/>
     <g transform="rotate({bridge.heading.degrees()})"><BridgeSign/></g>
-    if bridge.underneath(year) == :grass { <text class="note" x="11">"dry bridge"</text> }
+    if bridge.underneath(year) == :grass {
+      <text class="note" y="16" transform="rotate({bridge.heading.degrees() - 180.0})">
+        "dry bridge"
+      </text>
+    }
   </Tappable>
 }

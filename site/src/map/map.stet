@@ -3,10 +3,12 @@ import ../rules/atlas { Atlas }
 import ../rules/sheet { Year }
 import ./countries { Border, Countries }
 import ./crossings { BridgeMark, Ferries, Roads }
+import ./scenery { CountryNames, Scenery }
 import ./settlements { PlaceMark }
 import ./water { OldCourses, Oxbow, River }
 
 pub view ValleyMap(atlas: Atlas, year: Year) {
+  <Scenery atlas={atlas}/>
   <svg class="map" viewBox="0 0 {sheet.width} {sheet.height}">
     <Countries survey={atlas.survey(year)}/>
     <OldCourses atlas={atlas} year={year}/>
@@ -14,6 +16,7 @@ pub view ValleyMap(atlas: Atlas, year: Year) {
       <Oxbow lake={lake} index={index} year={year}/>
     }
     <Roads across={atlas.roads}/>
+    <CountryNames/>
     <River survey={atlas.survey(year)}/>
     <Border survey={atlas.survey(year)}/>
     <Ferries atlas={atlas} year={year}/>

@@ -3,13 +3,16 @@ import widgets/tabs
 import ../rules/atlas { Atlas }
 import ../rules/sheet { Year, first_year }
 import ../rules/survey { Country }
+import ../rules/telling
 import ../state/calendar
 import ../state/selection
+import ./key { Key }
 import ./story_parts { NameLink }
 
 table Section | title: Str {
   this_year   | "This year"
   chronicle   | "Cutoffs"
+  legend      | "Key"
 }
 
 var section = Section.this_year
@@ -44,6 +47,7 @@ pub view FrontPage(atlas: Atlas) {
       match @section {
         :this_year => <ThisYear atlas={atlas} year={calendar.year}/>
         :chronicle => <Chronicle atlas={atlas}/>
+        :legend => <Key/>
       }
     </tabs.Panel>
   </div>
@@ -92,7 +96,9 @@ view Chronicle(atlas: Atlas) {
           }
         >
           <strong><span class="years">{lake.formed}</span> " {lake.name}"</strong>
-          if not names.is_empty() { <span>"The river jumps past {names.join(", ")}."</span> }
+          if not names.is_empty() {
+            <span>"The river jumps past {telling.list_text(names)}."</span>
+          }
         </button>
       </li>
     }

@@ -2,13 +2,13 @@
 import random
 import ./bridges { Bridge, build_bridges, lay_roads }
 import ./centuries
+import ./geometry { Point }
 import ./lakes { Lake, find_lakes }
 import ./places { Place, matches_map, settle }
 import ./roads { Road }
 import ./sheet { Year }
 import ./sites { choose_sites }
 import ./survey { Survey }
-import ./geometry { Point }
 
 pub type Atlas {
   pub readonly number: u32,

@@ -4,17 +4,17 @@ import ./survey { Country }
 
 pub const lakes: List<Text> = [
   "Horseshoe Lake", "Dead Arm", "Sickle Mere", "Old Wend", "Heron Water", "Lago Morto", "Eel Pool",
-  "Widow's Elbow", "Halfmoon Lake", "Bittern Mere", "La Falce", "Crook Water", "Lily Lake",
-  "Monk's Pool", "Still Reach", "Lago Storto", "Otter Mere", "Yoke Lake", "Black Water", "La Luna",
-  "Pike Pool", "Swan's Neck", "Lost Reach", "Lago Verde", "Teal Water", "Bishop's Hook",
+  "Widow’s Elbow", "Halfmoon Lake", "Bittern Mere", "La Falce", "Crook Water", "Lily Lake",
+  "Monk’s Pool", "Still Reach", "Lago Storto", "Otter Mere", "Yoke Lake", "Black Water", "La Luna",
+  "Pike Pool", "Swan’s Neck", "Lost Reach", "Lago Verde", "Teal Water", "Bishop’s Hook",
   "Sedge Mere", "Lago Muto", "Kettle Lake", "Idle Water", "Carp Pool", "La Serpe",
 ]
 
 pub const bridges: List<Text> = [
-  "Treaty Bridge", "Toll Bridge", "Ponte Grigio", "Drovers' Bridge", "Queen's Bridge",
-  "Ponte Lungo", "Salt Bridge", "Pilgrims' Bridge", "Ponte Rosso", "Friendship Bridge",
-  "Tanners' Bridge", "Ponte Alto", "Five Arches", "Customs Bridge", "Ponte Bianco",
-  "Bishop's Bridge", "Penny Bridge", "Ponte Stretto", "Wool Bridge", "Masons' Bridge",
+  "Treaty Bridge", "Toll Bridge", "Ponte Grigio", "Drovers’ Bridge", "Queen’s Bridge",
+  "Ponte Lungo", "Salt Bridge", "Pilgrims’ Bridge", "Ponte Rosso", "Friendship Bridge",
+  "Tanners’ Bridge", "Ponte Alto", "Five Arches", "Customs Bridge", "Ponte Bianco",
+  "Bishop’s Bridge", "Penny Bridge", "Ponte Stretto", "Wool Bridge", "Masons’ Bridge",
   "Ponte Gobbo", "Lantern Bridge",
 ]
 

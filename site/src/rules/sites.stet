@@ -48,7 +48,7 @@ pub fn choose_sites(
 fn free_plots(first: Survey, lakes: [Lake], across: [Road], edit rng: random.Rng) -> List<Point> {
   taken = lakes.map(lake => lake.bed) + lakes.map(lake => lake.name_line())
   scattered = List.filled_by(1200, _ => {
-    Point(rng.float() * sheet.width, sheet.middle + (2.0 * rng.float() - 1.0) * plain_reach)
+    Point(rng.float() * sheet.width, sheet.middle + (2.0 * rng.float() - 1.0) * 0.9 * plain_reach)
   })
 
   scattered.filter(at => {

@@ -12,6 +12,13 @@ pub fn years_text(from: Year, until: Year) -> Text {
   if from == until { "{from}" } else { "{from}–{until}" }
 }
 
+pub fn list_text(names: [Text]) -> Text {
+  last = names.size - 1
+  if last < 1 { names.join("") } else { "{names[..last].join(", ")} and {names[last]}" }
+}
+
+expect list_text(["Ash"]) == "Ash" and list_text(["Ash", "Elm", "Oak"]) == "Ash, Elm and Oak"
+
 pub fn standing_text(standing: Standing) -> Text {
   how = if standing.is_stranded() { "stranded on" } else { "on" }
   "{standing.country.title}, {how} the {standing.bank.name} bank"

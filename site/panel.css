@@ -48,3 +48,8 @@ button.period[aria-current] { background: var(--bright-paper); box-shadow: 0 1px
 .key li { display: flex; align-items: center; gap: 0.8rem; margin: 0 }
 .key svg { flex: none; width: 4.25rem; border: 1px solid var(--rule) }
 .key .old-courses { stroke-opacity: 0.5 }
+
+dialog.gazetteer { width: min(48rem, 100vw - 1.5rem); max-width: none; text-align: start }
+.gazetteer > header { display: flex; flex-wrap: nowrap; align-items: center; gap: 0.75rem; margin-bottom: 0.5rem }
+.gazetteer h2 { flex: 1; margin: 0; font-size: 1.7rem; font-weight: 400 }
+.gazetteer .entries { height: 62dvh; overflow: auto }

@@ -40,9 +40,11 @@
   color: var(--ink);
 }
 
-.masthead { margin: 0 1.5rem; padding: 1.4rem 0 0.9rem; border-bottom: 3px double var(--rule); text-align: center }
+.masthead { margin: 0 1.5rem; padding: 1.1rem 0 0.6rem; border-bottom: 3px double var(--rule); text-align: center }
 .masthead h1 { margin: 0; font-size: clamp(1.4rem, 2.1vw, 1.9rem); font-weight: 400; line-height: 1.15 }
-.masthead p { margin: 0.2rem 0 0; color: var(--faint-ink); font-style: italic }
+.links { display: flex; justify-content: center; align-items: center; gap: 1.25rem; min-height: 1.5rem; margin-top: 0.3rem }
+.links > :is(a, button) { color: var(--border-ink); font-size: 0.8125rem; font-weight: 400; letter-spacing: 0.1em; text-decoration: underline; text-transform: uppercase; text-underline-offset: 0.25em }
+.masthead > p { margin: 0.2rem 0 0; color: var(--faint-ink); font-style: italic }
 
 .plate {
   grid-area: plate;

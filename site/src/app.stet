@@ -1,6 +1,7 @@
 import ./map/map { ValleyMap }
 import ./overview { Overview, ScaleBar }
 import ./panel/front_page { FrontPage }
+import ./panel/gazetteer { IndexButton }
 import ./panel/landmark_stories { BridgeStory, LakeStory }
 import ./panel/place_story { PlaceStory }
 import ./rules/atlas { Atlas }
@@ -25,6 +26,9 @@ view Page() {
     <header class="masthead">
       <h1>"The Wandering Border"</h1>
       <p>"An atlas of the river Wend, 1700–2000"</p>
+      <div class="links">
+        if @atlas is some(atlas) { <IndexButton atlas={atlas.value}/> }
+      </div>
     </header>
     <div class="plate">
       if @atlas is some(atlas) {

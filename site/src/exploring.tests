@@ -1,4 +1,4 @@
-import test_tabs { BrowserTab, css, wait }
+import test_tabs { BrowserTab, css, role, wait }
 import ./reading { is_in_view, mark, open_atlas }
 
 with test_tabs
@@ -97,4 +97,30 @@ test "the overview's window is the part of the valley that's in view, up to its 
     expect tab.bounding_box(css(".scale-bar")).width.is_near(map.width * 500.0 / 21_000.0, 1.0)
     if distance == "0.3" { expect (x + width / 2.0).is_near(1260.0, 2.0) }
   }
+}
+
+test "the index agrees with a place's story and its sign, and leads to them" {
+  set_time_limit(3m)
+  tab = open_atlas()
+  tab.set_reduced_motion(true)
+  name = tab.texts(css("section.serrava li"))[0]
+  tab.click(role(:button, "Index"))
+  tab.type("Find a place", "no such farm")
+  wait(1s)
+  expect tab.count(css("td button.link")) == 0
+
+  tab.type("Find a place", name)
+  wait(1s)
+  [found, kind, country, changes, stranded] =
+    tab.texts(css("tbody td")) else panic("one row is found")
+  expect (found, country) == (name, "Serrava")
+
+  tab.click(css("td button.link"))
+  expect tab.count(css("dialog")) == 0 and is_in_view(tab, name)
+  expect tab.is_focused(css(".story h2"))
+  expect tab.has_text(css(".summary"), "this {kind} ")
+  expect tab.has_text(css(".summary"), "stranded for {stranded} years")
+  is_southern = tab.texts(css(".period strong")).map(title => title.starts_with("Serrava"))
+  turns = List.filled_by(is_southern.size - 1, i => is_southern[i] != is_southern[i + 1])
+  expect changes == "{turns.count(is_turn => is_turn)}"
 }

@@ -78,10 +78,16 @@ pub fn passes(point: Point, from: Point, to: Point) -> Int {
   if y <= point.y { 0 } else if from.x < to.x { 1 } else { -1 }
 }
 
-// The sum of `passes` along a line.
+// The sum of `passes` along a line. This runs for every place in every year, so it skips quickly
+// over the corners that stay on one side of the point.
 pub fn passes_along(point: Point, line: [Point]) -> Int {
-  var total = 0
-  for i in 1..line.size { total += passes(point, line[i - 1], line[i]) }
+  x = point.x
+  var total = 0, is_west = false
+  for i, corner in line {
+    if (corner.x <= x) == is_west { continue }
+    is_west = not is_west
+    if i > 0 { total += passes(point, line[i - 1], corner) }
+  }
 
   total
 }

@@ -27,3 +27,11 @@ test "nearness to a line counts its middle and its ends" {
 expect Point(3.0, 0.0).rightward() == Point(0.0, 1.0)
 expect area(diamond) == 50.0 and area(diamond.reversed()) == -50.0
 expect length([Point(0.0, 0.0), Point(3.0, 4.0), Point(3.0, 6.0)]) == 7.0
+
+test "skipping corners changes no sum" (corners: List<(u8, u8)>, x: u8, y: u8) {
+  (line, point) = (corners.map(((a, b)) => Point(F64(a), F64(b))), Point(F64(x), F64(y)))
+  var plain = 0
+  for i in 1..line.size { plain += passes(point, line[i - 1], line[i]) }
+
+  expect passes_along(point, line) == plain
+}

@@ -6,9 +6,11 @@ const years_per_second = 12.0
 pub var year: Year = 1900
 pub var is_playing = false
 
+pub fn pause() { @is_playing = false }
+
 // Choosing a year stops the clock, so that it doesn't run on from under the reader.
 pub fn turn_to(wanted: Int) {
-  @is_playing = false
+  pause()
   @year = wanted.clamp(first_year, last_year)
 }
 
@@ -37,5 +39,5 @@ task play {
     years_due -= years_due.floor()
   }
 
-  @is_playing = false
+  pause()
 }

@@ -5,21 +5,11 @@ import ./panel/gazetteer { IndexButton }
 import ./panel/landmark_stories { BridgeStory, LakeStory }
 import ./panel/place_story { PlaceStory }
 import ./rules/atlas { Atlas }
-import ./rules/geometry { Point }
-import ./rules/sheet
 import ./state/calendar
 import ./state/camera
 import ./state/selection
+import ./state/valley
 import ./timeline { Timeline }
-
-var atlas: Frozen<Atlas>? = none
-
-task survey_valley {
-  // The work takes a second or two, so let the page say that it has begun.
-  await sleep(50ms)
-  @atlas = Frozen.of(Atlas(1))
-  camera.jump_to(Point(sheet.width / 2.0, sheet.middle))
-}
 
 view Page() {
   <main class="atlas light">
@@ -27,11 +17,14 @@ view Page() {
       <h1>"The Wandering Border"</h1>
       <p>"An atlas of the river Wend, 1700–2000"</p>
       <div class="links">
-        if @atlas is some(atlas) { <IndexButton atlas={atlas.value}/> }
+        if valley.atlas is some(atlas) {
+          <IndexButton atlas={atlas.value}/>
+          <a href="?valley={valley.number +% 1}">"Another valley"</a>
+        }
       </div>
     </header>
     <div class="plate">
-      if @atlas is some(atlas) {
+      if valley.atlas is some(atlas) {
         <camera.Frame><ValleyMap atlas={atlas.value} year={calendar.year}/></camera.Frame>
         <Overview/>
         <ScaleBar/>
@@ -40,10 +33,10 @@ view Page() {
       }
     </div>
     <footer class="timeline">
-      if @atlas is some(atlas) { <Timeline atlas={atlas.value}/> }
+      if valley.atlas is some(atlas) { <Timeline atlas={atlas.value}/> }
     </footer>
     <aside class="panel">
-      if @atlas is some(atlas) { <Panel atlas={atlas.value}/> }
+      if valley.atlas is some(atlas) { <Panel atlas={atlas.value}/> }
     </aside>
   </main>
 }

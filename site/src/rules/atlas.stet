@@ -45,6 +45,12 @@ pub fn Atlas.name(self, subject: Subject) -> Str {
   }
 }
 
+pub fn Atlas.find(self, name: Str) -> Subject? {
+  if @places.find_where(place => place.name == name) is some(index) { return :place(index) }
+  if @lakes.find_where(lake => lake.name == name) is some(index) { return :lake(index) }
+  :bridge(try @bridges.find_where(bridge => bridge.name == name))
+}
+
 pub fn Atlas.location(self, subject: Subject) -> Point {
   match subject {
     :place(index) => @places[index].at
@@ -61,6 +67,14 @@ pub fn Atlas.stranded(self, year: Year) -> List<Size> {
   }
 
   indexes_where(@places, place => place.story.standing_in(year).is_stranded())
+}
+
+// The middle of the stretch of valley that has the most stranded places.
+pub fn Atlas.liveliest_spot(self, year: Year) -> Point {
+  xs = @stranded(year).map(i => @places[i].at.x)
+  crowd = xs.map(west => xs.filter(x => west <= x <= west + 900.0)).max_by(group => group.size)
+    else return Point(sheet.width / 2.0, sheet.middle)
+  Point(crowd.sum() / F64(crowd.size), sheet.middle)
 }
 
 pub fn Atlas.open_lakes(self, year: Year) -> List<Size> {

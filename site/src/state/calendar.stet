@@ -1,9 +1,10 @@
 // The year that the atlas is open at.
 import ../rules/sheet { Year, first_year, last_year }
 
+pub const opening_year: Year = 1900
 const years_per_second = 12.0
 
-pub var year: Year = 1900
+pub var year = opening_year
 pub var is_playing = false
 
 pub fn pause() { @is_playing = false }

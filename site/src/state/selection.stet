@@ -10,6 +10,13 @@ var curiosities_shown = 0
 pub fn open(chosen: Subject) { @subject = chosen }
 pub fn close() { @subject = none }
 
+// Forgets the valley that was open.
+pub fn reset() {
+  close()
+  camera.fly_to.stop()
+  @curiosities_shown = 0
+}
+
 // Opens a story from somewhere other than the map, and brings its subject into view.
 pub fn visit(atlas: Atlas, chosen: Subject) {
   open(chosen)

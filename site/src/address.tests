@@ -1,0 +1,47 @@
+import test_tabs { css, wait }
+import ./reading { is_in_view, open_atlas }
+
+with test_tabs
+
+test "a reload comes back to the same year and story" {
+  set_time_limit(3m)
+  tab = open_atlas("/?valley=3")
+  tab.set_reduced_motion(true)
+  tab.click("Find a story")
+  story = tab.texts(css(".story"))
+  tab.type("Year", "1777")
+  wait(1s)
+  expect tab.address().starts_with("/?valley=3&year=1777&story=") and tab.is_focused("Year")
+
+  tab.reload()
+  wait(1s)
+  expect tab.value("Year") == "1777" and tab.texts(css(".story")) == story
+  expect is_in_view(tab, tab.texts(css(".story h2"))[0])
+}
+
+test "another valley closes the story, even in midflight, and Back returns to it" {
+  set_time_limit(3m)
+  tab = open_atlas()
+  tab.set_frame_rate(4)
+  tab.click("Find a story")
+  wait(500ms)
+  (story, river) = (tab.texts(css(".story")), tab.attribute(css("#river"), "d"))
+  tab.click("Another valley")
+  wait(1s)
+  expect tab.count(css(".story")) == 0 and tab.attribute(css("#river"), "d") != river
+  arrived_at = tab.value("Distance along the valley")
+  tab.reload()
+  wait(1s)
+  expect tab.value("Distance along the valley") == arrived_at
+
+  tab.back()
+  wait(1s)
+  expect tab.texts(css(".story")) == story and tab.attribute(css("#river"), "d") == river
+}
+
+test "an address that makes no sense opens the usual valley" {
+  set_time_limit(3m)
+  tab = open_atlas("/?valley=-5&year=9999&story=Atlantis")
+  wait(1s)
+  expect tab.address() == "/?valley=1&year=2000" and tab.is_visible("Find a story")
+}

@@ -71,7 +71,7 @@
 
 .surveying { display: grid; place-content: center; height: 100%; margin: 0; font-style: italic }
 
-.overview { position: absolute; bottom: 0.5rem; left: 0.5rem; width: min(14rem, 38%); border: 1px solid var(--ink); box-shadow: 0 0 0 3px var(--paper) }
+.overview { position: absolute; bottom: 0.5rem; left: 0.5rem; width: min(14rem, 38%, 36vh); border: 1px solid var(--ink); box-shadow: 0 0 0 3px var(--paper) }
 .overview:has(:focus-visible) { outline: 2px solid var(--border-ink); outline-offset: 3px }
 .overview svg { display: block; width: 100% }
 .overview .window { fill: #fff4; stroke: var(--ink); stroke-width: 2; vector-effect: non-scaling-stroke }
@@ -84,7 +84,9 @@
   margin: 0;
   font-size: 0.8125rem;
   text-align: center;
-  text-shadow: 0 0 3px var(--paper), 0 0 3px var(--paper);
+  line-height: 1.15;
+  background: var(--paper);
+  box-shadow: 0 0 0 4px var(--paper);
   pointer-events: none;
 }
 .scale-bar::before {
@@ -93,4 +95,19 @@
   height: 6px;
   border: 1px solid var(--ink);
   background: repeating-linear-gradient(90deg, var(--ink) 0 20%, var(--paper) 20% 40%);
+}
+
+/* On a phone the text goes under the map, and both stay in view while a story is read. */
+@media (max-width: 52rem) and (orientation: portrait), (max-width: 36rem) {
+  .atlas {
+    grid-template: "masthead" auto "plate" minmax(0, 4fr) "timeline" auto "panel" minmax(0, 3fr) / minmax(0, 1fr);
+  }
+  .masthead { display: flex; justify-content: space-between; align-items: center; gap: 0.5rem; margin: 0 0.6rem; padding: 0.5rem 0 0; border: 0; text-align: start }
+  .masthead h1 { font-size: 1.2rem }
+  .masthead > p { display: none }
+  .links { gap: 0.7rem; margin: 0 }
+  .links > :is(a, button) { font-size: 0.875rem; letter-spacing: 0; text-transform: none; white-space: nowrap }
+  .plate { margin: 0.6rem 0.6rem 4px }
+  .panel { border-top: 3px double var(--rule) }
+  .panel > * { padding: 0.6rem 1rem 1rem }
 }

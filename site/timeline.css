@@ -1,6 +1,14 @@
 /* The controls for time, under the map. */
 
-.timeline { grid-area: timeline; display: flex; align-items: center; gap: 1.25rem; height: 5.75rem; padding: 0 1.5rem 0 0.25rem }
+.timeline {
+  grid-area: timeline;
+  container-type: inline-size;
+  display: flex;
+  align-items: center;
+  gap: 2%;
+  height: 5.5rem;
+  padding: 0 1rem 0 0.5rem;
+}
 
 .clock { display: flex; align-items: center }
 .clock .play { width: 2.9rem; height: 2.9rem; margin-right: 0.5rem; border-radius: 50% }
@@ -43,4 +51,12 @@
   border: 6px solid var(--border-ink);
   border-radius: 50%;
   background: var(--bright-paper);
+}
+
+@container (max-width: 34rem) {
+  .clock .play { width: 2.5rem; height: 2.5rem; margin: 0 }
+  .clock .ghost { width: 1.6rem; min-width: 0; padding: 0 }
+  .year { font-size: 1.5rem }
+  .caption { flex-direction: column; gap: 0; font-size: 0.75rem; line-height: 1.15 }
+  .ticks span:nth-of-type(even) { display: none }
 }

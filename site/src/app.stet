@@ -1,3 +1,4 @@
+import ./commands
 import ./map/map { ValleyMap }
 import ./overview { Overview, ScaleBar }
 import ./panel/front_page { FrontPage }
@@ -12,7 +13,7 @@ import ./state/valley
 import ./timeline { Timeline }
 
 view Page() {
-  <main class="atlas light">
+  <main class="atlas light" on.keydown={commands.press(event)}>
     <header class="masthead">
       <h1>"The Wandering Border"</h1>
       <p>"An atlas of the river Wend, 1700–2000"</p>

@@ -1,5 +1,5 @@
-import test_tabs { css }
-import ./reading { drawn_lines, is_filled, open_atlas, passes_through }
+import test_tabs { css, open_blank_tab, wait }
+import ./reading { drawn_lines, is_filled, mark, open_atlas, passes_through }
 
 with test_tabs
 
@@ -28,4 +28,49 @@ test "a cutoff leaves a lake, with the border running through it" {
 
   tab.type("Year", "{lake.formed + 25}")
   expect passes_through(drawn_lines(tab, ".map .border.fixed"), middle.x, middle.y)
+}
+
+test "the keys step, play and close, except in a text field" {
+  set_time_limit(3m)
+  tab = open_atlas("/?year=1999")
+  for key in [".", ".", ","] { tab.press(key) }
+
+  expect tab.value("Year") == "1999"
+  tab.click("Find a story")
+  tab.press("p")
+  expect tab.is_visible("Pause") and tab.count(css(".story")) == 1
+  tab.press("escape")
+  expect tab.count(css(".story")) == 0
+
+  tab.click("Index")
+  tab.press_in("Find a place", "p")
+  tab.click("Close the index")
+  expect tab.is_visible("Play")
+}
+
+test "on a phone, a tap opens a story beneath the map" {
+  set_time_limit(3m)
+  tab = open_blank_tab()
+  tab.add_touch_screen()
+  tab.resize(360, 740)
+  tab.set_reduced_motion(true)
+  tab.visit("/")
+  wait(1s)
+  tab.tap("Find a story")
+  name = tab.texts(css(".story h2"))[0]
+  tab.tap("Close the story")
+  tab.tap(css(mark(name)))
+  wait(1s)
+  expect tab.texts(css(".story h2")) == [name]
+
+  (plate, title) = (tab.bounding_box(css(".plate")), tab.bounding_box(css(".story h2")))
+  expect plate.height > 300.0 and plate.y + plate.height < title.y < 700.0
+  expect not tab.overflows_horizontally(css("html"))
+}
+
+test "nothing that a restless reader does breaks the page" {
+  set_time_limit(10m)
+  tab = open_atlas()
+  tab.set_frame_rate(4)
+  tab.run_random_steps(30)
 }

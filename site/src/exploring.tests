@@ -38,13 +38,12 @@ test "each story that's found is new, stranded and in view" {
   tab = open_atlas()
   tab.set_frame_rate(4)
   var found = Set<Text>()
-  for _ in 0..3 {
-    tab.click("Find a story")
+  for button in ["Find a story", "Find another story", "Find another story"] {
+    tab.click(button)
     wait(2s)
     name = tab.texts(css(".story h2"))[0]
     expect is_in_view(tab, name) and tab.count(css("{mark(name)}.stranded")) == 1
     found.add(name)
-    tab.click("Close the story")
   }
 
   expect found.size == 3

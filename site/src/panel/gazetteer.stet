@@ -54,7 +54,7 @@ view Gazetteer(atlas: Atlas, year: Year, on.pick: Size, on.close) {
   live columns = [
     column("name", "Name"),
     column("kind", "Kind", width: 90),
-    column("country", "Country in {year}"),
+    column("country", "Country in {year}", width: 170),
     column("changes", "Changes of country", width: 190, numeric: true, searchable: false),
     column("stranded", "Years stranded", numeric: true, searchable: false),
   ]

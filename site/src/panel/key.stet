@@ -1,4 +1,6 @@
 // The key to the map, drawn with the map's own signs and styles.
+import widgets/shortcuts
+import ../commands
 import ../map/crossings { BridgeSign, FerrySign }
 import ../map/settlements { PlaceSign }
 
@@ -42,6 +44,10 @@ pub view Key() {
       <g class="aldermark flooded" transform="translate(19)"><PlaceSign kind={:farm}/></g>
     </Entry>
   </ul>
+  <div class="wide-only">
+    <h3 class="eyebrow">"Keyboard"</h3>
+    <shortcuts.Sheet commands={commands.all}/>
+  </div>
 }
 
 view Entry(meaning: Str, children: view()) {

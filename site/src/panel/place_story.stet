@@ -5,6 +5,7 @@ import ../rules/sheet
 import ../rules/story { Story }
 import ../rules/telling
 import ../state/calendar
+import ../state/selection
 import ./story_parts { Period, StoryCard }
 
 pub view PlaceStory(atlas: Atlas, place: Place) {
@@ -26,6 +27,9 @@ pub view PlaceStory(atlas: Atlas, place: Place) {
         </li>
       }
     </ol>
+    <div class="actions">
+      <button on.click={selection.visit_next_curiosity(atlas)}>"Find another story"</button>
+    </div>
   </StoryCard>
 }
 

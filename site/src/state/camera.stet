@@ -7,6 +7,9 @@ import ../rules/sheet
 // At this many pixels to a unit of the sheet, the names of farms can be read.
 const reading_size = 0.86
 
+// A phone is held closer, and needs room for a whole loop.
+const phone_reading_size = 0.7
+
 const most_scale = 24.0
 
 const flight_ms = 700.0
@@ -25,7 +28,8 @@ pub view Frame(children: view()) {
 // The scale at which names can be read, and the sheet fills the frame.
 fn reading_scale() -> F64 {
   frame = page.rect(".plate") else return 1.0
-  size = max(reading_size, frame.height / sheet.height)
+  is_phone = min(frame.width, frame.height) < 450.0
+  size = max(if is_phone { phone_reading_size } else { reading_size }, frame.height / sheet.height)
   (size * sheet.width / frame.width).clamp(1.0, most_scale)
 }
 

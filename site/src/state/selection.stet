@@ -26,6 +26,7 @@ pub fn visit(atlas: Atlas, chosen: Subject) {
 // Visits the next of the places with the oddest stories.
 pub fn visit_next_curiosity(atlas: Atlas) {
   oddest = atlas.oddest_first()
+  if @subject == :place(oddest[@curiosities_shown % oddest.size]) { @curiosities_shown += 1 }
   index = oddest[@curiosities_shown % oddest.size]
   @curiosities_shown += 1
   calendar.turn_to(atlas.places[index].story.turning_point())

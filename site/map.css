@@ -65,7 +65,7 @@
 .map [role=button] * { pointer-events: visiblePainted }
 .target { fill: transparent }
 [role=button]:hover > .target { fill: #fffaf080 }
-.map [aria-pressed=true] > .target { fill: #fffaf0b0; stroke: var(--ink); stroke-width: 2.5; stroke-dasharray: 1 5; stroke-linecap: round }
+.map [aria-pressed=true] > .target { fill: #fffaf040; stroke: var(--ink); stroke-width: 2.5; stroke-dasharray: 1 5; stroke-linecap: round }
 
 .houses { fill: var(--country-ink); stroke: var(--paper); stroke-width: 1.6; paint-order: stroke }
 .halo { fill: transparent }

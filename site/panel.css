@@ -8,6 +8,7 @@
 
 .story > header { display: flex; justify-content: space-between; align-items: start; margin-bottom: 0.4rem }
 .story h2 { margin: 0; outline: none; font-size: 1.7rem; font-weight: 400; line-height: 1.15 }
+.now { color: var(--country-ink); font-weight: 700; font-size: 0.9375rem }
 .summary { font-style: italic }
 
 .ribbon { margin: 0.8rem 0 0 }

@@ -8,8 +8,8 @@ test "a reload comes back to the same year and story" {
   tab = open_atlas("/?valley=3")
   tab.set_reduced_motion(true)
   tab.click("Find a story")
-  story = tab.texts(css(".story"))
   tab.type("Year", "1777")
+  story = tab.texts(css(".story"))
   wait(1s)
   expect tab.address().starts_with("/?valley=3&year=1777&story=") and tab.is_focused("Year")
 

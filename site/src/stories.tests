@@ -40,6 +40,8 @@ test "a farm's story matches the drawn map, year for year" {
     tab.type("Year", "{year}")
     seen = read_from_map(tab, at)
     expect tab.texts(css(".period[aria-current] strong")) == [seen]
+    expect tab.texts(css(".now")) == ["{year}: {seen}"]
+    expect is_filled(drawn_lines(tab, ".wrong-bank"), at) == seen.contains("stranded")
 
     sign = tab.attribute(css(mark(name)), "class") else ""
     expect sign.contains("aldermark") == seen.contains("Aldermark")

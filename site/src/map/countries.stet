@@ -11,7 +11,7 @@ const beyond_sheet = "M-50 -50H{sheet.width + 50.0}V{sheet.height + 50.0}H-50Z"
 // them. That's why Serrava is exactly the ground that Aldermark isn't.
 pub view Countries(survey: Survey) {
   live aldermark = paths.rings(survey.border)
-  live north_bank = paths.line(survey.river()) + "V-2000H{survey.river()[0].x}Z"
+  live north_bank = paths.rings([survey.north_bank()])
 
   <defs>
     <path id="aldermark" d={@aldermark}/>

@@ -10,8 +10,10 @@ import ./story_parts { Period, StoryCard }
 
 pub view PlaceStory(atlas: Atlas, place: Place) {
   live passages = telling.passages(place, atlas.surveys, atlas.lakes)
+  live now = place.story.standing_in(calendar.year)
 
   <StoryCard kind={place.kind.name} name={place.name}>
+    <p class="now {@now.country.name}">"{calendar.year}: {telling.standing_text(@now)}"</p>
     <p class="summary">{telling.summary(place)}</p>
     <Ribbon story={place.story}/>
     <ol class="periods">

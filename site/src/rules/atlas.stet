@@ -85,12 +85,12 @@ pub fn Atlas.dry_bridges(self, year: Year) -> List<Size> {
   indexes_where(@bridges, bridge => bridge.underneath(year) == :grass)
 }
 
-// The indexes of all the places. Those that are ever stranded come first, by the length of their
+// The indexes of all the places. Those that are long stranded come first, by the length of their
 // stories.
 pub fn Atlas.oddest_first(self) -> List<Size> {
   indexes_where(@places, _ => true).sorted_by(i => {
     story = @places[i].story
-    (story.years_stranded() == 0, -story.changes_of_country(), -story.chapters.size)
+    (story.years_stranded() < 50, -story.changes_of_country(), -story.chapters.size)
   })
 }
 

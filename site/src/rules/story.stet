@@ -80,8 +80,10 @@ pub fn Story.years_stranded(self) -> Int {
   @chapters.filter(chapter => chapter.standing.is_stranded()).sum(chapter => chapter.length())
 }
 
-// The best year in which to see the place: when it's first stranded, or else its last change.
-pub fn Story.turning_point(self) -> Year {
-  stranding = @chapters.first_where(chapter => chapter.standing.is_stranded())
-  (stranding else @chapters[@chapters.size - 1]).from
+// The best year in which to see the place. That's in the middle of its longest stranding, if it has
+// one.
+pub fn Story.highlight(self) -> Year {
+  best = @chapters.max_by(chapter => (chapter.standing.is_stranded(), chapter.length()))
+    else panic("each year has a chapter")
+  (best.from + best.until) / 2
 }

@@ -15,5 +15,5 @@ test "a change in the second year or the last gets its chapter" {
   expect story.standing_in(1799) == at_home and story.standing_in(1800) == stranded
   expect story.changes_of_country() == 2
   expect story.years_in(:aldermark) == 299 and story.years_in(:serrava) == 2
-  expect story.years_stranded() == 200
+  expect story.years_stranded() == 200 and story.highlight() == 1899
 }

@@ -38,6 +38,9 @@ pub fn Survey.bank_at(self, point: Point) -> Bank {
   if geometry.passes_along(point, @river()) % 2 == 0 { :south } else { :north }
 }
 
+// The outline of the ground that's north of the river.
+pub fn Survey.north_bank(self) -> List<Point> { Frontier(@river()).border()[0] }
+
 pub fn Survey.standing_at(self, point: Point) -> Standing {
   Standing { country: country_within(@border, point), bank: @bank_at(point) }
 }

@@ -3,8 +3,9 @@ import ./lakes { Lake }
 import ./local_color
 import ./places { Place }
 import ./sheet { Year, first_year, last_year }
+import ./sites { Kind }
 import ./story { Chapter }
-import ./survey { Standing, Survey }
+import ./survey { Country, Standing, Survey }
 
 pub data Passage { chapter: Chapter, text: Text }
 
@@ -63,36 +64,36 @@ fn opening(place: Place) -> List<Text> {
 // What happened at the start of a chapter. The river can both creep and jump in one year.
 fn turn(place: Place, index: Int, surveys: [Survey], lakes: [Lake]) -> List<Text> {
   (before, chapter) = (place.story.chapters[index - 1], place.story.chapters[index])
-  (was, now) = (before.standing, chapter.standing)
-  cutoff: read Lake? =
-    lakes.first_where(lake => lake.formed == chapter.from and lake.encloses(place.at))
-  creeps = "The river creeps across the {place.kind.name}"
+  (was, now) = (before.standing.country, chapter.standing.country)
+  cutoff = lakes.find_where(lake => lake.formed == chapter.from and lake.encloses(place.at))
   var sentences = List<Text>()
-  if now.country != was.country {
-    sentences.push(
-      "{creeps}, and the border with it, so it passes from {was.country.title} to {now.country.title}."
-    )
-  } else if cutoff is none {
-    sentences.push(
-      "{creeps}, but this stretch is no longer the border, so it stays in {now.country.title}."
-    )
+  if now != was or cutoff is none { sentences.push(creep_text(place.kind, was, now)) }
+  if cutoff is some(lake) { sentences.push(jump_text(place.kind, lakes[lake].name)) }
+
+  if flood_around(place, chapter.from, surveys) is some((from, until)) {
+    is_told_already = from <= before.from
+    if not is_told_already { sentences.push(flood_text(from, until)) }
+
+    // Nobody lives there during this chapter, so there's no anecdote to tell.
+    if until >= chapter.until { return sentences }
   }
 
-  if cutoff is some(lake) {
-    sentences.push(
-      "The river cuts through the neck of its loop, and the old bed becomes {lake.name}."
-    )
-    sentences.push(
-      "A jump moves no border, so the {place.kind.name} changes banks and keeps its country."
-    )
+  sentences + [local_color.aftermath(place, index)]
+}
+
+fn creep_text(kind: Kind, was: Country, now: Country) -> Text {
+  outcome = if was == now {
+    "but this stretch is no longer the border, so it stays in {now.title}"
+  } else {
+    "and the border with it, so it passes from {was.title} to {now.title}"
   }
 
-  if flood_around(place, chapter.from, surveys) is some((from, until)) and from > before.from {
-    sentences.push(flood_text(from, until))
-  }
+  "The river creeps across the {kind.name}, {outcome}."
+}
 
-  sentences.push(local_color.aftermath(place, index))
-  sentences
+fn jump_text(kind: Kind, lake: Str) -> Text {
+  "The river cuts through the neck of its loop, and the old bed becomes {lake}. "
+    + "A jump moves no border, so the {kind.name} changes banks and keeps its country."
 }
 
 // The run of years, including this one, in which the place is in the river.

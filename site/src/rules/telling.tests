@@ -28,9 +28,10 @@ test "a farm that the river creeps across changes country" {
     == "In three centuries, this farm changes country once and is never stranded."
 }
 
-test "a farm that's still in the river at the end isn't rebuilt" {
+test "a farm that's still in the river at the end isn't rebuilt, and has no anecdote" {
   surveys = rivers.creeping()
-  expect told(farm_at(surveys, 500.0, 395.0), surveys)[1].contains("It’s under water from 1984 on.")
+  expect told(farm_at(surveys, 500.0, 395.0), surveys)[1]
+    .ends_with("It’s under water from 1984 on.")
 }
 
 test "a farm inside a loop is stranded by the cutoff, and one outside it isn't" {

@@ -29,6 +29,6 @@ pub fn visit_next_curiosity(atlas: Atlas) {
   if @subject == :place(oddest[@curiosities_shown % oddest.size]) { @curiosities_shown += 1 }
   index = oddest[@curiosities_shown % oddest.size]
   @curiosities_shown += 1
-  calendar.turn_to(atlas.places[index].story.turning_point())
+  calendar.turn_to(atlas.places[index].story.highlight())
   visit(atlas, :place(index))
 }

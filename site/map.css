@@ -22,7 +22,13 @@
 .strokes { fill: none; stroke-width: 0.6 }
 
 /* As in a hand-colored atlas, each country has a pale wash, and a stronger band along its border. */
-.wash { fill: var(--wash); fill-opacity: 0.2; stroke: var(--wash); stroke-opacity: 0.32; stroke-width: 42 }
+.wash {
+  fill: var(--wash);
+  fill-opacity: 0.2;
+  stroke: var(--wash);
+  stroke-opacity: 0.32;
+  stroke-width: 42;
+}
 .land { fill: color-mix(in srgb, var(--wash) 40%, var(--paper)) }
 .hatch { stroke: var(--ink); stroke-opacity: 0.34; stroke-width: 1 }
 
@@ -35,7 +41,11 @@
 .bed { fill: none; stroke: #8fae8b; stroke-opacity: 0.5; stroke-linecap: round }
 .pool { fill: #b0d6d2; stroke: var(--water-ink); stroke-width: 0.7 }
 
-.lake:hover > .bed, .lake[aria-pressed=true] > .bed { stroke: var(--bright-paper); stroke-opacity: 0.9; stroke-width: 32 }
+.lake:hover > .bed, .lake[aria-pressed=true] > .bed {
+  stroke: var(--bright-paper);
+  stroke-opacity: 0.9;
+  stroke-width: 32;
+}
 
 .road { fill: none; stroke: #fbf5e4; stroke-width: 2.6 }
 .road.verges { stroke: #7b6850; stroke-width: 3.8 }
@@ -65,7 +75,13 @@
 .map [role=button] * { pointer-events: visiblePainted }
 .target { fill: transparent }
 [role=button]:hover > .target { fill: #fffaf080 }
-.map [aria-pressed=true] > .target { fill: #fffaf040; stroke: var(--ink); stroke-width: 2.5; stroke-dasharray: 1 5; stroke-linecap: round }
+.map [aria-pressed=true] > .target {
+  fill: #fffaf040;
+  stroke: var(--ink);
+  stroke-width: 2.5;
+  stroke-dasharray: 1 5;
+  stroke-linecap: round;
+}
 
 .houses { fill: var(--country-ink); stroke: var(--paper); stroke-width: 1.6; paint-order: stroke }
 .halo { fill: transparent }
@@ -73,4 +89,9 @@
 .flooded > .houses { fill-opacity: 0.35 }
 .place text { fill: var(--ink); font-size: 14px }
 .place.village text { font-size: 18px; font-weight: 700; letter-spacing: 0.6px }
-.country-name { fill: var(--country-ink); font-size: 27px; letter-spacing: 11px; text-transform: uppercase }
+.country-name {
+  fill: var(--country-ink);
+  font-size: 27px;
+  letter-spacing: 11px;
+  text-transform: uppercase;
+}

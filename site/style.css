@@ -40,10 +40,35 @@
   color: var(--ink);
 }
 
-.masthead { margin: 0 1.5rem; padding: 1.1rem 0 0.6rem; border-bottom: 3px double var(--rule); text-align: center }
-.masthead h1 { margin: 0; font-size: clamp(1.4rem, 2.1vw, 1.9rem); font-weight: 400; line-height: 1.15 }
-.links { display: flex; justify-content: center; align-items: center; gap: 1.25rem; min-height: 1.5rem; margin-top: 0.3rem }
-.links > :is(a, button) { color: var(--border-ink); font-size: 0.8125rem; font-weight: 400; letter-spacing: 0.1em; text-decoration: underline; text-transform: uppercase; text-underline-offset: 0.25em }
+.masthead {
+  margin: 0 1.5rem;
+  padding: 1.1rem 0 0.6rem;
+  border-bottom: 3px double var(--rule);
+  text-align: center;
+}
+.masthead h1 {
+  margin: 0;
+  font-size: clamp(1.4rem, 2.1vw, 1.9rem);
+  font-weight: 400;
+  line-height: 1.15;
+}
+.links {
+  display: flex;
+  justify-content: center;
+  align-items: center;
+  gap: 1.25rem;
+  min-height: 1.5rem;
+  margin-top: 0.3rem;
+}
+.links > :is(a, button) {
+  color: var(--border-ink);
+  font-size: 0.8125rem;
+  font-weight: 400;
+  letter-spacing: 0.1em;
+  text-decoration: underline;
+  text-transform: uppercase;
+  text-underline-offset: 0.25em;
+}
 .masthead > p { margin: 0.2rem 0 0; color: var(--faint-ink); font-style: italic }
 
 .plate {
@@ -71,11 +96,31 @@
 
 .surveying { display: grid; place-content: center; height: 100%; margin: 0; font-style: italic }
 
-.overview { position: absolute; bottom: 0.5rem; left: 0.5rem; width: min(14rem, 38%, 36vh); border: 1px solid var(--ink); box-shadow: 0 0 0 3px var(--paper) }
+.overview {
+  position: absolute;
+  bottom: 0.5rem;
+  left: 0.5rem;
+  width: min(14rem, 38%, 36vh);
+  border: 1px solid var(--ink);
+  box-shadow: 0 0 0 3px var(--paper);
+}
 .overview:has(:focus-visible) { outline: 2px solid var(--border-ink); outline-offset: 3px }
 .overview svg { display: block; width: 100% }
-.overview .window { fill: #fff4; stroke: var(--ink); stroke-width: 2; vector-effect: non-scaling-stroke }
-.overview input { position: absolute; inset: 0; width: 100%; height: 100%; margin: 0; opacity: 0; cursor: ew-resize }
+.overview .window {
+  fill: #fff4;
+  stroke: var(--ink);
+  stroke-width: 2;
+  vector-effect: non-scaling-stroke;
+}
+.overview input {
+  position: absolute;
+  inset: 0;
+  width: 100%;
+  height: 100%;
+  margin: 0;
+  opacity: 0;
+  cursor: ew-resize;
+}
 
 .scale-bar {
   position: absolute;
@@ -102,11 +147,25 @@
   .atlas {
     grid-template: "masthead" auto "plate" minmax(0, 4fr) "timeline" auto "panel" minmax(0, 3fr) / minmax(0, 1fr);
   }
-  .masthead { display: flex; justify-content: space-between; align-items: center; gap: 0.5rem; margin: 0 0.6rem; padding: 0.5rem 0 0; border: 0; text-align: start }
+  .masthead {
+    display: flex;
+    justify-content: space-between;
+    align-items: center;
+    gap: 0.5rem;
+    margin: 0 0.6rem;
+    padding: 0.5rem 0 0;
+    border: 0;
+    text-align: start;
+  }
   .masthead h1 { font-size: 1.2rem }
   .masthead > p { display: none }
   .links { gap: 0.7rem; margin: 0 }
-  .links > :is(a, button) { font-size: 0.875rem; letter-spacing: 0; text-transform: none; white-space: nowrap }
+  .links > :is(a, button) {
+    font-size: 0.875rem;
+    letter-spacing: 0;
+    text-transform: none;
+    white-space: nowrap;
+  }
   .plate { margin: 0.6rem 0.6rem 4px }
   .panel { border-top: 3px double var(--rule) }
   .panel > * { padding: 0.6rem 1rem 1rem }

@@ -31,7 +31,8 @@ A farm is one point, so the border can't divide it. It keeps a country even whil
 
 - **Proved:** each year from 1700 to 2000 is in exactly one chapter of a place's history, and a
   chapter names one country.
-- **Only tested:** a border that has crossed itself is untangled so that no ground is claimed twice.
+- **Only tested:** a border that has crossed itself is untangled so that no ground is claimed twice,
+  and the map paints all of the sheet in exactly one country's color.
 
 ### The border moves with erosion, and keeps its old course at a cutoff
 

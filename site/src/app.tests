@@ -13,6 +13,20 @@ test "the border starts in the river, with Aldermark to its north" {
   expect is_filled(aldermark, (2000.0, 50.0)) and not is_filled(aldermark, (2000.0, 1150.0))
 }
 
+test "all of the sheet is painted in exactly one country's color" {
+  set_time_limit(3m)
+  tab = open_atlas()
+  for year in ["1700", "1870", "2000"] {
+    tab.type("Year", year)
+    (aldermark, serrava) = (drawn_lines(tab, "#aldermark"), drawn_lines(tab, "#serrava"))
+    for x in 0..=4200 by 100 {
+      for y in 0..=1200 by 100 {
+        expect is_filled(aldermark, (F64(x), F64(y))) != is_filled(serrava, (F64(x), F64(y)))
+      }
+    }
+  }
+}
+
 test "a cutoff leaves a lake, with the border running through it" {
   set_time_limit(3m)
   tab = open_atlas()

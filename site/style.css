@@ -16,15 +16,19 @@
   --font-heading: var(--serif);
   --font-size: 1rem;
   --radius: 4px;
+}
 
-  /* The look's surfaces, in the colors of old paper. */
-  --background: #f6eedb;
-  --popover: #fffaf0;
-  --card: #fffaf0;
-  --muted: #f6eedb;
+/* An atlas is on paper even in dark mode, so the look's colors are those of old paper and ink. */
+.atlas.light {
+  --background: var(--paper);
+  --popover: var(--bright-paper);
+  --card: var(--bright-paper);
+  --muted: var(--paper);
   --secondary: #ebdfc3;
-  --accent: #f0e6cf;
-  --foreground: #3a2f26;
+  --accent: #f2e9d3;
+  --foreground: var(--ink);
+  --muted-foreground: var(--faint-ink);
+  --primary-text: var(--border-ink);
   --border: #ddd0b5;
 }
 

@@ -5,12 +5,14 @@ import ../rules/survey { Survey }
 import ./borderline { Borderline }
 import ./paths
 
-const beyond_sheet = paths.rings([[
-  Point(-50.0, -50.0),
-  Point(sheet.width + 50.0, -50.0),
-  Point(sheet.width + 50.0, sheet.height + 50.0),
-  Point(-50.0, sheet.height + 50.0),
-]])
+const beyond_sheet = paths.rings([
+  [
+    Point(-50.0, -50.0),
+    Point(sheet.width + 50.0, -50.0),
+    Point(sheet.width + 50.0, sheet.height + 50.0),
+    Point(-50.0, sheet.height + 50.0),
+  ],
+])
 
 // Every shape here is filled by the even-odd rule, so joining two paths gives what's in just one of
 // them. That's why Serrava is exactly the ground that Aldermark isn't.

@@ -99,6 +99,8 @@ pub fn Atlas.places_inside(self, lake: Lake) -> List<Size> {
 }
 
 fn indexes_where<T>(items: [T], is_wanted: fn(T) -> Bool) -> List<Size> {
+  claim every index, item in items { result.has(index) == is_wanted(item) }
+
   var found = List<Size>()
   for index, item in items {
     if is_wanted(item) { found.push(index) }

@@ -5,12 +5,11 @@ import ./meander { Neck }
 import ./sheet
 import ./survey { Survey }
 
+pub fn straight(y: F64) -> Survey { Survey(Frontier([Point(0.0, y), Point(1000.0, y)])) }
+
 // A straight river that starts at y = 100.5, and creeps south by 1 each year.
 pub fn creeping() -> List<Survey> {
-  List.filled_by(sheet.year_count, age => {
-    y = 100.5 + F64(age)
-    Survey(Frontier([Point(0.0, y), Point(1000.0, y)]))
-  })
+  List.filled_by(sheet.year_count, age => straight(100.5 + F64(age)))
 }
 
 // A still river along y = 100, with a loop from x = 400 to 600 that reaches south to y = 300. The

@@ -1,4 +1,5 @@
 import random
+import ./atlas { Atlas }
 import ./geometry { Point }
 import ./rivers
 import ./story { Story }
@@ -53,4 +54,79 @@ test "a stretch that isn't the border brings a farm home without changing its co
   [_, _, third] = told(farm_at(surveys, 500.0, 125.0), surveys) else panic("there are three")
   expect third.starts_with("2000 Aldermark, on the north bank: The river creeps")
   expect third.contains("no longer the border, so it stays in Aldermark.")
+}
+
+// The runs of years in which the map shows the place flooded, each with the sentence that it's due.
+fn floods_on_map(place: Place, surveys: [Survey]) -> List<(Int, Int, Text)> {
+  var wet = List<Int>()
+  for age, survey in surveys {
+    if survey.is_in_river(place.at) { wet.push(1700 + age) }
+  }
+
+  wet.filter(year => not wet.has(year - 1)).map(from => {
+    until = wet.first_where(year => year >= from and not wet.has(year + 1)) else panic("it ends")
+    years = if from == until { "{from}" } else { "{from}–{until}" }
+    if until == 2000 { return (from, until, "It’s under water from {from} on.") }
+    (from, until, "Under water in {years}, it’s rebuilt on the same spot.")
+  })
+}
+
+// Reads the floods back from a story's words, and checks them against the map.
+fn expect_each_flood_told(place: Place, surveys: [Survey], oxbows: [Lake]) {
+  on_map = floods_on_map(place, surveys)
+  for passage in passages(place, surveys, oxbows) {
+    var with_the_change = List<Text>(), at_the_end = List<Text>()
+    for (from, until, sentence) in on_map {
+      begun = place.story.chapters.filter(chapter => from <= chapter.from <= until)
+      if from == 1700 or begun.is_empty() {
+        if passage.chapter.covers(from) { at_the_end.push(sentence) }
+      } else if begun[0] == passage.chapter {
+        with_the_change.push(sentence)
+      }
+    }
+
+    sentences: List<Text> = passage.text.replace(". ", ".\n").lines().map(line => "{line}")
+    expect sentences.filter(line => line.contains("nder water")) == with_the_change + at_the_end
+    expect passage.text.ends_with(at_the_end.join(" "))
+
+    causes = sentences.count(line => line.starts_with("The river") or line.starts_with("A jump"))
+    expect sentences[causes..causes + with_the_change.size] == with_the_change
+  }
+}
+
+// Where a straight river lies, as seen from a farm at y = 200.
+table Course   | y: F64 {
+  to_the_north | 150.0
+  just_north   | 195.0
+  just_south   | 205.0
+  to_the_south | 250.0
+}
+
+test "however the river comes and goes, each flood is told once and in its place" (
+  first: Course,
+  moves: List<(Year, Course)>,
+) {
+  set_time_limit(3m)
+  var courses = List.filled(sheet.year_count, first)
+  for (year, course) in moves.sorted_by(move => move.0) { courses[year - 1700..].fill(course) }
+
+  surveys = courses.map(course => rivers.straight(course.y))
+  expect_each_flood_told(farm_at(surveys, 500.0, 200.0), surveys, [])
+}
+
+test "a flood in the first years or the last is told, however short it is" {
+  set_time_limit(3m)
+  var surveys = List.filled(sheet.year_count, rivers.straight(Course.to_the_north.y))
+  start = each(0, sheet.year_count - 3)
+  for i, course in [each(Course.all), each(Course.all), each(Course.all)] {
+    surveys[start + i] = rivers.straight(course.y)
+  }
+
+  expect_each_flood_told(farm_at(surveys, 500.0, 200.0), surveys, [])
+}
+
+test "every farm and village of a valley has each of its floods told" {
+  set_time_limit(5m)
+  valley = Atlas(each(1, 2, 3))
+  for place in valley.places { expect_each_flood_told(place, valley.surveys, valley.lakes) }
 }

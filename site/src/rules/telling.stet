@@ -1,4 +1,5 @@
 // Puts a place's story into words.
+import ./floods { Flood, is_wet, is_whole_run }
 import ./lakes { Lake }
 import ./local_color
 import ./places { Place }
@@ -7,7 +8,10 @@ import ./sites { Kind }
 import ./story { Chapter }
 import ./survey { Country, Standing, Survey }
 
-pub data Passage { chapter: Chapter, text: Text }
+// `floods` are those that the text tells of, which may reach beyond the chapter.
+pub data Passage { chapter: Chapter, floods: List<Flood>, text: Text }
+
+fn Passage.has_under_water(self, year: Int) -> Bool { @floods.any(flood => flood.covers(year)) }
 
 pub fn years_text(from: Year, until: Year) -> Text {
   if from == until { "{from}" } else { "{from}–{until}" }
@@ -44,12 +48,36 @@ pub fn summary(place: Place) -> Text {
 }
 
 pub fn passages(place: Place, surveys: [Survey], lakes: [Lake]) -> List<Passage> {
+  require surveys.size == sheet.year_count
   claim result.map(passage => passage.chapter) == place.story.chapters
+
+  // Each year in which the map shows the place flooded is told by one passage, and no other year
+  // is.
+  claim every year in first_year..=last_year {
+    result.count(passage => passage.has_under_water(year))
+      == if is_wet(surveys, place.at, year) { 1 } else { 0 }
+  }
+
+  // No flood is told in pieces.
+  claim every passage in result {
+    every flood in passage.floods { is_whole_run(flood, surveys, place.at) }
+  }
 
   chapters = place.story.chapters
   List.filled_by(chapters.size, i => {
-    sentences = if i == 0 { opening(place) } else { turn(place, i, surveys, lakes) }
-    Passage { chapter: chapters[i], text: sentences.join(" ") }
+    if i == 0 {
+      return Passage { chapter: chapters[0], floods: [], text: opening(place).join(" ") }
+    }
+
+    at_start = flood_around(place, chapters[i].from, surveys)
+    var told = List<Flood>()
+    if at_start is some(flood) and flood.from > chapters[i - 1].from { told.push(flood) }
+    var sentences = turn(place, i, lakes) + told.map(flood_text)
+
+    // If nobody lives there during this chapter, there's no anecdote to tell.
+    is_deserted = at_start is some(flood) and flood.until >= chapters[i].until
+    if not is_deserted { sentences.push(local_color.aftermath(place, i)) }
+    Passage { chapter: chapters[i], floods: told, text: sentences.join(" ") }
   })
 }
 
@@ -62,7 +90,7 @@ fn opening(place: Place) -> List<Text> {
 }
 
 // What happened at the start of a chapter. The river can both creep and jump in one year.
-fn turn(place: Place, index: Int, surveys: [Survey], lakes: [Lake]) -> List<Text> {
+fn turn(place: Place, index: Int, lakes: [Lake]) -> List<Text> {
   (before, chapter) = (place.story.chapters[index - 1], place.story.chapters[index])
   (was, now) = (before.standing.country, chapter.standing.country)
   cutoff = lakes.find_where(lake => lake.formed == chapter.from and lake.encloses(place.at))
@@ -70,15 +98,7 @@ fn turn(place: Place, index: Int, surveys: [Survey], lakes: [Lake]) -> List<Text
   if now != was or cutoff is none { sentences.push(creep_text(place.kind, was, now)) }
   if cutoff is some(lake) { sentences.push(jump_text(place.kind, lakes[lake].name)) }
 
-  if flood_around(place, chapter.from, surveys) is some((from, until)) {
-    is_told_already = from <= before.from
-    if not is_told_already { sentences.push(flood_text(from, until)) }
-
-    // Nobody lives there during this chapter, so there's no anecdote to tell.
-    if until >= chapter.until { return sentences }
-  }
-
-  sentences + [local_color.aftermath(place, index)]
+  sentences
 }
 
 fn creep_text(kind: Kind, was: Country, now: Country) -> Text {
@@ -97,16 +117,16 @@ fn jump_text(kind: Kind, lake: Str) -> Text {
 }
 
 // The run of years, including this one, in which the place is in the river.
-fn flood_around(place: Place, year: Year, surveys: [Survey]) -> (Year, Year)? {
+fn flood_around(place: Place, year: Year, surveys: [Survey]) -> Flood? {
   if not surveys[year - first_year].is_in_river(place.at) { return none }
   var from: Year = year, until: Year = year
   while from > first_year and surveys[from - 1 - first_year].is_in_river(place.at) { from -= 1 }
   while until < last_year and surveys[until + 1 - first_year].is_in_river(place.at) { until += 1 }
 
-  (from, until)
+  Flood { from, until }
 }
 
-fn flood_text(from: Year, until: Year) -> Text {
-  if until == last_year { return "It’s under water from {from} on." }
-  "Under water in {years_text(from, until)}, it’s rebuilt on the same spot."
+fn flood_text(flood: Flood) -> Text {
+  if flood.until == last_year { return "It’s under water from {flood.from} on." }
+  "Under water in {years_text(flood.from, flood.until)}, it’s rebuilt on the same spot."
 }

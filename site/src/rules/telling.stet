@@ -1,11 +1,11 @@
 // Puts a place's story into words.
-import ./floods { Flood, is_wet, is_whole_run }
+import ./floods { Flood, find_floods, is_wet, is_whole_run }
 import ./lakes { Lake }
 import ./local_color
 import ./places { Place }
 import ./sheet { Year, first_year, last_year }
 import ./sites { Kind }
-import ./story { Chapter }
+import ./story { Chapter, Story }
 import ./survey { Country, Standing, Survey }
 
 // `floods` are those that the text tells of, which may reach beyond the chapter.
@@ -51,8 +51,7 @@ pub fn passages(place: Place, surveys: [Survey], lakes: [Lake]) -> List<Passage>
   require surveys.size == sheet.year_count
   claim result.map(passage => passage.chapter) == place.story.chapters
 
-  // Each year in which the map shows the place flooded is told by one passage, and no other year
-  // is.
+  // One passage tells of each year in which the map shows a flood, and none of any other year.
   claim every year in first_year..=last_year {
     result.count(passage => passage.has_under_water(year))
       == if is_wet(surveys, place.at, year) { 1 } else { 0 }
@@ -63,22 +62,48 @@ pub fn passages(place: Place, surveys: [Survey], lakes: [Lake]) -> List<Passage>
     every flood in passage.floods { is_whole_run(flood, surveys, place.at) }
   }
 
-  chapters = place.story.chapters
-  List.filled_by(chapters.size, i => {
-    if i == 0 {
-      return Passage { chapter: chapters[0], floods: [], text: opening(place).join(" ") }
-    }
+  all_floods = find_floods(surveys, place.at)
+  written = List.filled_by(place.story.chapters.size, i => passage_for(place, i, all_floods, lakes))
+  prove every year in first_year..=last_year {
+    written.count(passage => passage.has_under_water(year))
+      == all_floods.count(flood => flood.covers(year))
+  } by {
+    is_told_once(year, written, all_floods, place.story)
+  }
 
-    at_start = flood_around(place, chapters[i].from, surveys)
-    var told = List<Flood>()
-    if at_start is some(flood) and flood.from > chapters[i - 1].from { told.push(flood) }
-    var sentences = turn(place, i, lakes) + told.map(flood_text)
+  written
+}
 
-    // If nobody lives there during this chapter, there's no anecdote to tell.
-    is_deserted = at_start is some(flood) and flood.until >= chapters[i].until
-    if not is_deserted { sentences.push(local_color.aftermath(place, i)) }
-    Passage { chapter: chapters[i], floods: told, text: sentences.join(" ") }
-  })
+fn passage_for(place: Place, index: Int, all_floods: [Flood], lakes: [Lake]) -> Passage {
+  require 0 <= index < place.story.chapters.size
+  claim result.chapter == place.story.chapters[index]
+  claim result.floods == floods_told_in(result.chapter, all_floods, place.story)
+
+  chapter = place.story.chapters[index]
+  told = floods_told_in(chapter, all_floods, place.story)
+  if index == 0 {
+    text = (opening(place) + told.map(flood_text)).join(" ")
+    return Passage { chapter, floods: told, text }
+  }
+
+  var sentences = turn(place, index, lakes)
+  sentences += told.filter(flood => flood.from <= chapter.from).map(flood_text)
+
+  // If nobody lives there during this chapter, there's no anecdote to tell.
+  is_deserted = all_floods.any(flood => flood.covers(chapter.from) and flood.covers(chapter.until))
+  if not is_deserted { sentences.push(local_color.aftermath(place, index)) }
+
+  sentences += told.filter(flood => flood.from > chapter.from).map(flood_text)
+  Passage { chapter, floods: told, text: sentences.join(" ") }
+}
+
+fn floods_told_in(chapter: Chapter, all_floods: [Flood], story: Story) -> List<Flood> {
+  all_floods.filter(flood => chapter.covers(year_told(flood, story)))
+}
+
+// A flood is told in the first chapter that starts during it, or else in the one that it falls in.
+fn year_told(flood: Flood, story: Story) -> Year {
+  story.chapters.first_where(chapter => flood.covers(chapter.from))?.from else flood.from
 }
 
 fn opening(place: Place) -> List<Text> {
@@ -116,17 +141,36 @@ fn jump_text(kind: Kind, lake: Str) -> Text {
     + "A jump moves no border, so the {kind.name} changes banks and keeps its country."
 }
 
-// The run of years, including this one, in which the place is in the river.
-fn flood_around(place: Place, year: Year, surveys: [Survey]) -> Flood? {
-  if not surveys[year - first_year].is_in_river(place.at) { return none }
-  var from: Year = year, until: Year = year
-  while from > first_year and surveys[from - 1 - first_year].is_in_river(place.at) { from -= 1 }
-  while until < last_year and surveys[until + 1 - first_year].is_in_river(place.at) { until += 1 }
-
-  Flood { from, until }
-}
-
 fn flood_text(flood: Flood) -> Text {
   if flood.until == last_year { return "It’s under water from {flood.from} on." }
   "Under water in {years_text(flood.from, flood.until)}, it’s rebuilt on the same spot."
+}
+
+// The year in which a flood is told is in just one chapter, so just one passage tells it.
+proof fn is_told_once(year: Int, written: [Passage], all_floods: [Flood], story: Story) {
+  require written.map(passage => passage.chapter) == story.chapters
+  require every passage in written {
+    passage.floods == floods_told_in(passage.chapter, all_floods, story)
+  }
+
+  require all_floods.count(flood => flood.covers(year)) <= 1
+  claim written.count(passage => passage.has_under_water(year))
+    == all_floods.count(flood => flood.covers(year))
+
+  if all_floods.first_where(flood => flood.covers(year)) is some(only) {
+    told = year_told(only, story)
+    prove every flood in all_floods { flood.covers(year) == (flood == only) }
+    prove every passage in written {
+      passage.has_under_water(year) == passage.chapter.covers(told)
+    }
+
+    has_one_chapter(story, told)
+    prove written.count(passage => passage.chapter.covers(told)) == 1
+  } else {
+    prove every passage in written { not passage.has_under_water(year) }
+  }
+}
+
+proof fn has_one_chapter(story: Story, year: Year) {
+  claim story.chapters.count(chapter => chapter.covers(year)) == 1
 }

@@ -35,20 +35,24 @@ test "a farm's story matches the drawn map, year for year" {
   expect tab.texts(css(".story h2")) == [name]
 
   at = drawn_at(tab, name)
-  var northern_years = 0
+  var northern_years = 0, flooded_years = 0
   for year in 1700..=2000 {
     tab.type("Year", "{year}")
     seen = read_from_map(tab, at)
     expect tab.texts(css(".period[aria-current] strong")) == [seen]
-    expect tab.texts(css(".now")) == ["{year}: {seen}"]
     expect is_filled(drawn_lines(tab, ".wrong-bank"), at) == seen.contains("stranded")
 
     sign = tab.attribute(css(mark(name)), "class") else ""
     expect sign.contains("aldermark") == seen.contains("Aldermark")
     expect sign.contains("stranded") == seen.contains("stranded")
     if seen.contains("Aldermark") { northern_years += 1 }
+
+    water = if sign.contains("flooded") { " (under water)" } else { "" }
+    expect tab.texts(css(".now")) == ["{year}: {seen}{water}"]
+    if sign.contains("flooded") { flooded_years += 1 }
   }
 
+  expect 0 < flooded_years < 301
   expect tab.texts(css(".ribbon span")).sorted()
     == ["{northern_years} years in Aldermark", "{301 - northern_years} years in Serrava"].sorted()
 }

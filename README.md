@@ -59,14 +59,15 @@ The border is a line of posts. Each is either afloat in midstream or set in ston
 A flood is an unbroken run of years in which the river covers a farm or a village, and each is told
 exactly once. If the place changes bank or country during a flood, it's told with the first such
 change. Any other goes at the end of the passage of the chapter in which it falls, earliest first.
+In just those years, the line under the place's name ends with "(under water)".
 
 - **Proved:** each passage is given a list of floods to tell. A year in which the river covers the
   place is on exactly one passage's list, and a dry year is on none. Each flood that's listed is a
   whole run, and never a piece of one.
 - **Only tested:** that each listed flood becomes one sentence, which passage it goes in and where,
-  and the geometry that says whether the river covers a point, which the claims share with the code
-  and the map. Tests read the floods back from the words, for every place in three valleys, and for
-  rivers that come and go at random.
+  the year's line, and the geometry that says whether the river covers a point, which the claims
+  share with the code and the map. Tests read the floods back from the words, for every place in
+  three valleys, and for rivers that come and go at random.
 
 The proofs say nothing of a run that panics or never ends. Lakes, bridges, the controls and the
 address are only tested. The hills, woods and fields were only looked at.

@@ -13,7 +13,7 @@ pub view PlaceStory(atlas: Atlas, place: Place) {
   live now = place.story.standing_in(calendar.year)
 
   <StoryCard kind={place.kind.name} name={place.name}>
-    <p class="now {@now.country.name}">"{calendar.year}: {telling.standing_text(@now)}"</p>
+    <p class="now {@now.country.name}">{telling.year_line(place, @passages, calendar.year)}</p>
     <p class="summary">{telling.summary(place)}</p>
     <Ribbon story={place.story}/>
     <ol class="periods">

@@ -29,6 +29,12 @@ pub fn standing_text(standing: Standing) -> Text {
   "{standing.country.title}, {how} the {standing.bank.name} bank"
 }
 
+// The line for one year, which goes under the place's name.
+pub fn year_line(place: Place, written: [Passage], year: Year) -> Text {
+  water = if written.any(passage => passage.has_under_water(year)) { " (under water)" } else { "" }
+  "{year}: {standing_text(place.story.standing_in(year))}{water}"
+}
+
 pub fn summary(place: Place) -> Text {
   moves = match place.story.changes_of_country() {
     0 => "never changes country"

@@ -73,8 +73,14 @@ fn floods_on_map(place: Place, surveys: [Survey]) -> List<(Int, Int, Text)> {
 
 // Reads the floods back from a story's words, and checks them against the map.
 fn expect_each_flood_told(place: Place, surveys: [Survey], oxbows: [Lake]) {
+  written = passages(place, surveys, oxbows)
+  for age, survey in surveys {
+    expect year_line(place, written, 1700 + age).ends_with(" (under water)")
+      == survey.is_in_river(place.at)
+  }
+
   on_map = floods_on_map(place, surveys)
-  for passage in passages(place, surveys, oxbows) {
+  for passage in written {
     var with_the_change = List<Text>(), at_the_end = List<Text>()
     for (from, until, sentence) in on_map {
       begun = place.story.chapters.filter(chapter => from <= chapter.from <= until)

@@ -1,16 +1,38 @@
 // The words on the map can be read.
 import test_tabs { BoundingBox, BrowserTab, css }
 import ./reading { mark, open_atlas }
+import ./rules/geometry { Point }
 
 with test_tabs
 
-fn expect_name_clear_of_ring(tab: BrowserTab, name: Str) {
+fn middle(box: BoundingBox) -> Point { Point(box.x + box.width / 2.0, box.y + box.height / 2.0) }
+
+// Chooses something, and measures from the outside of its ring to its words, in units of the sheet.
+// Words that are set at a slant are thinner than their box, so give their `thickness`.
+fn room_beyond_ring(tab: BrowserTab, name: Str, thickness: F64? = none) -> F64 {
   tab.press_in(css(mark(name)), "enter")
   ring = tab.bounding_box(css("{mark(name)}[aria-pressed=true] .target"))
-  expect not tab.bounding_box(css("{mark(name)} text")).overlaps(ring)
+  words = tab.bounding_box(css("{mark(name)} text"))
+  unit = tab.bounding_box(css(".map")).width / 4200.0
+  dots = 2.5
+  (middle(words) - middle(ring)).length() / unit
+    - (ring.width / unit + dots + (thickness else (words.height / unit))) / 2.0
 }
 
 test "the ring round a chosen farm doesn't run through its name" {
   set_time_limit(3m)
-  expect_name_clear_of_ring(open_atlas(), "Ca’ Alta")
+  expect room_beyond_ring(open_atlas(), "Ca’ Alta") > 0.0
+}
+
+test "whatever is ringed has its words just outside the ring" {
+  set_time_limit(10m)
+  tab = open_atlas()
+  (places, bridges) = (tab.texts(css(".map .place text")), tab.texts(css(".dry-bridges li")))
+  expect not places.is_empty() and not bridges.is_empty()
+  expect places.size + bridges.size == tab.count(css(".map .target ~ text"))
+  for name in bridges {
+    expect 0.0 < room_beyond_ring(tab, name, thickness: 14.0) < 8.0
+  }
+
+  for name in places { expect 0.0 < room_beyond_ring(tab, name) < 8.0 }
 }

@@ -4,7 +4,9 @@ import ../rules/bridges { Bridge }
 import ../rules/roads { Road }
 import ../rules/sheet { Year }
 import ./paths
-import ./tappable { Tappable }
+import ./tappable { Caption, Tappable }
+
+const ring_radius = 25.0
 
 pub view Roads(across: [Road]) {
   live lines = across.map(road => road.line()) + [roads.highway(:north), roads.highway(:south)]
@@ -34,12 +36,17 @@ pub view BridgeMark(bridge: Bridge, index: Size, year: Year) {
     class="bridge"
     transform={paths.moved_to(bridge.at)}
   >
-    <circle class="target" r="25"/>
+    <circle class="target" r={ring_radius}/>
     <g transform="rotate({bridge.heading.degrees()})"><BridgeSign/></g>
     if bridge.underneath(year) == :grass {
-      <text class="note" y="16" transform="rotate({bridge.heading.degrees() - 180.0})">
-        "dry bridge"
-      </text>
+      <Caption
+        subject={:bridge(index)}
+        words="dry bridge"
+        y={16.0}
+        ring_radius={ring_radius}
+        class="note"
+        transform="rotate({bridge.heading.degrees() - 180.0})"
+      />
     }
   </Tappable>
 }

@@ -3,11 +3,12 @@ import ../rules/places { Place }
 import ../rules/sites { Kind }
 import ../rules/survey { Survey }
 import ./paths
-import ./tappable { Tappable }
+import ./tappable { Caption, Tappable }
 
 // A place takes its color from the year's survey, and not from its own story.
 pub view PlaceMark(place: Place, index: Size, survey: Survey) {
   live standing = survey.standing_at(place.at)
+  live ring_radius = 0.6 * place.kind.room
 
   <Tappable
     subject={:place(index)}
@@ -17,11 +18,14 @@ pub view PlaceMark(place: Place, index: Size, survey: Survey) {
     class.flooded={survey.is_in_river(place.at)}
     transform={paths.moved_to(place.at)}
   >
-    <circle class="target" r={0.6 * place.kind.room}/>
+    <circle class="target" r={@ring_radius}/>
     <PlaceSign kind={place.kind}/>
-    <text y={if place.kind == :farm { 17 } else { 29 }}>
-      {place.name}
-    </text>
+    <Caption
+      subject={:place(index)}
+      words={place.name}
+      y={if place.kind == :farm { 17.0 } else { 29.0 }}
+      ring_radius={@ring_radius}
+    />
   </Tappable>
 }
 

@@ -1,5 +1,5 @@
 // The words on the map can be read.
-import test_tabs { BoundingBox, BrowserTab, css }
+import test_tabs { BoundingBox, BrowserTab, css, wait }
 import ./reading { mark, open_atlas }
 import ./rules/geometry { Point }
 
@@ -35,4 +35,18 @@ test "whatever is ringed has its words just outside the ring" {
   }
 
   for name in places { expect 0.0 < room_beyond_ring(tab, name) < 8.0 }
+}
+
+test "the scale stays on one line and keeps its true length, however small the map is drawn" {
+  set_time_limit(3m)
+  tab = open_atlas()
+  one_line = tab.bounding_box(css(".scale-bar")).height
+  tab.click("Show all")
+  for width in [1400, 2400, 900, 600, 320] {
+    tab.resize(width, 800)
+    wait(1s)
+    (scale, map) = (tab.bounding_box(css(".scale-bar")), tab.bounding_box(css(".map")))
+    expect scale.height == one_line
+    expect scale.width.is_near(map.width * 500.0 / 21_000.0, 1.0)
+  }
 }

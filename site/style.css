@@ -130,20 +130,30 @@
   position: absolute;
   top: 0.7rem;
   right: 0.8rem;
+  display: flex;
+  justify-content: flex-end;
   margin: 0;
   font-size: 0.8125rem;
   text-align: center;
   line-height: 1.15;
-  background: var(--paper);
-  box-shadow: 0 0 0 4px var(--paper);
   pointer-events: none;
 }
 .scale-bar::before {
   content: "";
-  display: block;
+  position: absolute;
+  inset-inline: 0;
   height: 6px;
   border: 1px solid var(--ink);
   background: repeating-linear-gradient(90deg, var(--ink) 0 20%, var(--paper) 20% 40%);
+}
+
+/* The bar can be shorter than its label, which then juts out to the left, on its own paper. */
+.scale-bar > span {
+  flex: 1 0 auto;
+  padding-top: 6px;
+  white-space: nowrap;
+  background: var(--paper);
+  box-shadow: 0 0 0 4px var(--paper);
 }
 
 /* On a phone the text goes under the map, and both stay in view while a story is read. */

@@ -48,5 +48,8 @@ test "the scale stays on one line and keeps its true length, however small the m
     (scale, map) = (tab.bounding_box(css(".scale-bar")), tab.bounding_box(css(".map")))
     expect scale.height == one_line
     expect scale.width.is_near(map.width * 500.0 / 21_000.0, 1.0)
+
+    (label, plate) = (tab.bounding_box(css(".scale-bar span")), tab.bounding_box(css(".plate")))
+    expect label.x + label.width < plate.x + plate.width
   }
 }

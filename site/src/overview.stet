@@ -33,5 +33,5 @@ const bar_meters = 500
 pub view ScaleBar() {
   live share = F64(bar_meters) / sheet.meters_per_unit / sheet.width * camera.zoom.scale
 
-  <p class="scale-bar" style.width="{100.0 * @share}%">"{bar_meters} m"</p>
+  <p class="scale-bar" style.width="{100.0 * @share}%"><span>"{bar_meters} m"</span></p>
 }

@@ -19,6 +19,7 @@ These need Node 22.15 or later, and the tests need Chromium.
 - **Drag** the map, and zoom with the wheel, a pinch or the buttons. The inset moves along the valley.
 - **Slide or play** the years. `P` plays, and `,` and `.` step by a year.
 - **Tap** a farm, a village, a lake or a bridge for its story, and tap a chapter to go to its year.
+  A chosen place is ringed, and its name steps down clear of the ring, as does a dry bridge's note.
 - The **Index** searches and sorts the places. With the panel's lists, it's the way in by keyboard.
 - **Another valley** runs a different river, which takes about two seconds. The address holds the
   valley, the year and the open story, so it can be sent to a friend.

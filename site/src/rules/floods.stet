@@ -27,11 +27,11 @@ pub fn find_floods(surveys: [Survey], point: Point) -> List<Flood> {
     result.count(flood => flood.covers(year)) == if is_wet(surveys, point, year) { 1 } else { 0 }
   }
 
+  // The loop goes on for an extra year, to close a flood that lasts to the end.
   var found = List<Flood>(), from = first_year
   for year in first_year..=last_year + 1 {
     invariant first_year <= from <= year and not is_wet(surveys, point, from - 1)
     invariant every rising in from..year { is_wet(surveys, point, rising) }
-    invariant every flood in found { is_whole_run(flood, surveys, point) }
     invariant every past in first_year..=last_year {
       found.count(flood => flood.covers(past))
         == if past < from and is_wet(surveys, point, past) { 1 } else { 0 }

@@ -1,3 +1,5 @@
+import ./transects { Strip, Transect, transects }
+
 fn is_border_after(survey: Survey, node: Size) -> Bool {
   survey.frontier.rings.any(ring => {
     ring.find(:afloat(node)) is some(i) and ring[(i + 1) % ring.size] is :afloat(_)
@@ -43,6 +45,56 @@ test "the treaty holds for any ground, in every year" {
   }
 
   expect swept > 50 and jumped > 20
+}
+
+// Whether the river crept across the strip. A cutoff changes its bank without doing that.
+fn is_swept(strip: Strip) -> Bool {
+  (strip.after.is_north != strip.before.is_north) != (strip.loops == 1)
+}
+
+fn expect_treaty_kept(line: Transect, strip: Strip) {
+  expect 0 <= strip.after.claims <= 1 and strip.loops <= 1
+
+  has_new_country = strip.after.claims != strip.before.claims
+  if not has_new_country and not is_swept(strip) { return }
+
+  // Dry ground keeps its country. A pocket is washed away in the year in which it goes under.
+  middle = (strip.west + strip.east) / 2.0
+  for x in [strip.west, middle, strip.east] {
+    was_wet = line.is_near(x, :river, distance: 11.0)
+    expect was_wet or not is_swept(strip) and line.is_near(x, :later_river, distance: 11.0)
+  }
+
+  // Away from stones, the border moves just as the river that it floats in does.
+  if line.is_near(middle, :fixed_border) { return }
+  is_border_within_creep = line.is_near(middle, :floating_border, distance: 6.0)
+  expect has_new_country == (is_swept(strip) and is_border_within_creep)
+  if has_new_country and strip.loops == 0 {
+    expect (strip.after.claims == 1) == strip.after.is_north
+  }
+}
+
+// In 1818, valley 16 has a pocket whose stones are all under water, and whose side is not.
+test "the treaty holds all along lines across the whole sheet, in every year" {
+  set_time_limit(10m)
+  years = surveys(each(1, 16, 25, 48))
+  var annexed = 0, only_swept = 0, jumped = 0
+  for i in 1..years.size {
+    for line in transects(years[i - 1], years[i], F64(i % 8) / 2.0) {
+      for strip in line.strips {
+        expect_treaty_kept(line, strip)
+        if strip.after.claims != strip.before.claims {
+          annexed += 1
+        } else if is_swept(strip) {
+          only_swept += 1
+        }
+
+        if strip.loops == 1 { jumped += 1 }
+      }
+    }
+  }
+
+  expect annexed > 100_000 and only_swept > 10_000 and jumped > 300
 }
 
 test "the river never crosses itself, and keeps to its plain" {

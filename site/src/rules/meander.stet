@@ -43,6 +43,21 @@ pub fn covers(course: [Point], point: Point) -> Bool {
   geometry.is_within(point, river_width / 2.0, course)
 }
 
+// Whether the river covers all of a straight line. Inside a bend, a line can be dry between wet ends.
+pub fn covers_line(course: [Point], from: Point, to: Point) -> Bool {
+  if not covers(course, from) or not covers(course, to) { return false }
+  if from.is_near(to, 0.001) { return true }
+
+  // The water round one straight piece of the course has no dents.
+  for i in 1..course.size {
+    piece = course[i - 1..i + 1]
+    if covers(piece, from) and covers(piece, to) { return true }
+  }
+
+  middle = from.toward(to, 0.5)
+  covers_line(course, from, middle) and covers_line(course, middle, to)
+}
+
 // Where each node is after a year's erosion. `flow` is 1 in an ordinary year.
 pub fn crept(course: [Point], soil: perlin.Noise, flow: F64) -> List<Point> {
   rates = course.map(node => erosion_rate * flow * (1.0 + 0.5 * soil.sample(node.x, node.y)))

@@ -25,7 +25,7 @@ pub fn untangled(rings: [Ring], river: [Point]) -> List<Ring> {
   var kept = List<Ring>()
   for c, outline in outlines {
     // A pocket that lies wholly under the river has no land in it.
-    if cycles[c].all(i => links[i].is_under(river)) { continue }
+    if cycles[c].all(i => links[i].is_under(river)) and has_wet_sides(outline, river) { continue }
     if divides_countries(outline, outlines) { kept.push(cycles[c].map(i => links[i].post)) }
   }
 
@@ -33,6 +33,14 @@ pub fn untangled(rings: [Ring], river: [Point]) -> List<Ring> {
 }
 
 fn Link.is_under(self, river: [Point]) -> Bool { @post is :afloat(_) or meander.covers(river, @at) }
+
+fn has_wet_sides(outline: [Point], river: [Point]) -> Bool {
+  for i, corner in outline {
+    if not meander.covers_line(river, corner, outline[(i + 1) % outline.size]) { return false }
+  }
+
+  true
+}
 
 fn linked(rings: [Ring], river: [Point]) -> List<Link> {
   proved require every ring in rings { ring.all(post => post.fits(river.size)) }

@@ -44,6 +44,13 @@ test "a pocket is washed away only if it's all under water" {
   expect untangled([pocket], [Point(0.0, -5.0), Point(50.0, -5.0)]) == [pocket]
 }
 
+test "a pocket inside a bend is kept if there's dry land between its stones" {
+  bend = [Point(0.0, 100.0), Point(0.0, 0.0), Point(100.0, 0.0)]
+  pocket = stones([(5, 5), (10, 13), (13, 10)])
+  expect untangled([pocket], bend) == [pocket]
+  expect untangled([stones([(5, 5), (8, 13), (13, 8)])], bend).is_empty()
+}
+
 test "any scribble comes out with each point in just one country, the same one" (seed: u32) {
   var rng = random.new(seed)
   scribble = List.filled_by(12, _ => Post.stone(Point(rng.float(), rng.float()) * 1000.0))

@@ -5,7 +5,7 @@ import ./frontier { Frontier }
 import ./geometry { Point }
 import ./meander
 import ./sheet
-import ./survey { Survey, country_within }
+import ./survey { Survey, bank_of, country_within }
 
 // Bends travel downstream and leave straight water behind them, so the river starts well to the
 // west.
@@ -74,8 +74,19 @@ fn cut_off_loops(edit frontier: Frontier, reach: F64) -> List<List<Point>> {
     country_within(frontier.border(), home) == country_within(old frontier.border(), home)
   }
 
+  // Each loop that's cut off puts just the ground inside it on the other bank.
+  claim every home: Point {
+    (bank_of(frontier.river, home) != bank_of(old frontier.river, home))
+      == (result.count(bed => geometry.encloses(bed, home)) % 2 == 1)
+  }
+
   var loops = List<List<Point>>()
   while meander.find_neck(frontier.river, reach) is some(neck) {
+    invariant every home: Point {
+      (bank_of(frontier.river, home) != bank_of(old frontier.river, home))
+        == (loops.count(bed => geometry.encloses(bed, home)) % 2 == 1)
+    }
+
     loops.push(frontier.river[neck.upstream..neck.downstream + 1])
     frontier.cut_off(neck)
   }

@@ -2,6 +2,7 @@
 import ./geometry { Point }
 import ./meander { Neck }
 import ./mooring { moored }
+import ./survey { bank_of }
 import ./untangle { untangled }
 
 // A corner of the border. One that's afloat has no place of its own, but names a node of the river.
@@ -68,6 +69,14 @@ pub fn Frontier.cut_off(edit self, neck: Neck) {
 
   claim identical(@river, (old @river)[..neck.upstream + 1] + (old @river)[neck.downstream..])
   claim identical(@border(), old @border())
+
+  // Just the ground inside the loop is put on the other bank.
+  claim every home: Point {
+    (bank_of(@river, home) != bank_of(old @river, home))
+      == geometry.encloses((old @river)[neck.upstream..neck.downstream + 1], home)
+  } by {
+    geometry.short_cut_leaves_loop(home, old @river, neck.upstream, neck.downstream)
+  }
 
   // The border in the abandoned bed is set in stone, and the rest of it stays afloat.
   claim every r, ring in old @rings {

@@ -73,17 +73,37 @@ pub fn crossing(a: Point, b: Point, c: Point, d: Point) -> Point? {
 // This is 1 if the segment passes due south of the point going east, -1 if it does so going west,
 // and otherwise 0. Its sum over a ring is how many times the ring winds counterclockwise round it.
 pub fn passes(point: Point, from: Point, to: Point) -> Int {
-  if (from.x <= point.x) == (to.x <= point.x) { return 0 }
-  y = from.y + (to.y - from.y) * (point.x - from.x) / (to.x - from.x)
-  if y <= point.y { 0 } else if from.x < to.x { 1 } else { -1 }
+  is_eastward = from.x <= point.x
+  if is_eastward == (to.x <= point.x) { return 0 }
+
+  // Measuring from the west end makes a segment and its reverse round alike, so they cancel.
+  (west, east) = if is_eastward { (from, to) } else { (to, from) }
+  y = west.y + (east.y - west.y) * (point.x - west.x) / (east.x - west.x)
+  if y <= point.y { 0 } else if is_eastward { 1 } else { -1 }
 }
 
-// The sum of `passes` along a line. This runs for every place in every year, so it skips quickly
-// over the corners that stay on one side of the point.
+// The sum of `passes` over every segment of a line.
+pub spec fn all_passes(point: Point, line: [Point]) -> Int {
+  last = line.size - 1
+  if last < 1 {
+    0
+  } else {
+    all_passes(point, line[..last]) + passes(point, line[last - 1], line[last])
+  }
+}
+
+// This runs for every place in every year, so it skips quickly over the corners that stay on one
+// side of the point.
 pub fn passes_along(point: Point, line: [Point]) -> Int {
+  claim result == all_passes(point, line)
+  claim never panics
+
   x = point.x
   var total = 0, is_west = false
   for i, corner in line {
+    invariant total == all_passes(point, line[..i]) and -i <= total <= i
+    invariant is_west == (i > 0 and line[i - 1].x <= x)
+
     if (corner.x <= x) == is_west { continue }
     is_west = not is_west
     if i > 0 { total += passes(point, line[i - 1], corner) }
@@ -96,4 +116,30 @@ pub fn passes_along(point: Point, line: [Point]) -> Int {
 pub fn winding(point: Point, ring: [Point]) -> Int {
   if ring.is_empty() { return 0 }
   passes_along(point, ring) + passes(point, ring[ring.size - 1], ring[0])
+}
+
+// Whether the point is inside the ring, by the even-odd rule.
+pub fn encloses(ring: [Point], point: Point) -> Bool { winding(point, ring) % 2 != 0 }
+
+// A short cut from one corner to a later one changes a line's sum by just the loop that it leaves.
+pub proof fn short_cut_leaves_loop(point: Point, line: [Point], from: Int, to: Int) {
+  require 0 <= from < to < line.size
+  claim all_passes(point, line)
+    == all_passes(point, line[..from + 1] + line[to..]) + winding(point, line[from..to + 1])
+
+  passes_add_up(point, line[..from + 1], line[to..])
+  passes_add_up(point, line[..from + 1], line[from + 1..to + 1])
+  passes_add_up(point, line[from..from + 1], line[from + 1..to + 1])
+  passes_add_up(point, line[..to + 1], line[to + 1..])
+  passes_add_up(point, line[to..to + 1], line[to + 1..])
+}
+
+proof fn passes_add_up(point: Point, first: [Point], second: [Point]) {
+  require first.size > 0
+  claim all_passes(point, first + second)
+    == all_passes(point, first)
+      + all_passes(point, second)
+      + if second.is_empty() { 0 } else { passes(point, first[first.size - 1], second[0]) }
+
+  if second.size > 0 { passes_add_up(point, first, second[..second.size - 1]) }
 }

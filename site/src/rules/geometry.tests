@@ -35,3 +35,59 @@ test "skipping corners changes no sum" (corners: List<(u8, u8)>, x: u8, y: u8) {
 
   expect passes_along(point, line) == plain
 }
+
+// The models below use whole numbers, so they never round. A small grid makes many ties.
+type Step = Int where 0 <= it <= 12
+type Corner = (Step, Step)
+
+fn on_map(corner: Corner) -> Point { Point(F64(corner.0), F64(corner.1)) }
+
+// This is 0 if c is in line with a and b, and otherwise its sign gives c's side.
+fn side(a: Corner, b: Corner, c: Corner) -> Int {
+  (b.0 - a.0) * (c.1 - a.1) - (b.1 - a.1) * (c.0 - a.0)
+}
+
+fn is_exactly_within(point: Corner, reach: Int, a: Corner, b: Corner) -> Bool {
+  if [a, b].any(end => (end.0 - point.0).pow(2) + (end.1 - point.1).pow(2) <= reach.pow(2)) {
+    return true
+  }
+
+  square = (b.0 - a.0).pow(2) + (b.1 - a.1).pow(2)
+  along = (point.0 - a.0) * (b.0 - a.0) + (point.1 - a.1) * (b.1 - a.1)
+  0 < along < square and side(a, b, point).pow(2) <= reach.pow(2) * square
+}
+
+test "a ring winds round each point as often as a ray to the east says" (ring: List<Corner>) {
+  for x in 0..=12 {
+    for y in 0..=12 {
+      var turns = 0, is_on_ring = false
+      for i, a in ring {
+        b = ring[(i + 1) % ring.size]
+        if is_exactly_within((x, y), 0, a, b) { is_on_ring = true }
+        if a.1 <= y < b.1 and side(a, b, (x, y)) > 0 { turns -= 1 }
+        if b.1 <= y < a.1 and side(a, b, (x, y)) < 0 { turns += 1 }
+      }
+
+      if is_on_ring { continue }
+      expect winding(on_map((x, y)), ring.map(on_map)) == turns
+      expect encloses(ring.map(on_map), on_map((x, y))) == (turns % 2 != 0)
+    }
+  }
+}
+
+test "a line is near just the points that one of its segments is near" (
+  line: List<Corner>,
+  reach: Step,
+) {
+  for x in 0..=12 {
+    for y in 0..=12 {
+      var is_near = false
+      for i in 1..line.size {
+        if is_exactly_within((x, y), reach, line[i - 1], line[i]) { is_near = true }
+      }
+
+      // No distance on this grid is so little over a whole number, so this only settles ties.
+      expect is_within(on_map((x, y)), F64(reach) + 1e-9, line.map(on_map)) == is_near
+    }
+  }
+}

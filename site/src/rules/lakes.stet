@@ -80,7 +80,7 @@ pub fn Lake.covers(self, point: Point, year: Year) -> Bool {
 }
 
 // Whether the point is inside the loop, so that the cutoff put it on the other bank.
-pub fn Lake.encloses(self, point: Point) -> Bool { geometry.winding(point, @bed) != 0 }
+pub fn Lake.encloses(self, point: Point) -> Bool { geometry.encloses(@bed, point) }
 
 // The middle of the part of the loop that's on the sheet.
 pub fn Lake.center(self) -> Point {

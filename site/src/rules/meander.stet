@@ -43,7 +43,7 @@ pub fn covers(course: [Point], point: Point) -> Bool {
   geometry.is_within(point, river_width / 2.0, course)
 }
 
-// Whether the river covers all of a straight line. Inside a bend, a line can be dry between wet ends.
+// Whether the river covers all of a straight line, which in a bend can be dry between wet ends.
 pub fn covers_line(course: [Point], from: Point, to: Point) -> Bool {
   if not covers(course, from) or not covers(course, to) { return false }
   if from.is_near(to, 0.001) { return true }

@@ -34,9 +34,11 @@ pub fn country_within(border: [List<Point>], point: Point) -> Country {
   if border.sum(ring => geometry.winding(point, ring)) % 2 == 0 { :serrava } else { :aldermark }
 }
 
-pub fn Survey.bank_at(self, point: Point) -> Bank {
-  if geometry.passes_along(point, @river()) % 2 == 0 { :south } else { :north }
+pub fn bank_of(river: [Point], point: Point) -> Bank {
+  if geometry.passes_along(point, river) % 2 == 0 { :south } else { :north }
 }
+
+pub fn Survey.bank_at(self, point: Point) -> Bank { bank_of(@river(), point) }
 
 // The outline of the ground that's north of the river.
 pub fn Survey.north_bank(self) -> List<Point> { Frontier(@river()).border()[0] }

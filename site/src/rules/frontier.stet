@@ -15,6 +15,8 @@ pub type Ring = List<Post>
 // Any others are enclaves.
 pub type Frontier { pub readonly river: List<Point>, pub readonly rings: List<Ring> }
   claim every ring in @rings { ring.all(post => post.fits(@river.size)) }
+  // Wherever the border is afloat, it follows the middle of the stream round every bend.
+  claim every ring in @rings { keeps_to_midstream(ring) }
 
 // On the day of the treaty, the border is the middle of the stream from end to end.
 pub fn Frontier.new(take river: List<Point>) -> Frontier {
@@ -37,6 +39,19 @@ pub fn Post.place(self, river: [Point]) -> Point {
 // Whether the post makes sense beside a river with this many nodes.
 pub fn Post.fits(self, node_count: Int) -> Bool {
   if self is :afloat(node) { node < node_count } else { true }
+}
+
+// Whether the border may run straight to the next post. Afloat, it may skip none of the river.
+pub spec fn Post.leads_to(self, next: Post) -> Bool {
+  if self is :afloat(from) and next is :afloat(to) { from <= to <= from + 1 } else { true }
+}
+
+pub spec fn each_leads_on(posts: [Post]) -> Bool {
+  every i in 1..posts.size { posts[i - 1].leads_to(posts[i]) }
+}
+
+pub spec fn keeps_to_midstream(ring: [Post]) -> Bool {
+  each_leads_on(ring) and (ring.is_empty() or ring[ring.size - 1].leads_to(ring[0]))
 }
 
 // Where the border runs on the ground.
@@ -110,14 +125,31 @@ pub fn Frontier.respace(edit self) {
 }
 
 fn renumbered(ring: [Post], even: meander.Respaced) -> Ring {
+  proved require keeps_to_midstream(ring)
   claim result.all(post => post.fits(even.course.size))
+  claim keeps_to_midstream(result)
 
   new_index = even.new_index
   var posts = List<Post>()
+  if ring.is_empty() { return posts }
   for i, post in ring {
-    match (ring[(i + ring.size - 1) % ring.size], post) {
+    invariant is_open_run(
+      posts,
+      ring[ring.size - 1].renumbered(new_index),
+      ring[if i == 0 { ring.size - 1 } else { i - 1 }].renumbered(new_index),
+    )
+
+    match (ring[if i == 0 { ring.size - 1 } else { i - 1 }], post) {
       (:afloat(before), :afloat(node)) => {
-        for between in new_index[before] + 1..=new_index[node] { posts.push(:afloat(between)) }
+        for between in new_index[before] + 1..new_index[node] + 1 {
+          invariant is_open_run(
+            posts,
+            ring[ring.size - 1].renumbered(new_index),
+            :afloat(between - 1),
+          )
+
+          posts.push(:afloat(between))
+        }
       }
       (:stone(_), :afloat(node)) => posts.push(:afloat(new_index[node]))
       (_, :stone(_)) => posts.push(post)
@@ -125,6 +157,16 @@ fn renumbered(ring: [Post], even: meander.Respaced) -> Ring {
   }
 
   posts
+}
+
+spec fn Post.renumbered(self, new_index: [Size]) -> Post {
+  if self is :afloat(node) and node < new_index.size { :afloat(new_index[node]) } else { self }
+}
+
+// Whether the posts lead on from `start`, and come to `end`.
+spec fn is_open_run(posts: [Post], start: Post, end: Post) -> Bool {
+  if posts.is_empty() { return identical(start, end) }
+  start.leads_to(posts[0]) and each_leads_on(posts) and identical(posts[posts.size - 1], end)
 }
 
 // Removes the stretches of border that creeping has left with the same country on both sides.

@@ -38,6 +38,7 @@ pub data Neck { upstream: Size, downstream: Size } where upstream < downstream
 // A course with its nodes evenly spaced again, and the new index of each of the old nodes.
 pub type Respaced { pub readonly course: List<Point>, pub readonly new_index: List<Size> }
   claim @new_index.all(index => index < @course.size)
+  claim every i in 1..@new_index.size { @new_index[i - 1] <= @new_index[i] }
 
 pub fn covers(course: [Point], point: Point) -> Bool {
   geometry.is_within(point, river_width / 2.0, course)

@@ -1,6 +1,6 @@
 // The points where the border leaves the river for dry land. As the river creeps, each draws out a
 // trail of stones behind it, which divides the new ground between the two countries.
-import ./frontier { Post, Ring }
+import ./frontier { Post, Ring, each_leads_on, keeps_to_midstream }
 import ./geometry { Point }
 
 // A stone is set each time the river has moved this far from the last one.
@@ -9,7 +9,9 @@ const stone_gap = 5.0
 // The same border, with the posts that it needs in order to follow the river for another year.
 pub fn moored(rings: [Ring], river: [Point]) -> List<Ring> {
   proved require every ring in rings { ring.all(post => post.fits(river.size)) }
+  proved require every ring in rings { keeps_to_midstream(ring) }
   claim every ring in result { ring.all(post => post.fits(river.size)) }
+  claim every ring in result { keeps_to_midstream(ring) }
 
   var is_border = List.filled(river.size, false)
   for ring in rings {
@@ -25,10 +27,17 @@ pub fn moored(rings: [Ring], river: [Point]) -> List<Ring> {
 // second, so that its last piece creeps too, and leaves no slivers. Untangling trims the excess.
 fn rounded_out(ring: [Post], river: [Point], is_border: [Bool]) -> Ring {
   proved require ring.all(post => post.fits(river.size))
+  proved require keeps_to_midstream(ring)
   claim result.all(post => post.fits(river.size))
+  claim keeps_to_midstream(result)
 
   var posts = List<Post>()
   for i, post in ring {
+    invariant each_leads_on(posts) and posts.is_empty() == (i == 0)
+    invariant if i > 0 {
+      identical(posts[0], ring[0]) and posts[posts.size - 1].leads_to(ring[i % ring.size])
+    }
+
     posts.push(post)
     (stone, end, beyond) = match (post, ring[(i + 1) % ring.size]) {
       (:afloat(node), :stone(at)) => (at, node, node + 1)
@@ -47,10 +56,16 @@ fn rounded_out(ring: [Post], river: [Point], is_border: [Bool]) -> Ring {
 // Without new stones, the line from the last one to the water would swing across dry fields.
 fn with_stones(ring: [Post], river: [Point]) -> Ring {
   proved require ring.all(post => post.fits(river.size))
+  proved require keeps_to_midstream(ring)
   claim result.all(post => post.fits(river.size))
+  claim keeps_to_midstream(result)
 
   var marked = List<Post>()
   for i, post in ring {
+    invariant each_leads_on(marked) and marked.is_empty() == (i == 0)
+    invariant if i > 0 { marked[0] is :stone(_) or marked[0] == ring[0] }
+    invariant if marked.last() is some(:afloat(node)) { ring[i - 1] == :afloat(node) }
+
     if post is :stone(_) {
       marked.push(post)
       continue

@@ -1,82 +1,78 @@
 // When the border creeps into an older stretch of itself, it crosses it. The ground beyond already
 // belongs to the advancing country, so both lines there have nothing left to divide. This removes
 // them, and keeps as an enclave any pocket that they closed off.
-import ./frontier { Post, Ring }
+import ./frontier { Post, Ring, keeps_to_midstream }
 import ./geometry { Point }
+import ./links { Link, Links }
 import ./meander
-
-// A post, and the index of the link that comes after it in its ring.
-data Link { post: Post, at: Point, next: Size }
 
 // A point where the edges that start at two links cross.
 data Crossing { first: Size, second: Size, at: Point }
 
 pub fn untangled(rings: [Ring], river: [Point]) -> List<Ring> {
   proved require every ring in rings { ring.all(post => post.fits(river.size)) }
+  proved require every ring in rings { keeps_to_midstream(ring) }
   claim every ring in result { ring.all(post => post.fits(river.size)) }
+  claim every ring in result { keeps_to_midstream(ring) }
 
-  var links = linked(rings, river)
-  join_stretches(edit links)
-  crossings = find_crossings(links)
-  reconnect(edit links, crossings)
-
-  cycles = trace_cycles(links)
-  outlines = cycles.map(cycle => cycle.map(i => links[i].at))
-  var kept = List<Ring>()
-  for c, outline in outlines {
-    // A pocket that lies wholly under the river has no land in it.
-    if cycles[c].all(i => links[i].is_under(river)) and has_wet_sides(outline, river) { continue }
-    if divides_countries(outline, outlines) { kept.push(cycles[c].map(i => links[i].post)) }
-  }
-
-  kept
+  apart = uncrossed(rings, river)
+  outlines = apart.map(ring => ring.map(post => post.place(river)))
+  apart.filter(ring => has_land(ring, river) and divides_countries(ring, river, outlines))
 }
 
-fn Link.is_under(self, river: [Point]) -> Bool { @post is :afloat(_) or meander.covers(river, @at) }
-
-fn has_wet_sides(outline: [Point], river: [Point]) -> Bool {
-  for i, corner in outline {
-    if not meander.covers_line(river, corner, outline[(i + 1) % outline.size]) { return false }
-  }
-
-  true
-}
-
-fn linked(rings: [Ring], river: [Point]) -> List<Link> {
+// The same border, as rings that may touch but never cross.
+fn uncrossed(rings: [Ring], river: [Point]) -> List<Ring> {
   proved require every ring in rings { ring.all(post => post.fits(river.size)) }
-  claim result.all(link => link.post.fits(river.size))
+  proved require every ring in rings { keeps_to_midstream(ring) }
+  claim every ring in result { ring.all(post => post.fits(river.size)) }
+  claim every ring in result { keeps_to_midstream(ring) }
 
-  var links = List<Link>()
-  for ring in rings {
-    start = links.size
-    for i, post in ring {
-      links.push(Link { post, at: post.place(river), next: start + (i + 1) % ring.size })
-    }
+  var chain = Links()
+  for ring in rings { chain.add_ring(ring, river) }
+
+  join_stretches(edit chain)
+  reconnect(edit chain, find_crossings(chain.all))
+  chain.rings()
+}
+
+// A pocket that lies wholly under the river has no land in it.
+fn has_land(ring: [Post], river: [Point]) -> Bool {
+  if ring.any(post => post is :stone(at) and not meander.covers(river, at)) { return true }
+  for i, post in ring {
+    (from, to) = (post.place(river), ring[(i + 1) % ring.size].place(river))
+    if not meander.covers_line(river, from, to) { return true }
   }
 
-  links
+  false
 }
 
 // Where one floating stretch ends at the node at which another begins, the river has worn away the
 // last of the land between them. They become one, and what lies behind becomes an enclave.
-fn join_stretches(edit links: List<Link>) {
-  claim links.size == old links.size
-  claim every i, link in links { identical(link.post, (old links)[i].post) }
+fn join_stretches(edit chain: Links) {
+  claim chain.all.size == old chain.all.size
+  claim every i, link in chain.all { identical(link.post, (old chain.all)[i].post) }
 
   var ends = Map<Size, Size>()
-  for i, link in links {
-    if link.post is :afloat(node) and links[link.next].post is :stone(_) { ends[node] = i }
+  for i, link in chain.all {
+    invariant every node, end in ends {
+      end < chain.all.size and chain.all[end].post == :afloat(node)
+    }
+
+    if link.post is :afloat(node) and chain.after(i).post is :stone(_) { ends[node] = i }
   }
 
-  for stone in 0..links.size {
-    start = links[stone].next
-    if links[stone].post is not :stone(_) { continue }
-    :afloat(node) = links[start].post else continue
+  for stone in 0..chain.all.size {
+    invariant chain.all.size == old chain.all.size
+    invariant every i, link in chain.all { identical(link.post, (old chain.all)[i].post) }
+
+    start = chain.all[stone].next
+    if chain.all[stone].post is not :stone(_) { continue }
+    :afloat(node) = chain.all[start].post else continue
     end = ends.get(node) else continue
     if end == start { continue }
 
-    links[stone].next = links[end].next
-    links[end].next = replace(edit links[start].next, start)
+    chain.exchange(stone, end)
+    chain.exchange(end, start)
   }
 }
 
@@ -103,57 +99,42 @@ fn find_crossings(links: [Link]) -> List<Crossing> {
 
 // Makes the lines turn onto each other at each crossing, where they used to go straight on. That
 // changes no point's winding number, and leaves rings that touch but never cross.
-fn reconnect(edit links: List<Link>, crossings: [Crossing]) {
-  claim links.size >= old links.size
-  claim every i, link in links {
-    if i < old links.size {
-      identical(link.post, (old links)[i].post)
+fn reconnect(edit chain: Links, crossings: [Crossing]) {
+  claim chain.all.size >= old chain.all.size
+  claim every i, link in chain.all {
+    if i < old chain.all.size {
+      identical(link.post, (old chain.all)[i].post)
     } else {
       link.post is :stone(_)
     }
   }
 
-  first_stone = links.size
-  var splits = List<(Size, Size)>()
+  first_stone = chain.all.size
   for crossing in crossings {
-    for edge in [crossing.first, crossing.second] {
-      splits.push((edge, links.size))
-      links.push(Link { post: :stone(crossing.at), at: crossing.at, next: 0 })
-    }
+    chain.add_stone(last_before(crossing.at, crossing.first, chain.all, first_stone), crossing.at)
+    chain.add_stone(last_before(crossing.at, crossing.second, chain.all, first_stone), crossing.at)
   }
 
-  // Each stone goes in just after the start of its edge, so the farthest has to go in first.
-  splits.sort_by(((edge, stone)) => -links[edge].at.distance(links[stone].at))
-  for (edge, stone) in splits { links[stone].next = replace(edit links[edge].next, stone) }
-
-  for stone in first_stone..links.size by 2 {
-    onward = links[stone].next
-    links[stone].next = replace(edit links[stone + 1].next, onward)
-  }
+  for stone in first_stone..chain.all.size by 2 { chain.exchange(stone, stone + 1) }
 }
 
-// The indexes of the links in each ring, in order.
-fn trace_cycles(links: [Link]) -> List<List<Size>> {
-  var is_traced = List.filled(links.size, false), cycles = List<List<Size>>()
-  for start in 0..links.size {
-    var cycle = List<Size>(), i: Size = start
-    while not is_traced[i] {
-      is_traced[i] = true
-      cycle.push(i)
-      i = links[i].next
-    }
-
-    if not cycle.is_empty() { cycles.push(cycle) }
+// The link that comes just before a point on an edge, which may have new stones on it already.
+fn last_before(at: Point, edge: Size, links: [Link], first_stone: Size) -> Size {
+  start = links[edge].at
+  var last = edge
+  loop {
+    next = links[last].next
+    if next < first_stone or start.distance(links[next].at) >= start.distance(at) { return last }
+    last = next
   }
-
-  cycles
 }
 
 // A ring is part of the border if the ground just to its right is wound round by nothing, which
 // makes the ground to its left northern.
-fn divides_countries(outline: [Point], all: [List<Point>]) -> Bool {
+fn divides_countries(ring: [Post], river: [Point], all: [List<Point>]) -> Bool {
+  outline = ring.map(post => post.place(river))
   edges = List.filled_by(outline.size, i => (outline[i], outline[(i + 1) % outline.size]))
   (from, to) = edges.max_by(((a, b)) => a.distance(b)) else panic("a ring has edges")
   beside = from.toward(to, 0.5) + (to - from).rightward() * 1e-7
-  all.sum(ring => geometry.winding(beside, ring)) == 0
+  all.sum(other => geometry.winding(beside, other)) == 0
 }

@@ -2,6 +2,7 @@
 import ./geometry { Point }
 import ./meander { Neck }
 import ./mooring { moored }
+import ./respacing { renumbered }
 import ./survey { bank_of }
 import ./untangle { untangled }
 
@@ -34,6 +35,10 @@ pub fn Post.place(self, river: [Point]) -> Point {
     :afloat(node) => river[node]
     :stone(at) => at
   }
+}
+
+pub fn post_before(ring: [Post], index: Int) -> Post {
+  ring[if index == 0 { ring.size - 1 } else { index - 1 }]
 }
 
 // Whether the post makes sense beside a river with this many nodes.
@@ -122,51 +127,6 @@ pub fn Frontier.respace(edit self) {
   even = meander.respaced(@river)
   @rings = @rings.map(ring => renumbered(ring, even))
   @river = even.course
-}
-
-fn renumbered(ring: [Post], even: meander.Respaced) -> Ring {
-  proved require keeps_to_midstream(ring)
-  claim result.all(post => post.fits(even.course.size))
-  claim keeps_to_midstream(result)
-
-  new_index = even.new_index
-  var posts = List<Post>()
-  if ring.is_empty() { return posts }
-  for i, post in ring {
-    invariant is_open_run(
-      posts,
-      ring[ring.size - 1].renumbered(new_index),
-      ring[if i == 0 { ring.size - 1 } else { i - 1 }].renumbered(new_index),
-    )
-
-    match (ring[if i == 0 { ring.size - 1 } else { i - 1 }], post) {
-      (:afloat(before), :afloat(node)) => {
-        for between in new_index[before] + 1..new_index[node] + 1 {
-          invariant is_open_run(
-            posts,
-            ring[ring.size - 1].renumbered(new_index),
-            :afloat(between - 1),
-          )
-
-          posts.push(:afloat(between))
-        }
-      }
-      (:stone(_), :afloat(node)) => posts.push(:afloat(new_index[node]))
-      (_, :stone(_)) => posts.push(post)
-    }
-  }
-
-  posts
-}
-
-spec fn Post.renumbered(self, new_index: [Size]) -> Post {
-  if self is :afloat(node) and node < new_index.size { :afloat(new_index[node]) } else { self }
-}
-
-// Whether the posts lead on from `start`, and come to `end`.
-spec fn is_open_run(posts: [Post], start: Post, end: Post) -> Bool {
-  if posts.is_empty() { return identical(start, end) }
-  start.leads_to(posts[0]) and each_leads_on(posts) and identical(posts[posts.size - 1], end)
 }
 
 // Removes the stretches of border that creeping has left with the same country on both sides.

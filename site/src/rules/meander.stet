@@ -38,7 +38,9 @@ pub data Neck { upstream: Size, downstream: Size } where upstream < downstream
 // A course with its nodes evenly spaced again, and the new index of each of the old nodes.
 pub type Respaced { pub readonly course: List<Point>, pub readonly new_index: List<Size> }
   claim @new_index.all(index => index < @course.size)
-  claim every i in 1..@new_index.size { @new_index[i - 1] <= @new_index[i] }
+  claim every later, index in @new_index {
+    every earlier in 0..later { @new_index[earlier] <= index }
+  }
 
 pub fn covers(course: [Point], point: Point) -> Bool {
   geometry.is_within(point, river_width / 2.0, course)
@@ -100,6 +102,14 @@ fn softness(from: Point, step: Point) -> F64 {
 
 // Adds nodes where a bend has stretched, and drops them where they crowd. The ends are kept.
 pub fn respaced(course: [Point]) -> Respaced {
+  claim result.new_index.size == course.size
+
+  // A node stays where it is, unless it's dropped in favor of one that's nearer than its bank.
+  claim every i, node in course {
+    kept = result.course[result.new_index[i]]
+    identical(kept, node) or not (kept.distance(node) >= river_width / 2.0)
+  }
+
   var even = List<Point>(), new_index = List<Size>()
   for i, node in course {
     gap = if even.last() is some(last) { last.distance(node) } else { spacing }

@@ -1,7 +1,11 @@
 // The points where the border leaves the river for dry land. As the river creeps, each draws out a
 // trail of stones behind it, which divides the new ground between the two countries.
-import ./frontier { Post, Ring, each_leads_on, keeps_to_midstream }
+import ./frontier { Post, Ring, each_leads_on, keeps_to_midstream, post_before }
 import ./geometry { Point }
+import ./treaty {
+  is_made_fast, is_short_tether, keeps_stones, runs_along, sets_stones_in, spreads_at_most,
+  stays_afloat,
+}
 
 // A stone is set each time the river has moved this far from the last one.
 const stone_gap = 5.0
@@ -12,6 +16,8 @@ pub fn moored(rings: [Ring], river: [Point]) -> List<Ring> {
   proved require every ring in rings { keeps_to_midstream(ring) }
   claim every ring in result { ring.all(post => post.fits(river.size)) }
   claim every ring in result { keeps_to_midstream(ring) }
+  claim result.size == rings.size
+  claim every r, ring in rings { treaty.is_moored(ring, result[r], river) }
 
   var is_border = List.filled(river.size, false)
   for ring in rings {
@@ -30,12 +36,27 @@ fn rounded_out(ring: [Post], river: [Point], is_border: [Bool]) -> Ring {
   proved require keeps_to_midstream(ring)
   claim result.all(post => post.fits(river.size))
   claim keeps_to_midstream(result)
+  claim keeps_stones(ring, result) and keeps_stones(result, ring)
+  claim stays_afloat(ring, result)
+  claim spreads_at_most(1, ring, result)
 
   var posts = List<Post>()
   for i, post in ring {
     invariant each_leads_on(posts) and posts.is_empty() == (i == 0)
     invariant if i > 0 {
       identical(posts[0], ring[0]) and posts[posts.size - 1].leads_to(ring[i % ring.size])
+    }
+
+    invariant keeps_stones(ring[..i], posts) and keeps_stones(posts, ring)
+    invariant spreads_at_most(1, ring, posts)
+    invariant if i > 0 and ring[i - 1] is :afloat(_) and ring[i % ring.size] is :afloat(_) {
+      posts.last() == ring[i - 1]
+    }
+
+    invariant every done in 0..i {
+      if post_before(ring, done) is :afloat(node) and ring[done] == :afloat(node + 1) {
+        runs_along(ring[ring.size - 1], posts, node)
+      }
     }
 
     posts.push(post)
@@ -59,12 +80,52 @@ fn with_stones(ring: [Post], river: [Point]) -> Ring {
   proved require keeps_to_midstream(ring)
   claim result.all(post => post.fits(river.size))
   claim keeps_to_midstream(result)
+  claim keeps_stones(ring, result)
+  claim sets_stones_in(river, ring, result)
+  claim stays_afloat(ring, result)
+  claim spreads_at_most(0, ring, result)
+  claim is_made_fast(result, river)
 
   var marked = List<Post>()
   for i, post in ring {
     invariant each_leads_on(marked) and marked.is_empty() == (i == 0)
     invariant if i > 0 { marked[0] is :stone(_) or marked[0] == ring[0] }
     invariant if marked.last() is some(:afloat(node)) { ring[i - 1] == :afloat(node) }
+    invariant keeps_stones(ring[..i], marked)
+    invariant sets_stones_in(river, ring, marked)
+    invariant spreads_at_most(0, ring, marked)
+    invariant every k in 1..marked.size { is_short_tether(marked[k - 1], marked[k], river) }
+    invariant if i > 0 {
+      (marked[0] is :stone(_) and ring[0] is :afloat(_) or identical(marked[0], ring[0]))
+        and (marked[marked.size - 1] is :stone(_) and ring[i - 1] is :afloat(_)
+          or identical(marked[marked.size - 1], ring[i - 1]))
+    }
+
+    invariant if marked.first() is some(:afloat(node)) {
+      not is_stone_far_from(ring[ring.size - 1], river[node])
+    }
+
+    invariant if marked.last() is some(:afloat(node)) {
+      not is_stone_far_from(ring[i % ring.size], river[node])
+    }
+
+    invariant if i > 0 and ring[0] is :afloat(_) and marked[0] is :stone(_) {
+      ring[ring.size - 1] is :stone(_)
+    }
+
+    invariant if i > 0 and ring[i - 1] is :afloat(_) and marked[marked.size - 1] is :stone(_) {
+      ring[i % ring.size] is :stone(_)
+    }
+
+    invariant if i > 0 and ring[i - 1] is :afloat(_) and ring[i % ring.size] is :afloat(_) {
+      marked.last() == ring[i - 1]
+    }
+
+    invariant every done in 0..i {
+      if post_before(ring, done) is :afloat(node) and ring[done] == :afloat(node + 1) {
+        runs_along(ring[ring.size - 1], marked, node)
+      }
+    }
 
     if post is :stone(_) {
       marked.push(post)
@@ -72,7 +133,7 @@ fn with_stones(ring: [Post], river: [Point]) -> Ring {
     }
 
     at = post.place(river)
-    (before, after) = (ring[(i + ring.size - 1) % ring.size], ring[(i + 1) % ring.size])
+    (before, after) = (post_before(ring, i), ring[(i + 1) % ring.size])
 
     // A lone post has no stretch of river to follow, and would only draw a spike.
     if before is :stone(_) and after is :stone(_) {

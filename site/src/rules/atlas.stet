@@ -19,6 +19,8 @@ pub type Atlas {
   pub readonly places: List<Place>,
 }
   claim @surveys.size == sheet.year_count
+  // The border follows the river when it creeps, and stays put when it jumps.
+  claim centuries.keeps_treaty(@surveys, @number)
   // Each place's history matches the map, year for year.
   claim every place in @places { matches_map(place, @surveys) }
 

@@ -6,6 +6,7 @@ import ./geometry { Point }
 import ./meander
 import ./sheet
 import ./survey { Survey, bank_of, country_within }
+import ./treaty
 
 // Bends travel downstream and leave straight water behind them, so the river starts well to the
 // west.
@@ -19,26 +20,73 @@ const years_before_treaty = 120
 // ones.
 const neck_reach = 1.8 * meander.river_width
 
+// Whether the border starts in the river, and each year's comes from the last as the treaty says.
+pub spec fn keeps_treaty(years: [Survey], seed: u32) -> Bool {
+  opaque
+  years.size > 0
+    and years[0].loops.is_empty()
+    and treaty.is_all_afloat(years[0].frontier)
+    and every i in 1..years.size { follows(years[i - 1], years[i], soil_of(seed)) }
+}
+
+spec fn follows(before: Survey, after: Survey, soil: perlin.Noise) -> Bool {
+  opaque
+  any flow: F64 {
+    meander.crept(before.river(), soil, flow) returns _
+      and treaty.is_kept(
+        before.frontier,
+        meander.crept(before.river(), soil, flow),
+        after.loops,
+        after.frontier,
+      )
+  }
+}
+
+fn soil_of(seed: u32) -> perlin.Noise { perlin.Noise { grid_spacing: 520.0, seed } }
+
 // The survey of each year, from the first to the last.
 pub fn surveys(seed: u32) -> List<Survey> {
   claim result.size == sheet.year_count
+  claim keeps_treaty(result, seed)
 
   var rng = random.new(seed)
-  soil = perlin.Noise { grid_spacing: 520.0, seed }
+  soil = soil_of(seed)
+  var years: List<Survey> = [first_survey(soil, edit rng)]
+  for _ in 1..sheet.year_count {
+    invariant keeps_treaty(years, seed)
+
+    flow = if rng.chance(0.06) { 1.5 + 0.5 * rng.float() } else { 0.7 + 0.5 * rng.float() }
+    add_year(edit years, seed, flow)
+  }
+
+  years
+}
+
+fn first_survey(soil: perlin.Noise, edit rng: random.Rng) -> Survey {
+  claim result.loops.is_empty() and treaty.is_all_afloat(result.frontier)
+
   var frontier = Frontier(young_river(edit rng))
   for _ in 0..years_before_treaty {
     _ = pass_year(edit frontier, soil, 1.0)
     frontier = Frontier(frontier.river)
   }
 
-  var years: List<Survey> = [Survey(frontier)]
-  for _ in 1..sheet.year_count {
-    flow = if rng.chance(0.06) { 1.5 + 0.5 * rng.float() } else { 0.7 + 0.5 * rng.float() }
-    loops = pass_year(edit frontier, soil, flow)
-    years.push(Survey(frontier, loops: loops))
-  }
+  Survey(frontier)
+}
 
-  years
+fn add_year(edit years: List<Survey>, seed: u32, flow: F64) {
+  proved require keeps_treaty(years, seed)
+  claim years.size == old years.size + 1 and keeps_treaty(years, seed)
+
+  years.push(next_survey(years[years.size - 1], soil_of(seed), flow))
+}
+
+fn next_survey(last: Survey, soil: perlin.Noise, flow: F64) -> Survey {
+  claim follows(last, result, soil)
+
+  var frontier = last.frontier
+  loops = pass_year(edit frontier, soil, flow)
+  Survey(frontier, loops: loops)
 }
 
 // A river of gentle bends, each with its own length and depth.
@@ -59,14 +107,29 @@ fn young_river(edit rng: random.Rng) -> List<Point> {
 
 // Returns the beds that the river abandons.
 fn pass_year(edit frontier: Frontier, soil: perlin.Noise, flow: F64) -> List<List<Point>> {
-  frontier.set_stones()
-  frontier.creep(meander.crept(frontier.river, soil, flow))
-  frontier.respace()
-  frontier.untangle()
+  claim treaty.is_kept(
+    old frontier,
+    meander.crept(old frontier.river, soil, flow),
+    result,
+    frontier,
+  )
+
+  erode(edit frontier, meander.crept(frontier.river, soil, flow))
   cut_off_loops(edit frontier, neck_reach * max(flow, 1.0))
 }
 
+fn erode(edit frontier: Frontier, moved: [Point]) {
+  claim treaty.is_erosion(old frontier, moved, frontier)
+
+  frontier.set_stones()
+  frontier.creep(moved)
+  frontier.respace()
+  prove treaty.is_dragged(old frontier, moved, frontier)
+  frontier.untangle()
+}
+
 fn cut_off_loops(edit frontier: Frontier, reach: F64) -> List<List<Point>> {
+  claim treaty.is_jump(old frontier, result, frontier)
   claim identical(frontier.border(), old frontier.border())
 
   // Nobody goes to bed in one country, and is put in the other by the night's flood.
@@ -74,14 +137,9 @@ fn cut_off_loops(edit frontier: Frontier, reach: F64) -> List<List<Point>> {
     country_within(frontier.border(), home) == country_within(old frontier.border(), home)
   }
 
-  // Each loop that's cut off puts just the ground inside it on the other bank.
-  claim every home: Point {
-    (bank_of(frontier.river, home) != bank_of(old frontier.river, home))
-      == (result.count(bed => geometry.encloses(bed, home)) % 2 == 1)
-  }
-
   var loops = List<List<Point>>()
   while meander.find_neck(frontier.river, reach) is some(neck) {
+    invariant treaty.strands_only(loops, old frontier, frontier)
     invariant every home: Point {
       (bank_of(frontier.river, home) != bank_of(old frontier.river, home))
         == (loops.count(bed => geometry.encloses(bed, home)) % 2 == 1)

@@ -1,6 +1,7 @@
 // The border's posts as linked rings, which can be cut and rejoined without copying them.
 import ./frontier { Post, Ring, keeps_to_midstream }
 import ./geometry { Point }
+import ./treaty { is_on, is_on_any }
 
 // A post, and the index of the link that comes after it in its ring.
 pub data Link { post: Post, at: Point, next: Size }
@@ -16,17 +17,24 @@ pub type Links { pub readonly all: List<Link> }
 
 pub fn Links.new() -> Links { Links { all: [] } }
 
+pub spec fn Links.has(self, post: Post) -> Bool {
+  any link in @all { identical(link.post, post) }
+}
+
 pub fn Links.after(self, index: Size) -> read Link { @all[@all[index].next] }
 
 pub fn Links.add_ring(edit self, ring: [Post], river: [Point]) {
   proved require keeps_to_midstream(ring)
-  claim identical(@all.map(link => link.post), (old @all).map(link => link.post) + ring)
+  claim every post: Post { @has(post) == ((old self).has(post) or is_on(post, ring)) }
 
   start = @all.size
   @all += List.filled_by(ring.size, i => {
     next = if i + 1 < ring.size { start + i + 1 } else { start }
     Link { post: ring[i], at: ring[i].place(river), next }
   })
+
+  prove every i, post in ring { identical(@all[start + i].post, post) }
+  prove every i, link in old @all { identical(@all[i].post, link.post) }
 }
 
 pub fn Links.add_stone(edit self, behind: Size, at: Point) {
@@ -54,13 +62,19 @@ pub fn Links.rings(self) -> List<Ring> {
   claim terminates
   claim every ring in result { keeps_to_midstream(ring) }
   claim every ring in result {
-    every post in ring { @all.any(link => identical(link.post, post)) }
+    every post in ring { @has(post) }
   }
+
+  claim every link in @all { is_on_any(link.post, result) }
 
   var is_traced = List.filled(@all.size, false), rings = List<Ring>()
   for start in 0..@all.size {
     invariant is_traced.size == @all.size
     invariant every j, link in @all { is_traced[j] or not is_traced[link.next] }
+    invariant every j in 0..start { is_traced[j] }
+    invariant every j, link in @all {
+      if is_traced[j] { is_on_any(link.post, rings) }
+    }
 
     if is_traced[start] { continue }
     var ring: Ring = [@all[start].post], last: Size = start
@@ -77,6 +91,10 @@ pub fn Links.rings(self) -> List<Ring> {
         and identical(ring[0], @all[start].post)
         and identical(ring[ring.size - 1], @all[last].post)
       invariant every k in 1..ring.size { ring[k - 1].leads_to(ring[k]) }
+      invariant every j in 0..start { is_traced[j] }
+      invariant every j, link in @all {
+        if is_traced[j] { is_on_any(link.post, rings) or is_on(link.post, ring) }
+      }
 
       last = @all[last].next
       is_traced[last] = true

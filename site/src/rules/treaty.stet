@@ -1,10 +1,84 @@
 // What the treaty asks of the border in each step of a year. None of this runs.
-import ./frontier { Post, post_before }
+import ./frontier { Frontier, Post, Ring, post_before }
 import ./geometry { Point }
-import ./meander { most_creep, river_width }
+import ./meander { most_creep, respaced, river_width }
+import ./survey { bank_of }
+import ./untangle { untangled }
 
 // A line that's no longer than this stays under water while its floating end creeps.
 const longest_tether = river_width / 2.0 - most_creep
+
+// On the day of the treaty, there's one ring, and it floats in all of the river.
+pub spec fn is_all_afloat(frontier: Frontier) -> Bool {
+  frontier.rings.size == 1
+    and frontier.rings[0].size >= frontier.river.size
+    and every node in 0..frontier.river.size {
+      frontier.rings[0][node] is :afloat(at) and at == node
+    }
+}
+
+// A whole year, in which the river's nodes creep to `moved`, and it then abandons `loops`.
+pub spec fn is_kept(
+  before: Frontier,
+  moved: [Point],
+  loops: [List<Point>],
+  after: Frontier,
+) -> Bool {
+  opaque
+  any eroded: Frontier {
+    is_erosion(before, moved, eroded) and is_jump(eroded, loops, after)
+  }
+}
+
+// The border is made fast, goes with the river, and is untangled. Nothing else is done to it.
+pub spec fn is_erosion(before: Frontier, moved: [Point], after: Frontier) -> Bool {
+  opaque
+  any dragged: Frontier {
+    is_dragged(before, moved, dragged)
+      and identical(after.river, dragged.river)
+      and untangled(dragged.rings, dragged.river) returns _
+      and identical(after.rings, untangled(dragged.rings, dragged.river))
+  }
+}
+
+pub spec fn is_dragged(before: Frontier, moved: [Point], after: Frontier) -> Bool {
+  opaque
+  respaced(moved) returns _
+    and identical(after.river, respaced(moved).course)
+    and after.rings.size == before.rings.size
+    and every r, ring in before.rings {
+      any tied: Ring {
+        is_moored(ring, tied, before.river)
+          and is_carried(tied, after.rings[r], respaced(moved).new_index)
+      }
+    }
+}
+
+// No post moves, just the ground inside a loop changes banks, and only posts in a loop turn to
+// stone.
+pub spec fn is_jump(before: Frontier, loops: [List<Point>], after: Frontier) -> Bool {
+  opaque
+  identical(after.border(), before.border())
+    and every home: Point {
+      (bank_of(after.river, home) != bank_of(before.river, home))
+        == (loops.count(bed => geometry.encloses(bed, home)) % 2 == 1)
+    }
+    and strands_only(loops, before, after)
+}
+
+pub spec fn strands_only(loops: [List<Point>], before: Frontier, after: Frontier) -> Bool {
+  after.rings.size == before.rings.size and every r, ring in before.rings {
+    after.rings[r].size == ring.size and every p, post in ring {
+      match (post, after.rings[r][p]) {
+        (:afloat(_), :stone(at)) => any bed in loops {
+          any node in bed { identical(node, at) }
+        }
+        (:stone(_), now) => identical(now, post)
+        else => true
+      }
+    }
+  }
+}
 
 // Making a ring ready for the river to creep moves no stone, and grounds no floating stretch.
 pub spec fn is_moored(before: [Post], after: [Post], river: [Point]) -> Bool {
@@ -32,6 +106,10 @@ pub spec fn is_carried(before: [Post], after: [Post], new_index: [Size]) -> Bool
 
 pub spec fn is_on(post: Post, posts: [Post]) -> Bool {
   any other in posts { identical(other, post) }
+}
+
+pub spec fn is_on_any(post: Post, rings: [Ring]) -> Bool {
+  any ring in rings { is_on(post, ring) }
 }
 
 pub spec fn keeps_stones(before: [Post], after: [Post]) -> Bool {

@@ -5,6 +5,7 @@ import ./frontier { Post, Ring, keeps_to_midstream }
 import ./geometry { Point }
 import ./links { Link, Links }
 import ./meander
+import ./treaty { is_on, is_on_any }
 
 // A point where the edges that start at two links cross.
 data Crossing { first: Size, second: Size, at: Point }
@@ -15,9 +16,31 @@ pub fn untangled(rings: [Ring], river: [Point]) -> List<Ring> {
   claim every ring in result { ring.all(post => post.fits(river.size)) }
   claim every ring in result { keeps_to_midstream(ring) }
 
+  // No stone is set afloat, so no new stretch of river becomes the border.
+  claim every ring in result {
+    every post in ring { post is :stone(_) or is_on_any(post, rings) }
+  }
+
+  // A post only goes with the whole of a ring that has no land, or has one country on both sides.
+  claim every ring in rings {
+    every post in ring {
+      is_on_any(post, result) or any lost in uncrossed(rings, river) {
+        is_on(post, lost) and not is_needed(lost, river, outlines(uncrossed(rings, river), river))
+      }
+    }
+  }
+
   apart = uncrossed(rings, river)
-  outlines = apart.map(ring => ring.map(post => post.place(river)))
-  apart.filter(ring => has_land(ring, river) and divides_countries(ring, river, outlines))
+  all = outlines(apart, river)
+  apart.filter(ring => is_needed(ring, river, all))
+}
+
+fn is_needed(ring: [Post], river: [Point], all: [List<Point>]) -> Bool {
+  has_land(ring, river) and divides_countries(ring, river, all)
+}
+
+fn outlines(rings: [Ring], river: [Point]) -> List<List<Point>> {
+  rings.map(ring => ring.map(post => post.place(river)))
 }
 
 // The same border, as rings that may touch but never cross.
@@ -26,12 +49,29 @@ fn uncrossed(rings: [Ring], river: [Point]) -> List<Ring> {
   proved require every ring in rings { keeps_to_midstream(ring) }
   claim every ring in result { ring.all(post => post.fits(river.size)) }
   claim every ring in result { keeps_to_midstream(ring) }
+  claim every ring in result {
+    every post in ring { post is :stone(_) or is_on_any(post, rings) }
+  }
+
+  claim every ring in rings {
+    every post in ring { is_on_any(post, result) }
+  }
 
   var chain = Links()
-  for ring in rings { chain.add_ring(ring, river) }
+  for r, ring in rings {
+    invariant every post: Post { chain.has(post) == is_on_any(post, rings[..r]) }
+
+    chain.add_ring(ring, river)
+  }
+
+  spec whole = chain
+  prove every ring in rings {
+    every post in ring { whole.has(post) }
+  }
 
   join_stretches(edit chain)
   reconnect(edit chain, find_crossings(chain.all))
+  prove every i, link in whole.all { identical(chain.all[i].post, link.post) }
   chain.rings()
 }
 

@@ -1,4 +1,5 @@
 // Puts a place's story into words.
+import ./causes { Cause, accounts_for, find_causes }
 import ./floods { Flood, find_floods, is_wet, is_whole_run }
 import ./lakes { Lake }
 import ./local_color
@@ -6,10 +7,10 @@ import ./places { Place }
 import ./sheet { Year, first_year, last_year }
 import ./sites { Kind }
 import ./story { Chapter, Story }
-import ./survey { Country, Standing, Survey }
+import ./survey { Standing, Survey }
 
-// `floods` are those that the text tells of, which may reach beyond the chapter.
-pub data Passage { chapter: Chapter, floods: List<Flood>, text: Text }
+// The text tells of these causes and floods. A flood may reach beyond the chapter.
+pub data Passage { chapter: Chapter, causes: List<Cause>, floods: List<Flood>, text: Text }
 
 fn Passage.has_under_water(self, year: Int) -> Bool { @floods.any(flood => flood.covers(year)) }
 
@@ -53,9 +54,27 @@ pub fn summary(place: Place) -> Text {
   "In three centuries, this {place.kind.name} {moves} and {exile}."
 }
 
+spec fn explains_change(passage: Passage, place: Place, surveys: [Survey], lakes: [Lake]) -> Bool {
+  opaque
+  age = passage.chapter.from - first_year
+  if age == 0 { return passage.causes.is_empty() }
+  age < surveys.size
+    and accounts_for(
+      passage.causes,
+      place.at,
+      surveys[age - 1],
+      surveys[age],
+      lakes,
+      passage.chapter.from,
+    )
+}
+
 pub fn passages(place: Place, surveys: [Survey], lakes: [Lake]) -> List<Passage> {
   require surveys.size == sheet.year_count
   claim result.map(passage => passage.chapter) == place.story.chapters
+
+  // Each passage gives just the causes that its first year's map and the one before it show.
+  claim every passage in result { explains_change(passage, place, surveys, lakes) }
 
   // One passage tells of each year in which the map shows a flood, and none of any other year.
   claim every year in first_year..=last_year {
@@ -69,7 +88,10 @@ pub fn passages(place: Place, surveys: [Survey], lakes: [Lake]) -> List<Passage>
   }
 
   all_floods = find_floods(surveys, place.at)
-  written = List.filled_by(place.story.chapters.size, i => passage_for(place, i, all_floods, lakes))
+  written = List.filled_by(
+    place.story.chapters.size,
+    i => passage_for(place, i, all_floods, surveys, lakes),
+  )
   prove every year in first_year..=last_year {
     written.count(passage => passage.has_under_water(year))
       == all_floods.count(flood => flood.covers(year))
@@ -80,19 +102,28 @@ pub fn passages(place: Place, surveys: [Survey], lakes: [Lake]) -> List<Passage>
   written
 }
 
-fn passage_for(place: Place, index: Int, all_floods: [Flood], lakes: [Lake]) -> Passage {
+fn passage_for(
+  place: Place,
+  index: Int,
+  all_floods: [Flood],
+  surveys: [Survey],
+  lakes: [Lake],
+) -> Passage {
   require 0 <= index < place.story.chapters.size
   claim result.chapter == place.story.chapters[index]
+  claim explains_change(result, place, surveys, lakes)
   claim result.floods == floods_told_in(result.chapter, all_floods, place.story)
 
   chapter = place.story.chapters[index]
   told = floods_told_in(chapter, all_floods, place.story)
-  if index == 0 {
+  if chapter.from == first_year {
     text = (opening(place) + told.map(flood_text)).join(" ")
-    return Passage { chapter, floods: told, text }
+    return Passage { chapter, causes: [], floods: told, text }
   }
 
-  var sentences = turn(place, index, lakes)
+  age = chapter.from - first_year
+  why = find_causes(place.at, surveys[age - 1], surveys[age], lakes, chapter.from)
+  var sentences = why.map(cause => cause_text(place.kind, cause))
   sentences += told.filter(flood => flood.from <= chapter.from).map(flood_text)
 
   // If nobody lives there during this chapter, there's no anecdote to tell.
@@ -100,7 +131,7 @@ fn passage_for(place: Place, index: Int, all_floods: [Flood], lakes: [Lake]) -> 
   if not is_deserted { sentences.push(local_color.aftermath(place, index)) }
 
   sentences += told.filter(flood => flood.from > chapter.from).map(flood_text)
-  Passage { chapter, floods: told, text: sentences.join(" ") }
+  Passage { chapter, causes: why, floods: told, text: sentences.join(" ") }
 }
 
 fn floods_told_in(chapter: Chapter, all_floods: [Flood], story: Story) -> List<Flood> {
@@ -120,31 +151,19 @@ fn opening(place: Place) -> List<Text> {
   ]
 }
 
-// What happened at the start of a chapter. The river can both creep and jump in one year.
-fn turn(place: Place, index: Int, lakes: [Lake]) -> List<Text> {
-  (before, chapter) = (place.story.chapters[index - 1], place.story.chapters[index])
-  (was, now) = (before.standing.country, chapter.standing.country)
-  cutoff = lakes.find_where(lake => lake.formed == chapter.from and lake.encloses(place.at))
-  var sentences = List<Text>()
-  if now != was or cutoff is none { sentences.push(creep_text(place.kind, was, now)) }
-  if cutoff is some(lake) { sentences.push(jump_text(place.kind, lakes[lake].name)) }
-
-  sentences
-}
-
-fn creep_text(kind: Kind, was: Country, now: Country) -> Text {
-  outcome = if was == now {
-    "but this stretch is no longer the border, so it stays in {now.title}"
-  } else {
-    "and the border with it, so it passes from {was.title} to {now.title}"
+fn cause_text(kind: Kind, cause: Cause) -> Text {
+  match cause {
+    :border_creeps(from, to) => "The river creeps across the {kind.name}, and the border with it, "
+      + "so it passes from {from.title} to {to.title}."
+    :river_creeps(within) =>
+      "The river creeps across the {kind.name}, but this stretch is no longer "
+        + "the border, so it stays in {within.title}."
+    :border_shifts(from, to) => "The border shifts in the riverbed, so the {kind.name} passes from "
+      + "{from.title} to {to.title}, though midstream doesn’t cross it."
+    :river_jumps(lake) =>
+      "The river cuts through the neck of its loop, and the old bed becomes {lake}. "
+        + "A jump moves no border, so the {kind.name} changes banks and keeps its country."
   }
-
-  "The river creeps across the {kind.name}, {outcome}."
-}
-
-fn jump_text(kind: Kind, lake: Str) -> Text {
-  "The river cuts through the neck of its loop, and the old bed becomes {lake}. "
-    + "A jump moves no border, so the {kind.name} changes banks and keeps its country."
 }
 
 fn flood_text(flood: Flood) -> Text {

@@ -1,6 +1,7 @@
 import random
 import ./atlas { Atlas }
 import ./geometry { Point }
+import ./meander
 import ./rivers
 import ./story { Story }
 
@@ -56,6 +57,32 @@ test "a stretch that isn't the border brings a farm home without changing its co
   expect third.contains("no longer the border, so it stays in Aldermark.")
 }
 
+test "a farm that changes country on the same bank isn't said to be crossed by the river" {
+  set_time_limit(5m)
+  valley = Atlas(25)
+  farm = valley.places.first_where(place => place.name == "Corte Fonda") else panic("it's there")
+  written = passages(farm, valley.surveys, valley.lakes)
+  passage = written.first_where(one => one.chapter.from == 1959) else panic("a chapter starts then")
+  expect farm.story.standing_in(1958) == Standing { country: :aldermark, bank: :north }
+  expect passage.chapter.standing == Standing { country: :serrava, bank: :north }
+  expect passage.text
+    == "The border shifts in the riverbed, so the farm passes from Aldermark to Serrava, though "
+      + "midstream doesn’t cross it."
+}
+
+test "a river that creeps across a farm and jumps back in one year is told to do both" {
+  var surveys = rivers.jumping(), frontier = copy surveys[0].frontier
+  frontier.creep(frontier.river.map(node => node + Point(4.0, 0.0)))
+  bed: List<Point> = frontier.river[1..32]
+  frontier.cut_off(meander.Neck { upstream: 1, downstream: 31 })
+  surveys[100..].fill(Survey(frontier))
+  surveys[100] = Survey(frontier, loops: [bed])
+  expect told(farm_at(surveys, 602.0, 200.0), surveys)[1].starts_with(
+    "1800–2000 Aldermark, stranded on the south bank: The river creeps across the farm, and the "
+      + "border with it, so it passes from Serrava to Aldermark. The river cuts through the neck"
+  )
+}
+
 // The runs of years in which the map shows the place flooded, each with the sentence that it's due.
 fn floods_on_map(place: Place, surveys: [Survey]) -> List<(Int, Int, Text)> {
   var wet = List<Int>()
@@ -95,8 +122,9 @@ fn expect_each_flood_told(place: Place, surveys: [Survey], oxbows: [Lake]) {
     expect sentences.filter(line => line.contains("nder water")) == with_the_change + at_the_end
     expect passage.text.ends_with(at_the_end.join(" "))
 
-    causes = sentences.count(line => line.starts_with("The river") or line.starts_with("A jump"))
-    expect sentences[causes..causes + with_the_change.size] == with_the_change
+    openings = ["The river", "The border", "A jump"]
+    reasons = sentences.count(line => openings.any(words => line.starts_with(words)))
+    expect sentences[reasons..reasons + with_the_change.size] == with_the_change
   }
 }
 

@@ -1,6 +1,5 @@
 // The river, and the marks that it leaves.
 import ../rules/atlas { Atlas }
-import ../rules/geometry { Point }
 import ../rules/lakes { Lake }
 import ../rules/meander { river_width }
 import ../rules/sheet { Year }
@@ -30,7 +29,7 @@ pub view OldCourses(atlas: Atlas, year: Year) {
 view OldCourse(atlas: Atlas, year: Year) { <path d={paths.line(atlas.survey(year).river())}/> }
 
 pub view Oxbow(lake: Lake, index: Size, year: Year) {
-  live shores = lake.pools(year).map(pool => shore(pool))
+  live shores = lake.shores(year)
   live bed = paths.curve(lake.bed)
 
   <Tappable subject={:lake(index)} name={lake.name} class="lake">
@@ -40,17 +39,6 @@ pub view Oxbow(lake: Lake, index: Size, year: Year) {
       <LakeName lake={lake} index={index}/>
     }
   </Tappable>
-}
-
-// The outline of a pool, which narrows to a blunt point at each end.
-fn shore(pool: [(Point, F64)]) -> List<Point> {
-  middle = pool.map(((node, _)) => node)
-  reaches = List.filled_by(pool.size, i => {
-    from_end = min(i, pool.size - 1 - i)
-    min(pool[i].1 / 2.0, 1.5 + 5.5 * F64(from_end).sqrt())
-  })
-
-  geometry.offset(middle, i => reaches[i]) + geometry.offset(middle, i => -reaches[i]).reversed()
 }
 
 view LakeName(lake: Lake, index: Int) {

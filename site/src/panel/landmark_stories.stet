@@ -2,42 +2,25 @@
 import ../rules/atlas { Atlas }
 import ../rules/bridges { Bridge, Underneath }
 import ../rules/lakes { Lake }
-import ../rules/sheet { first_year, last_year }
+import ../rules/spells { Cover }
 import ./story_parts { NameLink, Period, StoryCard }
 
+table lake_words(cover: Cover) -> (Str, Str) {
+  :river => ("Still the river", "The Wend goes the long way round for the last time.")
+  :lake  => ("A lake", "The river breaks through the neck. Any border that ran in the loop stays there, and is marked with stones.")
+  :grass => ("A marsh", "Silt and reeds have closed the last of the open water.")
+}
+
 pub view LakeStory(atlas: Atlas, lake: Lake) {
-  live last_water = lake.last_year_of_water()
+  live spells = lake.spells()
   live inside = atlas.places_inside(lake)
 
   <StoryCard kind="oxbow lake" name={lake.name}>
     <p class="summary">"A loop of {lake.kilometers().to_fixed(1)} km, cut off in {lake.formed}."</p>
     <ol class="periods">
-      <li>
-        eve = max(lake.formed - 1, first_year)
-        <Period
-          from={eve}
-          until={eve}
-          title="Still the river"
-          text="The Wend goes the long way round for the last time."
-        />
-      </li>
-      <li>
-        <Period
-          from={lake.formed}
-          until={@last_water}
-          title="A lake"
-          text="The river breaks through the neck. Any border that ran in the loop stays there, and is marked with stones."
-        />
-      </li>
-      if @last_water < last_year {
-        <li>
-          <Period
-            from={@last_water + 1}
-            until={last_year}
-            title="A marsh"
-            text="Silt and reeds have closed the last of the open water."
-          />
-        </li>
+      for spell in @spells key spell.from {
+        (title, text) = lake_words(spell.cover)
+        <li><Period from={spell.from} until={spell.until} title={title} text={text}/></li>
       }
     </ol>
     <h3 class="eyebrow">"Put on the other bank overnight"</h3>

@@ -3,7 +3,7 @@ import random
 import ./bridges { Bridge, build_bridges, lay_roads }
 import ./centuries
 import ./geometry { Point }
-import ./lakes { Lake, find_lakes }
+import ./lakes { Lake, are_the_loops, find_lakes }
 import ./places { Place, matches_map, settle }
 import ./roads { Road }
 import ./sheet { Year }
@@ -21,6 +21,8 @@ pub type Atlas {
   claim @surveys.size == sheet.year_count
   // The border follows the river when it creeps, and stays put when it jumps.
   claim centuries.keeps_treaty(@surveys, @number)
+  // Each loop that the river leaves is a lake from that year on, and nothing else is.
+  claim are_the_loops(@lakes, @surveys)
   // Each place's history matches the map, year for year.
   claim every place in @places { matches_map(place, @surveys) }
 
@@ -80,6 +82,8 @@ pub fn Atlas.liveliest_spot(self, year: Year) -> Point {
 }
 
 pub fn Atlas.open_lakes(self, year: Year) -> List<Size> {
+  claim every index, lake in @lakes { result.has(index) == lake.has_water(year) }
+
   indexes_where(@lakes, lake => lake.has_water(year))
 }
 
@@ -97,6 +101,8 @@ pub fn Atlas.oddest_first(self) -> List<Size> {
 }
 
 pub fn Atlas.places_inside(self, lake: Lake) -> List<Size> {
+  claim every index, place in @places { result.has(index) == geometry.encloses(lake.bed, place.at) }
+
   indexes_where(@places, place => lake.encloses(place.at))
 }
 

@@ -4,6 +4,7 @@ import ./geometry { Point }
 import ./meander { river_width }
 import ./names
 import ./sheet { Year, first_year, last_year }
+import ./spells { Cover, Spell, spans, spells_of }
 import ./survey { Survey }
 
 // A lake lasts this many years for each node of its bed.
@@ -14,17 +15,52 @@ pub data Lake {
   formed: Year,
   bed: List<Point>,
   buried: List<Year?>,  // For each node, this is when the river came back and filled it with sand.
+} where formed > first_year
+
+fn is_shown(bed: [Point]) -> Bool { bed.any(node => sheet.holds(node)) }
+
+// Whether each year's new lakes are just the loops that the river left in it, at least partly on
+// the sheet.
+pub spec fn are_the_loops(lakes: [Lake], surveys: [Survey]) -> Bool {
+  opaque
+  surveys.size == sheet.year_count and every year in first_year + 1..=last_year {
+    identical(beds_of(lakes, year), surveys[year - first_year].loops.filter(bed => is_shown(bed)))
+  }
 }
 
-// The lakes that are at least partly on the sheet, from the oldest to the newest.
+spec fn beds_of(lakes: [Lake], year: Int) -> [List<Point>] {
+  lakes.filter(lake => lake.formed == year).map(lake => lake.bed)
+}
+
+// The lakes, from the oldest to the newest.
 pub fn find_lakes(surveys: [Survey], edit rng: random.Rng) -> List<Lake> {
+  require surveys.size == sheet.year_count
+  claim are_the_loops(result, surveys)
+
   var lakes = List<Lake>(), unused = names.Deck(names.lakes, edit rng)
-  for year in first_year..=last_year {
-    for bed in surveys[year - first_year].loops {
-      if not bed.any(node => sheet.holds(node)) { continue }
-      buried = burials(bed, year, surveys)
-      lakes.push(Lake { name: unused.draw(), formed: year, bed, buried })
+  for year in first_year + 1..last_year + 1 {
+    invariant every lake in lakes { lake.formed < year }
+    invariant every past in first_year + 1..year {
+      identical(beds_of(lakes, past), surveys[past - first_year].loops.filter(bed => is_shown(bed)))
     }
+
+    lakes += formed_in(year, surveys, edit unused)
+  }
+
+  lakes
+}
+
+fn formed_in(year: Year, surveys: [Survey], edit unused: names.Deck) -> List<Lake> {
+  require year - first_year < surveys.size
+  claim every lake in result { lake.formed == year }
+  claim identical(
+    result.map(lake => lake.bed),
+    surveys[year - first_year].loops.filter(bed => is_shown(bed)),
+  )
+
+  var lakes = List<Lake>()
+  for bed in surveys[year - first_year].loops.filter(bed => is_shown(bed)) {
+    lakes.push(Lake { name: unused.draw(), formed: year, bed, buried: burials(bed, year, surveys) })
   }
 
   lakes
@@ -33,16 +69,22 @@ pub fn find_lakes(surveys: [Survey], edit rng: random.Rng) -> List<Lake> {
 fn burials(bed: [Point], formed: Year, surveys: [Survey]) -> List<Year?> {
   (west, east) = (bed.map(node => node.x).min() else 0.0, bed.map(node => node.x).max() else 0.0)
   var buried: List<Year?> = List.filled(bed.size, none)
-  for year in formed + 1..=last_year by 2 {
-    nearby = surveys[year - first_year].river().filter(node => west - 20.0 < node.x < east + 20.0)
+  for year in formed + 1..=last_year {
+    nearby =
+      stretch_between(surveys[year - first_year].river(), west - river_width, east + river_width)
     for i, spot in bed {
-      if buried[i] is none and nearby.any(node => node.is_near(spot, river_width / 2.0)) {
-        buried[i] = year
-      }
+      if buried[i] is none and meander.covers(nearby, spot) { buried[i] = year }
     }
   }
 
   buried
+}
+
+// The river from where it first passes `west` to where it last passes `east`.
+fn stretch_between(river: [Point], west: F64, east: F64) -> [Point] {
+  first = river.find_where(node => node.x >= west) else river.size
+  last = river.find_last_where(node => node.x <= east) else -1
+  river[max(first - 1, 0)..min(last + 2, river.size)]
 }
 
 // The stretches of open water in a year, each as its nodes and the water's width at them.
@@ -66,11 +108,41 @@ pub fn Lake.pools(self, year: Year) -> List<List<(Point, F64)>> {
 
 pub fn Lake.has_water(self, year: Year) -> Bool { not @pools(year).is_empty() }
 
-pub fn Lake.last_year_of_water(self) -> Year {
-  var year = @formed
-  while year < last_year and @has_water(year + 1) { year += 1 }
+// The outline of each pool, as the map draws it.
+pub fn Lake.shores(self, year: Year) -> List<List<Point>> {
+  claim result.is_empty() == not @has_water(year)
 
-  year
+  @pools(year).map(pool => shore(pool))
+}
+
+// A pool narrows to a blunt point at each end.
+fn shore(pool: [(Point, F64)]) -> List<Point> {
+  middle = pool.map(((node, _)) => node)
+  reaches = List.filled_by(pool.size, i => {
+    from_end = min(i, pool.size - 1 - i)
+    min(pool[i].1 / 2.0, 1.5 + 5.5 * F64(from_end).sqrt())
+  })
+
+  geometry.offset(middle, i => reaches[i]) + geometry.offset(middle, i => -reaches[i]).reversed()
+}
+
+// The lake's story, which starts in its last year as the river.
+pub fn Lake.spells(self) -> List<Spell> {
+  claim spans(result, @formed - 1)
+
+  // It's told as a lake in just the years in which the map has water to draw.
+  claim every spell in result {
+    every year in spell.from..=spell.until {
+      (spell.cover == :river) == (year < @formed) and (spell.cover == :lake) == @has_water(year)
+    }
+  }
+
+  eve = @formed - 1
+  spells_of(List.filled_by(last_year - eve + 1, age => @cover_in(eve + age)), eve)
+}
+
+fn Lake.cover_in(self, year: Year) -> Cover {
+  if year < @formed { :river } else if @has_water(year) { :lake } else { :grass }
 }
 
 pub fn Lake.kilometers(self) -> F64 { geometry.length(@bed) * sheet.meters_per_unit / 1000.0 }

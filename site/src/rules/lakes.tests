@@ -1,3 +1,6 @@
+import ./atlas { Atlas }
+import ./rivers
+
 fn straight_lake() -> Lake {
   bed = List.filled_by(21, i => Point(F64(i) * 10.0, 100.0))
   Lake { name: "Long Water", formed: 1800, bed, buried: List.filled(21, none) }
@@ -13,7 +16,9 @@ test "a lake fills its bed when it's cut off, and silts up from both ends" {
   expect lake.extents(1800) == [(0.0, 200.0)]
   expect lake.extents(1835) == [(50.0, 150.0)]
   expect not lake.has_water(1872)
-  expect lake.last_year_of_water() == 1860 and lake.kilometers() == 1.0
+  expect lake.spells().map(spell => "{spell.from}-{spell.until} {spell.cover.name}")
+    == ["1799-1799 river", "1800-1860 lake", "1861-2000 grass"]
+  expect lake.kilometers() == 1.0
 }
 
 test "a river that comes back divides the lake" {
@@ -21,4 +26,33 @@ test "a river that comes back divides the lake" {
   lake.buried[8] = 1805
   expect lake.extents(1804) == [(10.0, 190.0)]
   expect lake.extents(1805) == [(10.0, 70.0), (90.0, 190.0)]
+}
+
+test "a lake that's cut off in the second year or the last has its story" {
+  expect Lake { ..straight_lake(), formed: 1701 }.spells().map(spell => spell.from)
+    == [1700, 1701, 1762]
+  expect Lake { ..straight_lake(), formed: 2000 }.spells().map(spell => spell.from) == [1999, 2000]
+}
+
+test "a bed is buried in the very year that the river reaches it, even between the river's nodes" {
+  formed = each(1700, 1701)
+  expect burials([Point(500.0, 150.0), Point(510.0, 500.0)], formed, rivers.creeping())
+    == [some(1739), none]
+}
+
+// Lago Verde, in valley 93, was once told as a lake in a year in which the river covered all of it.
+test "no lake has open water under the river, or fills again once it has closed" {
+  set_time_limit(10m)
+  valley = Atlas(each(1, 93))
+  for lake in valley.lakes {
+    expect lake.bed.all(node => valley.survey(lake.formed - 1).is_in_river(node))
+    covers = lake.spells().map(spell => spell.cover)
+    expect covers == [:river, :lake] or covers == [:river, :lake, :grass]
+
+    for year in lake.formed + 1..=last_year {
+      for pool in lake.pools(year) {
+        expect not pool.any(((node, _)) => valley.survey(year).is_in_river(node))
+      }
+    }
+  }
 }

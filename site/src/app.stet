@@ -46,7 +46,7 @@ view Panel(atlas: Atlas) {
   match selection.subject {
     some(:place(index)) => <PlaceStory key={index} atlas={atlas} place={atlas.places[index]}/>
     some(:lake(index)) => <LakeStory key={index} atlas={atlas} lake={atlas.lakes[index]}/>
-    some(:bridge(index)) => <BridgeStory key={index} bridge={atlas.bridges[index]}/>
+    some(:bridge(index)) => <BridgeStory key={index} atlas={atlas} bridge={atlas.bridges[index]}/>
     none => <FrontPage atlas={atlas}/>
   }
 }

@@ -1,6 +1,6 @@
 // The stories of lakes and bridges.
 import ../rules/atlas { Atlas }
-import ../rules/bridges { Bridge, Underneath }
+import ../rules/bridges { Bridge }
 import ../rules/lakes { Lake }
 import ../rules/spells { Cover }
 import ./story_parts { NameLink, Period, StoryCard }
@@ -31,32 +31,34 @@ pub view LakeStory(atlas: Atlas, lake: Lake) {
   </StoryCard>
 }
 
-table title_for(underneath: Underneath) -> Str {
+table title_for(cover: Cover) -> Str {
   :river => "Over the river"
   :lake  => "Over a lake"
   :grass => "A dry bridge"
 }
 
-table text_for(underneath: Underneath, is_new: Bool) -> Str {
-  :river | true  => "It’s opened with speeches, and is meant to last for ever."
-  :river | false => "The river comes back under the arches, as if nothing had happened."
-  :lake  | _     => "The river has jumped, and left only still water under the arches."
-  :grass | _     => "The water has gone elsewhere. Carts still cross, and sheep shelter underneath."
+table text_for(cover: Cover, is_new_bridge: Bool, is_new_lake: Bool) -> Str {
+  :river | true  | _     => "It’s opened with speeches, and is meant to last for ever."
+  :river | false | _     => "The river comes back under the arches, as if nothing had happened."
+  :lake  | _     | true  => "The river has jumped, and left only still water under the arches."
+  :lake  | _     | false => "Only the still water of an old loop is left under the arches."
+  :grass | _     | _     => "The water has gone elsewhere. Carts still cross, and sheep shelter underneath."
 }
 
-pub view BridgeStory(bridge: Bridge) {
+pub view BridgeStory(atlas: Atlas, bridge: Bridge) {
   <StoryCard kind="bridge" name={bridge.name}>
     <p class="summary">
       "Built in {bridge.built}, it has the river under it for {bridge.years_of_use().with_noun("year", "years")}."
     </p>
     <ol class="periods">
       for spell in bridge.spells key spell.from {
+        is_new_lake = bridge.is_over_new_lake(atlas.lakes, spell.from)
         <li>
           <Period
             from={spell.from}
             until={spell.until}
-            title={title_for(spell.underneath)}
-            text={text_for(spell.underneath, spell.from == bridge.built)}
+            title={title_for(spell.cover)}
+            text={text_for(spell.cover, spell.from == bridge.built, is_new_lake)}
           />
         </li>
       }

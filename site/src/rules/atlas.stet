@@ -1,6 +1,6 @@
 // Everything that's known about one valley. The same number always gives the same valley.
 import random
-import ./bridges { Bridge, build_bridges, lay_roads }
+import ./bridges { Bridge, build_bridges, lay_roads, spans_what_is_mapped }
 import ./centuries
 import ./geometry { Point }
 import ./lakes { Lake, are_the_loops, find_lakes }
@@ -23,6 +23,8 @@ pub type Atlas {
   claim centuries.keeps_treaty(@surveys, @number)
   // Each loop that the river leaves is a lake from that year on, and nothing else is.
   claim are_the_loops(@lakes, @surveys)
+  // Each bridge's story says what the map has under it, year for year.
+  claim every bridge in @bridges { spans_what_is_mapped(bridge, @surveys, @lakes) }
   // Each place's history matches the map, year for year.
   claim every place in @places { matches_map(place, @surveys) }
 
@@ -88,6 +90,8 @@ pub fn Atlas.open_lakes(self, year: Year) -> List<Size> {
 }
 
 pub fn Atlas.dry_bridges(self, year: Year) -> List<Size> {
+  claim every index, bridge in @bridges { result.has(index) == (bridge.underneath(year) == :grass) }
+
   indexes_where(@bridges, bridge => bridge.underneath(year) == :grass)
 }
 

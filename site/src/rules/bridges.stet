@@ -6,6 +6,7 @@ import ./lakes { Lake }
 import ./names
 import ./roads { Crossing, Road }
 import ./sheet { Year, first_year, last_year }
+import ./spells { Cover, Spell, spans, spells_of }
 import ./survey { Survey }
 
 const road_count = 6
@@ -17,21 +18,56 @@ const arch_spacing = 14.0
 // The masons choose well, and only build where the river will stay for this long.
 const least_service = 18
 
-pub type Underneath = river | lake | grass
-
-pub data Spell { from: Year, until: Year, underneath: Underneath }
-
 pub data Bridge { key name: Text, at: Point, heading: Point, built: Year, spells: List<Spell> }
 
 data Site { at: Point, heading: Point, built: Year }
 
+// Whether the bridge's story has each year since it was built, as that year's map shows it.
+pub spec fn spans_what_is_mapped(bridge: Bridge, surveys: [Survey], lakes: [Lake]) -> Bool {
+  opaque
+  spans(bridge.spells, bridge.built) and every spell in bridge.spells {
+    every year in spell.from..=spell.until {
+      surveys.get(year - first_year) is some(survey)
+        and is_under(spell.cover, arches(bridge.at, bridge.heading), survey, lakes, year)
+    }
+  }
+}
+
+// A bridge is dry only if neither the river nor any lake is under it.
+spec fn is_under(cover: Cover, span: [Point], survey: Survey, lakes: [Lake], year: Year) -> Bool {
+  has_river = any arch in span { survey.is_in_river(arch) }
+  has_lake = any lake in lakes { lake.lies_under(span, year) }
+  match cover {
+    :river => has_river
+    :lake => has_lake and not has_river
+    :grass => not has_lake and not has_river
+  }
+}
+
+// The middles of a bridge's three arches.
+fn arches(at: Point, heading: Point) -> List<Point> {
+  step = heading * (arch_spacing / heading.length())
+  [at - step, at, at + step]
+}
+
 // This is none before the bridge is built.
-pub fn Bridge.underneath(self, year: Year) -> Underneath? {
-  @spells.last_where(spell => spell.from <= year)?.underneath
+pub fn Bridge.underneath(self, year: Year) -> Cover? {
+  claim if spans(@spells, @built) {
+    (result is none) == (year < @built) and every spell in @spells {
+      if spell.has(year) { result == spell.cover }
+    }
+  }
+
+  @spells.first_where(spell => spell.has(year))?.cover
 }
 
 pub fn Bridge.years_of_use(self) -> Int {
-  @spells.filter(spell => spell.underneath == :river).sum(spell => spell.until - spell.from + 1)
+  @spells.filter(spell => spell.cover == :river).sum(spell => spell.until - spell.from + 1)
+}
+
+// Whether a loop that was cut off in this very year is under the bridge.
+pub fn Bridge.is_over_new_lake(self, lakes: [Lake], year: Year) -> Bool {
+  lakes.any(lake => lake.formed == year and lake.lies_under(arches(@at, @heading), year))
 }
 
 // Lays a road across each part of the valley, on the line that has had the most bridges.
@@ -52,16 +88,12 @@ pub fn build_bridges(
   lakes: [Lake],
   edit rng: random.Rng,
 ) -> List<Bridge> {
+  claim every bridge in result { spans_what_is_mapped(bridge, surveys, lakes) }
+
   var bridges = List<Bridge>(), unused = names.Deck(names.bridges, edit rng)
   for road in roads {
     for site in find_sites(road, surveys) {
-      bridges.push(Bridge {
-        name: unused.draw(),
-        at: site.at,
-        heading: site.heading,
-        built: site.built,
-        spells: spells_at(site, surveys, lakes),
-      })
+      bridges.push(build(unused.draw(), site, surveys, lakes))
     }
   }
 
@@ -90,26 +122,24 @@ fn has_crossing_near(crossings: [Crossing], point: Point, distance: F64) -> Bool
   crossings.any(crossing => crossing.at.is_near(point, distance))
 }
 
-fn spells_at(site: Site, surveys: [Survey], lakes: [Lake]) -> List<Spell> {
-  nearby = lakes.filter(lake => geometry.is_within(site.at, 2.0 * reach, lake.bed))
-  var spells = List<Spell>()
-  for year in site.built..=last_year {
-    underneath = what_is_under(site, surveys[year - first_year], nearby, year)
-    if spells.last()?.underneath == underneath {
-      spells[spells.size - 1].until = year
-    } else {
-      spells.push(Spell { from: year, until: year, underneath })
-    }
-  }
+fn build(name: Text, site: Site, surveys: [Survey], lakes: [Lake]) -> Bridge {
+  require surveys.size == sheet.year_count
+  claim spans_what_is_mapped(result, surveys, lakes)
 
-  spells
+  Site { at, heading, built } = site
+  covers = List.filled_by(last_year - built + 1, age => {
+    what_is_under(site, surveys[built + age - first_year], lakes, built + age)
+  })
+
+  Bridge { name, at, heading, built, spells: spells_of(covers, built) }
 }
 
-fn what_is_under(site: Site, survey: Survey, lakes: [Lake], year: Year) -> Underneath {
-  step = site.heading * (arch_spacing / site.heading.length())
-  arches = [site.at - step, site.at, site.at + step]
-  if arches.any(arch => survey.is_in_river(arch)) { return :river }
-  if arches.any(arch => lakes.any(lake => lake.covers(arch, year))) { :lake } else { :grass }
+fn what_is_under(site: Site, survey: Survey, lakes: [Lake], year: Year) -> Cover {
+  claim is_under(result, arches(site.at, site.heading), survey, lakes, year)
+
+  span = arches(site.at, site.heading)
+  if span.any(arch => survey.is_in_river(arch)) { return :river }
+  if lakes.any(lake => lake.lies_under(span, year)) { :lake } else { :grass }
 }
 
 // A ferry works wherever a road meets the river without a bridge.

@@ -121,6 +121,20 @@ pub fn winding(point: Point, ring: [Point]) -> Int {
 // Whether the point is inside the ring, by the even-odd rule.
 pub fn encloses(ring: [Point], point: Point) -> Bool { winding(point, ring) % 2 != 0 }
 
+// Whether any part of a line is inside the ring.
+pub fn meets(line: [Point], ring: [Point]) -> Bool {
+  if line.any(point => winding(point, ring) != 0) { return true }
+  for i in 1..line.size {
+    for j, corner in ring {
+      if crossing(line[i - 1], line[i], corner, ring[(j + 1) % ring.size]) is not none {
+        return true
+      }
+    }
+  }
+
+  false
+}
+
 // A short cut from one corner to a later one changes a line's sum by just the loop that it leaves.
 pub proof fn short_cut_leaves_loop(point: Point, line: [Point], from: Int, to: Int) {
   require 0 <= from < to < line.size

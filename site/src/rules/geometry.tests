@@ -24,6 +24,12 @@ test "nearness to a line counts its middle and its ends" {
   expect is_within(Point(13.0, 4.0), 5.0, line) and not is_within(Point(13.0, 4.0), 4.9, line)
 }
 
+test "a line meets a ring that it's in, or that it passes right through" {
+  expect meets([Point(4.0, 5.0), Point(6.0, 5.0)], diamond)
+  expect meets([Point(-9.0, 4.0), Point(-1.0, 4.0), Point(11.0, 4.0)], diamond)
+  expect not meets([Point(0.0, 4.0), Point(4.0, 0.0)], diamond)
+}
+
 expect Point(3.0, 0.0).rightward() == Point(0.0, 1.0)
 expect area(diamond) == 50.0 and area(diamond.reversed()) == -50.0
 expect length([Point(0.0, 0.0), Point(3.0, 4.0), Point(3.0, 6.0)]) == 7.0

@@ -147,8 +147,13 @@ fn Lake.cover_in(self, year: Year) -> Cover {
 
 pub fn Lake.kilometers(self) -> F64 { geometry.length(@bed) * sheet.meters_per_unit / 1000.0 }
 
-pub fn Lake.covers(self, point: Point, year: Year) -> Bool {
-  @pools(year).any(pool => meander.covers(pool.map(((node, _)) => node), point))
+// Whether any open water lies under a line that's about as long as a bridge.
+pub fn Lake.lies_under(self, line: [Point], year: Year) -> Bool {
+  if year < @formed or not line.any(point => geometry.is_within(point, river_width, @bed)) {
+    return false
+  }
+
+  @shores(year).any(outline => geometry.meets(line, outline))
 }
 
 // Whether the point is inside the loop, so that the cutoff put it on the other bank.

@@ -26,6 +26,50 @@ pub fn drawn_lines(tab: BrowserTab, selector: Str) -> List<List<Spot>> {
   lines
 }
 
+// The line that a path of M, Q and L paints, in short straight steps.
+pub fn painted_curve(tab: BrowserTab, selector: Str) -> List<Spot> {
+  path = tab.attribute(css(selector), "d") else panic("the path is drawn")
+  (curves, some(end)) = path[1..].cut('L') else panic("it ends with a straight piece")
+  var line = List<Spot>()
+  for curve in curves.split('Q') {
+    (first, second) = curve.cut(',')
+    if second is some(last) {
+      (a, b, c) = (line[line.size - 1], spot(first), spot(last))
+      for t in [0.25, 0.5, 0.75, 1.0] { line.push(between(between(a, b, t), between(b, c, t), t)) }
+    } else {
+      line.push(spot(first))
+    }
+  }
+
+  line + [spot(end)]
+}
+
+fn between(a: Spot, b: Spot, share: F64) -> Spot {
+  (a.0 + (b.0 - a.0) * share, a.1 + (b.1 - a.1) * share)
+}
+
+// How far the spot is from the line, or 30 if it's farther than that.
+pub fn distance_to(line: [Spot], at: Spot) -> F64 {
+  (x, y) = at
+  var least = 30.0
+  for i in 1..line.size {
+    ((ax, ay), (bx, by)) = (line[i - 1], line[i])
+    if ax < x - least and bx < x - least or ax > x + least and bx > x + least { continue }
+    (along, length) = ((x - ax) * (bx - ax) + (y - ay) * (by - ay), (bx - ax).hypot(by - ay))
+    least = min(least, min((x - ax).hypot(y - ay), (x - bx).hypot(y - by)))
+    if 0.0 < along < length * length {
+      least = min(least, ((x - ax) * (by - ay) - (y - ay) * (bx - ax)).abs() / length)
+    }
+  }
+
+  least
+}
+
+// The outline of all that's north of a river.
+pub fn north_of(river: [Spot]) -> List<Spot> {
+  river + [(9000.0, 600.0), (9000.0, -9000.0), (-9000.0, -9000.0)]
+}
+
 // The even-odd rule. This casts its ray to the east, where the rules cast theirs to the south.
 pub fn is_filled(rings: [List<Spot>], at: Spot) -> Bool {
   (x, y) = at
@@ -48,6 +92,38 @@ pub fn passes_through(lines: [List<Spot>], x: F64, y: F64) -> Bool {
 
 // The selector for something on the map.
 pub fn mark(name: Str) -> Text { ".map [aria-label=\"{name}\"]" }
+
+pub fn drawn_at(tab: BrowserTab, name: Str) -> Spot {
+  transform = tab.attribute(css(mark(name)), "transform") else panic("it's on the map")
+  spot(transform.replace("translate(", "").replace(")", ""))
+}
+
+// A chapter or a spell, as the panel has it.
+pub data Period { from: Int, until: Int, title: Text, text: Text }
+
+// Reads "1750" or "1750–1790".
+pub fn years_in(text: Str) -> (Int, Int) {
+  (from, until) = text.cut_text("–")
+  (from.to_int() else panic("it's a year"), (until else from).to_int() else panic("it's a year"))
+}
+
+// Opens a story from the map, and reads it.
+pub fn read_story(tab: BrowserTab, name: Str) -> List<Period> {
+  tab.press_in(css(mark(name)), "enter")
+  expect tab.texts(css(".story h2")) == [name]
+
+  tab.texts(css(".period > *")).chunks(3).map(parts => {
+    (from, until) = years_in(parts[0])
+    Period { from, until, title: parts[1], text: parts[2] }
+  })
+}
+
+// The title of the one period that has this year, or none if the story hasn't begun.
+pub fn title_in(story: [Period], year: Int) -> Text? {
+  current = story.filter(period => period.from <= year <= period.until)
+  expect current.size == if year < story[0].from { 0 } else { 1 }
+  current.first()?.title
+}
 
 pub fn is_in_view(tab: BrowserTab, name: Str) -> Bool {
   tab.bounding_box(css(mark(name))).overlaps(tab.bounding_box(css(".plate")))

@@ -1,18 +1,13 @@
 import test_tabs { BrowserTab, css }
-import ./reading { Spot, drawn_lines, is_filled, mark, open_atlas, spot }
+import ./reading { Spot, distance_to, drawn_at, drawn_lines, is_filled, mark, north_of, open_atlas }
 import ./rules/atlas { Atlas }
 
 with test_tabs
 
-fn drawn_at(tab: BrowserTab, name: Str) -> Spot {
-  transform = tab.attribute(css(mark(name)), "transform") else panic("it's on the map")
-  spot(transform.replace("translate(", "").replace(")", ""))
-}
-
 // What someone would say of a spot, going only by the shapes on the map.
 fn read_from_map(tab: BrowserTab, at: Spot) -> Text {
   river = drawn_lines(tab, "#river")[0]
-  is_north = is_filled([river + [(9000.0, 600.0), (9000.0, -9000.0), (-9000.0, -9000.0)]], at)
+  is_north = is_filled([north_of(river)], at)
   match (is_filled(drawn_lines(tab, "#aldermark"), at), is_north) {
     (true, true) => "Aldermark, on the north bank"
     (true, false) => "Aldermark, stranded on the south bank"
@@ -47,6 +42,7 @@ test "a farm's story matches the drawn map, year for year" {
     expect sign.contains("stranded") == seen.contains("stranded")
     if seen.contains("Aldermark") { northern_years += 1 }
 
+    expect sign.contains("flooded") == (distance_to(drawn_lines(tab, "#river")[0], at) <= 11.0)
     water = if sign.contains("flooded") { " (under water)" } else { "" }
     expect tab.texts(css(".now")) == ["{year}: {seen}{water}"]
     if sign.contains("flooded") { flooded_years += 1 }

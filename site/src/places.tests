@@ -1,0 +1,119 @@
+// Holds every farm's and village's story against the shapes that the page draws, in every year.
+import test_tabs { BrowserTab, css }
+import ./reading {
+  Period, Spot, distance_to, drawn_at, drawn_lines, is_filled, north_of, open_atlas, painted_curve,
+  read_story, title_in, years_in,
+}
+
+with test_tabs
+
+// A path's numbers are rounded to hundredths, so a spot that's this near a line has no side.
+const rounding = 0.02
+
+// The painted river rounds off the corners of its course, which the stories go by.
+const smoothing = 1.0
+
+data Told { name: Text, at: Spot, story: List<Period>, floods: List<(Int, Int)> }
+
+fn Told.is_flooded(self, year: Int) -> Bool {
+  @floods.any(((from, until)) => from <= year <= until)
+}
+
+fn floods_in(text: Str) -> List<(Int, Int)> {
+  text.replace(". ", ".\n").lines().filter_map(sentence => {
+    if sentence.strip_prefix("Under water in ") is some(rest) { return years_in(rest.cut(',').0) }
+    rest = try sentence.strip_prefix("It’s under water from ")
+    (years_in(rest.cut(' ').0).0, 2000)
+  })
+}
+
+// Reads a place's story, and checks that its summary and its ribbon add up to the same.
+fn read_place(tab: BrowserTab, name: Str) -> Told {
+  story = read_story(tab, name)
+  titles = List.filled_by(301, age => title_in(story, 1700 + age) else panic("it starts in 1700"))
+  countries = titles.map(title => "{title.cut(',').0}")
+  moves = List.filled_by(300, age => countries[age] != countries[age + 1]).count(is_move => is_move)
+  stranded = titles.count(title => title.contains("stranded"))
+
+  how_often = ["never changes country", "changes country once", "changes country twice"].get(moves)
+    else "changes country {moves} times"
+  how_long = if stranded == 0 {
+    "never stranded"
+  } else {
+    "stranded for {stranded.with_noun("year", "years")}"
+  }
+
+  expect tab.texts(css(".summary"))[0].ends_with(" {how_often} and is {how_long}.")
+  expect tab.texts(css(".ribbon span")) == Set.of(countries).map(country => {
+    "{countries.count(other => other == country).with_noun("year", "years")} in {country}"
+  })
+
+  Told {
+    name,
+    at: drawn_at(tab, name),
+    story,
+    floods: story.flat_map(period => floods_in(period.text)),
+  }
+}
+
+fn expect_shapes_as_told(tab: BrowserTab, places: [Told], year: Int) {
+  (aldermark, hatched) = (drawn_lines(tab, "#aldermark"), drawn_lines(tab, ".wrong-bank"))
+  (course, painted) = (drawn_lines(tab, "#river")[0], painted_curve(tab, "#river"))
+  width = tab.attribute(css(".map .river.shallows"), "stroke-width")?.to_float()
+    else panic("it has a width")
+  rivers = [([north_of(course)], rounding), ([north_of(painted)], smoothing)]
+  for place in places {
+    (at, title) = (place.at, title_in(place.story, year) else panic("it starts in 1700"))
+    for (north, margin) in rivers {
+      from_midstream = distance_to(north[0], at)
+      expect is_filled(north, at) == title.ends_with("north bank") or from_midstream < margin
+      expect (from_midstream <= width / 2.0) == place.is_flooded(year)
+        or from_midstream.is_near(width / 2.0, margin)
+    }
+
+    is_as_told = is_filled(aldermark, at) == title.starts_with("Aldermark")
+      and is_filled(hatched, at) == title.contains("stranded")
+    expect is_as_told or hatched.any(ring => distance_to(ring + [ring[0]], at) < rounding)
+  }
+}
+
+fn expect_signs_as_told(tab: BrowserTab, places: [Told], year: Int) {
+  for (class, word) in [
+    ("aldermark", "Aldermark"), ("serrava", "Serrava"), ("stranded", "stranded"),
+  ] {
+    told = places.filter(place => (title_in(place.story, year) else "").contains(word))
+    expect tab.texts(css(".map .place.{class} text")) == told.map(place => place.name)
+  }
+
+  flooded = places.filter(place => place.is_flooded(year))
+  expect tab.texts(css(".map .place.flooded text")) == flooded.map(place => place.name)
+}
+
+fn expect_valley_as_told(number: Int) {
+  tab = open_atlas("/?valley={number}")
+  places = tab.texts(css(".map .place text")).map(name => read_place(tab, name))
+  expect places.size > 100 and places.sum(place => place.floods.size) > 100
+
+  for year in 1700..=2000 {
+    tab.type("Year", "{year}")
+    expect_shapes_as_told(tab, places, year)
+    expect_signs_as_told(tab, places, year)
+
+    // The year's line is read where it's likeliest to be wrong, as a flood begins or ends.
+    place = places.first_where(place => place.is_flooded(year) != place.is_flooded(year - 1))
+      else continue
+    tab.press_in(css(reading.mark(place.name)), "enter")
+    water = if place.is_flooded(year) { " (under water)" } else { "" }
+    expect tab.texts(css(".now")) == ["{year}: {title_in(place.story, year) else ""}{water}"]
+  }
+}
+
+test "every place in the first valley is drawn as its story says, year for year" {
+  set_time_limit(20m)
+  expect_valley_as_told(1)
+}
+
+test "so is every place in a valley where a farm's pocket is washed away" {
+  set_time_limit(20m)
+  expect_valley_as_told(25)
+}

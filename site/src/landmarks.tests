@@ -1,0 +1,134 @@
+// Holds every lake's and bridge's story against the shapes that the page draws, in every year.
+import math { pi }
+import test_tabs { BrowserTab, css }
+import ./reading {
+  Period, Spot, distance_to, drawn_at, drawn_lines, is_filled, mark, open_atlas, read_story,
+  title_in,
+}
+
+with test_tabs
+
+// A path's numbers are rounded to hundredths, so water that's this near an arch may be either side.
+const rounding = 0.02
+
+data Lake { name: Text, story: List<Period>, bed: List<Spot> }
+data Bridge { name: Text, story: List<Period>, at: Spot, angle: F64 }
+
+// The outlines of a lake's pools in one year.
+data Water { lake: Lake, shores: List<List<Spot>> }
+
+fn names_of(tab: BrowserTab, kind: Str) -> List<Text> {
+  List.filled_by(tab.count(css(".map .{kind}")), i => {
+    tab.attribute(css(".map > :nth-child({i + 1} of .{kind})"), "aria-label")
+      else panic("it has a name")
+  })
+}
+
+fn read_lake(tab: BrowserTab, name: Str, places: [(Text, Spot)]) -> Lake {
+  (story, bed) = (read_story(tab, name), drawn_lines(tab, "{mark(name)} .bed")[0])
+  expect tab.has_text(css(".summary"), "cut off in {story[1].from}.")
+  expect tab.texts(css(".story .names li"))
+    == places.filter(((_, at)) => is_filled([bed], at)).map(place => place.0)
+  Lake { name, story, bed }
+}
+
+fn read_bridge(tab: BrowserTab, name: Str) -> Bridge {
+  story = read_story(tab, name)
+  years = story
+    .filter(spell => spell.title == "Over the river")
+    .sum(spell => spell.until - spell.from + 1)
+  expect tab.texts(css(".summary"))
+    == ["Built in {story[0].from}, it has the river under it for {years} years."]
+  expect story[0].text.starts_with("It’s opened")
+    and story.count(spell => spell.text.contains("opened")) == 1
+
+  turn =
+    tab.attribute(css("{mark(name)} > g"), "transform") else panic("it's turned along its road")
+  degrees = turn.replace("rotate(", "").replace(")", "").to_float() else panic("by a number")
+  Bridge { name, story, at: drawn_at(tab, name), angle: degrees * pi / 180.0 }
+}
+
+// The spot that's this far along the deck from its middle.
+fn Bridge.along(self, distance: F64) -> Spot {
+  (@at.0 + distance * @angle.cos(), @at.1 + distance * @angle.sin())
+}
+
+fn Bridge.is_over(self, water: Water, slack: F64) -> Bool {
+  if distance_to(water.lake.bed, @at) >= 30.0 { return false }
+  spots = List.filled_by(113, i => @along((F64(i) / 56.0 - 1.0) * (14.0 + slack)))
+  water.shores.any(shore => spots.any(spot => is_filled([shore], spot)))
+}
+
+fn Bridge.title_by_map(self, river: [Spot], waters: [Water], slack: F64) -> Text {
+  if [-14.0, 0.0, 14.0].any(arch => distance_to(river, @along(arch)) <= 11.0 + slack) {
+    return "Over the river"
+  }
+
+  if waters.any(water => @is_over(water, slack)) { "Over a lake" } else { "A dry bridge" }
+}
+
+fn expect_bridge_as_told(bridge: Bridge, river: [Spot], waters: [Water], year: Int) {
+  title = title_in(bridge.story, year) else return
+  expect [-rounding, rounding].any(slack => bridge.title_by_map(river, waters, slack) == title)
+
+  spell = bridge.story.first_where(spell => spell.from == year) else return
+  is_over_new_lake =
+    waters.any(water => water.lake.story[1].from == year and bridge.is_over(water, 0.0))
+  expect spell.text.contains("The river has jumped")
+    == (title == "Over a lake" and is_over_new_lake)
+}
+
+fn expect_valley_as_told(number: Int) -> List<Period> {
+  tab = open_atlas("/?valley={number}&year=2000")
+  places = tab.texts(css(".map .place text")).map(name => (name, drawn_at(tab, name)))
+  lakes = names_of(tab, "lake").map(name => read_lake(tab, name, places))
+  bridges = names_of(tab, "bridge").map(name => read_bridge(tab, name))
+  expect lakes.size > 10 and bridges.size > 10
+  tab.click("Close the story")
+
+  for year in 1700..=2000 {
+    tab.type("Year", "{year}")
+    river = drawn_lines(tab, "#river")[0]
+
+    // The lakes that are told as open each have a pool, and no others do.
+    open = lakes.filter(lake => title_in(lake.story, year) == "A lake")
+    waters = open.map(lake => Water { lake, shores: drawn_lines(tab, "{mark(lake.name)} .pool") })
+    expect tab.count(css(".map .pool")) == open.size
+    expect tab.count(css(".map .bed")) == lakes.count(lake => lake.story[1].from <= year)
+    expect tab.texts(css("section.lakes li")) == open.map(lake => lake.name)
+    for lake in lakes {
+      expect (title_in(lake.story, year) == "Still the river") == (year + 1 == lake.story[1].from)
+      if year == lake.story[0].from {
+        expect lake.bed.all(spot => distance_to(river, spot) <= 11.0)
+      }
+
+      if year == lake.story[1].from {
+        expect distance_to(river, lake.bed[lake.bed.size / 2]) > 11.0
+      }
+    }
+
+    for bridge in bridges { expect_bridge_as_told(bridge, river, waters, year) }
+
+    dry = bridges.filter(bridge => title_in(bridge.story, year) == "A dry bridge")
+    expect tab.count(css(".map .bridge")) == bridges.count(bridge => bridge.story[0].from <= year)
+    expect tab.count(css(".map .bridge .note")) == dry.size
+    expect tab.texts(css(".dry-bridges li")) == dry.map(bridge => bridge.name)
+  }
+
+  bridges.flat_map(bridge => bridge.story)
+}
+
+test "every lake and bridge in the first valley is drawn as its story says, year for year" {
+  set_time_limit(20m)
+  spells = expect_valley_as_told(1)
+  expect spells.any(spell => spell.text.starts_with("The river has jumped"))
+}
+
+test "so is each one in a valley where the river creeps away, and leaves a bridge over an old lake" {
+  set_time_limit(20m)
+  spells = expect_valley_as_told(41)
+  expect spells.any(
+    spell => spell.from == 1909
+      and spell.text == "Only the still water of an old loop is left under the arches."
+  )
+}

@@ -1,5 +1,5 @@
 import test_tabs { css, open_blank_tab, wait }
-import ./reading { drawn_lines, is_filled, mark, open_atlas, passes_through }
+import ./reading { Spot, drawn_lines, is_filled, mark, open_atlas, passes_through }
 
 with test_tabs
 
@@ -24,6 +24,36 @@ test "all of the sheet is painted in exactly one country's color" {
         expect is_filled(aldermark, (F64(x), F64(y))) != is_filled(serrava, (F64(x), F64(y)))
       }
     }
+  }
+}
+
+test "each country's color is given to its own shape, by the even-odd rule" {
+  set_time_limit(3m)
+  tab = open_atlas()
+  for country in ["aldermark", "serrava"] {
+    wash = "[fill-rule=evenodd] > .wash.{country}"
+    expect tab.attribute(css(wash), "href") == "#{country}"
+    expect tab.attribute(css(wash), "clip-path") == "url(#in-{country})"
+    expect tab.attribute(css("#in-{country} > [clip-rule=evenodd]"), "href") == "#{country}"
+  }
+}
+
+fn pieces(lines: [List<Spot>]) -> List<Text> {
+  lines.flat_map(line => List.filled_by(line.size - 1, i => "{line[i]} to {line[i + 1]}"))
+}
+
+test "the border is drawn just where the colors meet, and floats only in midstream" {
+  set_time_limit(5m)
+  tab = open_atlas()
+  for year in 1700..=2000 by 25 {
+    tab.type("Year", "{year}")
+    floating = pieces(drawn_lines(tab, ".map .border.floating"))
+    fixed = pieces(drawn_lines(tab, ".map .border.fixed"))
+    edges = pieces(drawn_lines(tab, "#aldermark").map(ring => ring + [ring[0]]))
+    expect (floating + fixed).sorted() == edges.sorted()
+
+    midstream = Set.of(pieces(drawn_lines(tab, "#river")))
+    expect floating.size > 50 and floating.all(piece => midstream.has(piece))
   }
 }
 

@@ -127,8 +127,9 @@ fn build(name: Text, site: Site, surveys: [Survey], lakes: [Lake]) -> Bridge {
   claim spans_what_is_mapped(result, surveys, lakes)
 
   Site { at, heading, built } = site
+  nearby = lakes.filter(lake => lake.is_beside(arches(at, heading)))
   covers = List.filled_by(last_year - built + 1, age => {
-    what_is_under(site, surveys[built + age - first_year], lakes, built + age)
+    what_is_under(site, surveys[built + age - first_year], nearby, built + age)
   })
 
   Bridge { name, at, heading, built, spells: spells_of(covers, built) }

@@ -51,12 +51,17 @@ pub fn distance_to_segment(point: Point, from: Point, to: Point) -> F64 {
   point.distance(from.toward(to, share.clamp(0.0, 1.0)))
 }
 
+// Most segments are far to the east or the west, which is quick to see.
+pub fn is_near_segment(point: Point, reach: F64, from: Point, to: Point) -> Bool {
+  (west, east) = (point.x - reach, point.x + reach)
+  if from.x < west and to.x < west or from.x > east and to.x > east { return false }
+  distance_to_segment(point, from, to) <= reach
+}
+
 // Whether any part of the line comes within `reach` of the point.
 pub fn is_within(point: Point, reach: F64, line: [Point]) -> Bool {
   for i in 1..line.size {
-    (from, to) = (line[i - 1], line[i])
-    if point.x < min(from.x, to.x) - reach or point.x > max(from.x, to.x) + reach { continue }
-    if distance_to_segment(point, from, to) <= reach { return true }
+    if is_near_segment(point, reach, line[i - 1], line[i]) { return true }
   }
 
   false

@@ -14,8 +14,9 @@ pub data Lake {
   key name: Text,
   formed: Year,
   bed: List<Point>,
-  buried: List<Year?>,  // For each node, this is when the river came back and filled it with sand.
-} where formed > first_year
+  // For each node, this is when the river came back and filled its water with sand.
+  buried: List<Year?>,
+} where formed > first_year and buried.size == bed.size
 
 fn is_shown(bed: [Point]) -> Bool { bed.any(node => sheet.holds(node)) }
 
@@ -70,10 +71,13 @@ fn burials(bed: [Point], formed: Year, surveys: [Survey]) -> List<Year?> {
   (west, east) = (bed.map(node => node.x).min() else 0.0, bed.map(node => node.x).max() else 0.0)
   var buried: List<Year?> = List.filled(bed.size, none)
   for year in formed + 1..=last_year {
+    silt = silt_after(year - formed, bed.size)
+    if silt > 1.0 { break }
     nearby =
       stretch_between(surveys[year - first_year].river(), west - river_width, east + river_width)
     for i, spot in bed {
-      if buried[i] is none and meander.covers(nearby, spot) { buried[i] = year }
+      is_open = buried[i] is none and depth_at(i, bed.size) >= silt
+      if is_open and meander.covers(nearby, spot) { buried[i] = year }
     }
   }
 
@@ -87,16 +91,25 @@ fn stretch_between(river: [Point], west: F64, east: F64) -> [Point] {
   river[max(first - 1, 0)..min(last + 2, river.size)]
 }
 
+// A new lake's depth rises from 0 at its ends to 1 in its middle, and its silt rises with its age.
+fn depth_at(node: Int, node_count: Int) -> F64 {
+  1.0 - (2.0 * F64(node) / F64(node_count - 1) - 1.0).abs()
+}
+
+fn silt_after(years: Int, node_count: Int) -> F64 {
+  F64(years) / (years_per_node * F64(node_count))
+}
+
 // The stretches of open water in a year, each as its nodes and the water's width at them.
 pub fn Lake.pools(self, year: Year) -> List<List<(Point, F64)>> {
   if year < @formed { return [] }
-  age = F64(year - @formed) / (years_per_node * F64(@bed.size))
+  silt = silt_after(year - @formed, @bed.size)
   var pools: List<List<(Point, F64)>> = [[]]
   for i, node in @bed {
-    depth = 1.0 - (2.0 * F64(i) / F64(@bed.size - 1) - 1.0).abs()
+    depth = depth_at(i, @bed.size)
     is_buried = @buried[i] is some(since) and since <= year
-    if depth >= age and not is_buried {
-      share = ((depth - age) / (0.02 + age)).sqrt()
+    if depth >= silt and not is_buried {
+      share = ((depth - silt) / (0.02 + silt)).sqrt()
       pools[pools.size - 1].push((node, river_width * min(share, 1.0)))
     } else {
       pools.push([])
@@ -147,13 +160,14 @@ fn Lake.cover_in(self, year: Year) -> Cover {
 
 pub fn Lake.kilometers(self) -> F64 { geometry.length(@bed) * sheet.meters_per_unit / 1000.0 }
 
-// Whether any open water lies under a line that's about as long as a bridge.
-pub fn Lake.lies_under(self, line: [Point], year: Year) -> Bool {
-  if year < @formed or not line.any(point => geometry.is_within(point, river_width, @bed)) {
-    return false
-  }
+// Whether the bed comes anywhere near the arches of a bridge.
+pub fn Lake.is_beside(self, arches: [Point]) -> Bool {
+  arches.any(arch => geometry.is_within(arch, river_width, @bed))
+}
 
-  @shores(year).any(outline => geometry.meets(line, outline))
+// Whether any open water lies under the line through those arches.
+pub fn Lake.lies_under(self, arches: [Point], year: Year) -> Bool {
+  @is_beside(arches) and @shores(year).any(outline => geometry.meets(arches, outline))
 }
 
 // Whether the point is inside the loop, so that the cutoff put it on the other bank.

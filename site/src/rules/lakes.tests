@@ -35,9 +35,12 @@ test "a lake that's cut off in the second year or the last has its story" {
 }
 
 test "a bed is buried in the very year that the river reaches it, even between the river's nodes" {
-  formed = each(1700, 1701)
-  expect burials([Point(500.0, 150.0), Point(510.0, 500.0)], formed, rivers.creeping())
-    == [some(1739), none]
+  bed = List.filled_by(21, i => Point(400.0 + F64(i) * 10.0, 150.0))
+  buried = burials(bed, each(1730, 1731), rivers.creeping())
+  expect buried[2..19] == List.filled(17, some(1739))
+
+  // The ends have silted up by then.
+  expect buried[..2] == [none, none]
 }
 
 // Lago Verde, in valley 93, was once told as a lake in a year in which the river covered all of it.

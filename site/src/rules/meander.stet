@@ -48,15 +48,17 @@ pub fn covers(course: [Point], point: Point) -> Bool {
 
 // Whether the river covers all of a straight line, which in a bend can be dry between wet ends.
 pub fn covers_line(course: [Point], from: Point, to: Point) -> Bool {
-  if not covers(course, from) or not covers(course, to) { return false }
-  if from.is_near(to, 0.001) { return true }
-
   // The water round one straight piece of the course has no dents.
   for i in 1..course.size {
-    piece = course[i - 1..i + 1]
-    if covers(piece, from) and covers(piece, to) { return true }
+    (a, b) = (course[i - 1], course[i])
+    if geometry.is_near_segment(from, river_width / 2.0, a, b)
+        and geometry.is_near_segment(to, river_width / 2.0, a, b) {
+      return true
+    }
   }
 
+  if not covers(course, from) or not covers(course, to) { return false }
+  if from.is_near(to, 0.001) { return true }
   middle = from.toward(to, 0.5)
   covers_line(course, from, middle) and covers_line(course, middle, to)
 }

@@ -1,7 +1,7 @@
 // When the border creeps into an older stretch of itself, it crosses it. The ground beyond already
 // belongs to the advancing country, so both lines there have nothing left to divide. This removes
 // them, and keeps as an enclave any pocket that they closed off.
-import ./frontier { Post, Ring, keeps_to_midstream }
+import ./frontier { Post, Ring, keeps_to_midstream, post_before }
 import ./geometry { Point }
 import ./links { Link, Links }
 import ./meander
@@ -172,9 +172,12 @@ fn last_before(at: Point, edge: Size, links: [Link], first_stone: Size) -> Size 
 // A ring is part of the border if the ground just to its right is wound round by nothing, which
 // makes the ground to its left northern.
 fn divides_countries(ring: [Post], river: [Point], all: [List<Point>]) -> Bool {
-  outline = ring.map(post => post.place(river))
-  edges = List.filled_by(outline.size, i => (outline[i], outline[(i + 1) % outline.size]))
-  (from, to) = edges.max_by(((a, b)) => a.distance(b)) else panic("a ring has edges")
+  var longest = 0.0, from = ring[0].place(river), to = from
+  for i, post in ring {
+    (start, end) = (post_before(ring, i).place(river), post.place(river))
+    if start.distance(end) > longest { (longest, from, to) = (start.distance(end), start, end) }
+  }
+
   beside = from.toward(to, 0.5) + (to - from).rightward() * 1e-7
   all.sum(other => geometry.winding(beside, other)) == 0
 }

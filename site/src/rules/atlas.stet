@@ -70,6 +70,9 @@ pub fn Atlas.stranded(self, year: Year) -> List<Size> {
   // This reads the places' stories, and finds just those that the year's map shows.
   claim every index, place in @places {
     result.has(index) == @survey(year).standing_at(place.at).is_stranded()
+  } by {
+    // Without this step, the proof takes a long search.
+    places.reads_as_mapped(place, @surveys, year)
   }
 
   indexes_where(@places, place => place.story.standing_in(year).is_stranded())

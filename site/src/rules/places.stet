@@ -2,6 +2,7 @@
 import random
 import ./geometry { Point }
 import ./names { Deck }
+import ./sheet { Year, first_year }
 import ./sites { Kind, Site }
 import ./story { Story, is_true_to }
 import ./survey { Country, Survey }
@@ -10,6 +11,18 @@ pub data Place { key name: Text, kind: Kind, at: Point, story: Story }
 
 pub spec fn matches_map(place: Place, surveys: [Survey]) -> Bool {
   every chapter in place.story.chapters { is_true_to(chapter, surveys, place.at) }
+}
+
+pub proof fn reads_as_mapped(place: Place, surveys: [Survey], year: Year) {
+  require matches_map(place, surveys)
+  claim surveys.get(year - first_year) is some(survey)
+    and survey.standing_at(place.at) == place.story.standing_in(year)
+
+  prove place.story.chapters.count(chapter => chapter.covers(year)) == 1
+
+  if place.story.chapters.first_where(chapter => chapter.covers(year)) is some(chapter) {
+    prove is_true_to(chapter, surveys, place.at)
+  }
 }
 
 // Each place is named in the language of the country that it starts in.

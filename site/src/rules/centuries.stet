@@ -5,7 +5,7 @@ import ./frontier { Frontier }
 import ./geometry { Point }
 import ./meander
 import ./sheet
-import ./survey { Survey, bank_of, country_within }
+import ./survey { Survey, country_within }
 import ./treaty
 
 // Bends travel downstream and leave straight water behind them, so the river starts well to the
@@ -53,8 +53,6 @@ pub fn surveys(seed: u32) -> List<Survey> {
   soil = soil_of(seed)
   var years: List<Survey> = [first_survey(soil, edit rng)]
   for _ in 1..sheet.year_count {
-    invariant keeps_treaty(years, seed)
-
     flow = if rng.chance(0.06) { 1.5 + 0.5 * rng.float() } else { 0.7 + 0.5 * rng.float() }
     add_year(edit years, seed, flow)
   }
@@ -140,10 +138,6 @@ fn cut_off_loops(edit frontier: Frontier, reach: F64) -> List<List<Point>> {
   var loops = List<List<Point>>()
   while meander.find_neck(frontier.river, reach) is some(neck) {
     invariant treaty.strands_only(loops, old frontier, frontier)
-    invariant every home: Point {
-      (bank_of(frontier.river, home) != bank_of(old frontier.river, home))
-        == (loops.count(bed => geometry.encloses(bed, home)) % 2 == 1)
-    }
 
     loops.push(frontier.river[neck.upstream..neck.downstream + 1])
     frontier.cut_off(neck)

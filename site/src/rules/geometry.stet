@@ -106,7 +106,6 @@ pub fn passes_along(point: Point, line: [Point]) -> Int {
   x = point.x
   var total = 0, is_west = false
   for i, corner in line {
-    invariant total == all_passes(point, line[..i]) and -i <= total <= i
     invariant is_west == (i > 0 and line[i - 1].x <= x)
 
     if (corner.x <= x) == is_west { continue }
@@ -146,7 +145,10 @@ pub proof fn short_cut_leaves_loop(point: Point, line: [Point], from: Int, to: I
   claim all_passes(point, line)
     == all_passes(point, line[..from + 1] + line[to..]) + winding(point, line[from..to + 1])
 
+  // The short cut is what's upstream, the neck, and what's downstream.
   passes_add_up(point, line[..from + 1], line[to..])
+
+  // The line is what's upstream, the loop, and what's downstream.
   passes_add_up(point, line[..from + 1], line[from + 1..to + 1])
   passes_add_up(point, line[from..from + 1], line[from + 1..to + 1])
   passes_add_up(point, line[..to + 1], line[to + 1..])

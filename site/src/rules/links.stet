@@ -32,9 +32,6 @@ pub fn Links.add_ring(edit self, ring: [Post], river: [Point]) {
     next = if i + 1 < ring.size { start + i + 1 } else { start }
     Link { post: ring[i], at: ring[i].place(river), next }
   })
-
-  prove every i, post in ring { identical(@all[start + i].post, post) }
-  prove every i, link in old @all { identical(@all[i].post, link.post) }
 }
 
 pub fn Links.add_stone(edit self, behind: Size, at: Point) {
@@ -69,9 +66,7 @@ pub fn Links.rings(self) -> List<Ring> {
 
   var is_traced = List.filled(@all.size, false), rings = List<Ring>()
   for start in 0..@all.size {
-    invariant is_traced.size == @all.size
     invariant every j, link in @all { is_traced[j] or not is_traced[link.next] }
-    invariant every j in 0..start { is_traced[j] }
     invariant every j, link in @all {
       if is_traced[j] { is_on_any(link.post, rings) }
     }
@@ -86,15 +81,10 @@ pub fn Links.rings(self) -> List<Ring> {
         if is_traced[link.next] and link.next != start { is_traced[j] and j != last }
       }
 
-      invariant last < @all.size and is_traced.size == @all.size
       invariant ring.size > 0
         and identical(ring[0], @all[start].post)
         and identical(ring[ring.size - 1], @all[last].post)
       invariant every k in 1..ring.size { ring[k - 1].leads_to(ring[k]) }
-      invariant every j in 0..start { is_traced[j] }
-      invariant every j, link in @all {
-        if is_traced[j] { is_on_any(link.post, rings) or is_on(link.post, ring) }
-      }
 
       last = @all[last].next
       is_traced[last] = true

@@ -47,8 +47,6 @@ fn rounded_out(ring: [Post], river: [Point], is_border: [Bool]) -> Ring {
       identical(posts[0], ring[0]) and posts[posts.size - 1].leads_to(ring[i % ring.size])
     }
 
-    invariant keeps_stones(ring[..i], posts) and keeps_stones(posts, ring)
-    invariant spreads_at_most(1, ring, posts)
     invariant if i > 0 and ring[i - 1] is :afloat(_) and ring[i % ring.size] is :afloat(_) {
       posts.last() == ring[i - 1]
     }

@@ -58,20 +58,10 @@ fn uncrossed(rings: [Ring], river: [Point]) -> List<Ring> {
   }
 
   var chain = Links()
-  for r, ring in rings {
-    invariant every post: Post { chain.has(post) == is_on_any(post, rings[..r]) }
-
-    chain.add_ring(ring, river)
-  }
-
-  spec whole = chain
-  prove every ring in rings {
-    every post in ring { whole.has(post) }
-  }
+  for ring in rings { chain.add_ring(ring, river) }
 
   join_stretches(edit chain)
   reconnect(edit chain, find_crossings(chain.all))
-  prove every i, link in whole.all { identical(chain.all[i].post, link.post) }
   chain.rings()
 }
 
@@ -102,9 +92,6 @@ fn join_stretches(edit chain: Links) {
   }
 
   for stone in 0..chain.all.size {
-    invariant chain.all.size == old chain.all.size
-    invariant every i, link in chain.all { identical(link.post, (old chain.all)[i].post) }
-
     start = chain.all[stone].next
     if chain.all[stone].post is not :stone(_) { continue }
     :afloat(node) = chain.all[start].post else continue

@@ -42,11 +42,13 @@ fn rounded_out(ring: [Post], river: [Point], is_border: [Bool]) -> Ring {
 
   var posts = List<Post>()
   for i, post in ring {
+    // The ring keeps to midstream.
     invariant each_leads_on(posts) and posts.is_empty() == (i == 0)
     invariant if i > 0 {
       identical(posts[0], ring[0]) and posts[posts.size - 1].leads_to(ring[i % ring.size])
     }
 
+    // Nothing comes between two floating posts.
     invariant if i > 0 and ring[i - 1] is :afloat(_) and ring[i % ring.size] is :afloat(_) {
       posts.last() == ring[i - 1]
     }
@@ -86,12 +88,17 @@ fn with_stones(ring: [Post], river: [Point]) -> Ring {
 
   var marked = List<Post>()
   for i, post in ring {
+    // The ring keeps to midstream.
     invariant each_leads_on(marked) and marked.is_empty() == (i == 0)
     invariant if i > 0 { marked[0] is :stone(_) or marked[0] == ring[0] }
     invariant if marked.last() is some(:afloat(node)) { ring[i - 1] == :afloat(node) }
+
+    // Only stones are added, and only in the river.
     invariant keeps_stones(ring[..i], marked)
     invariant sets_stones_in(river, ring, marked)
     invariant spreads_at_most(0, ring, marked)
+
+    // Each floating end has a stone close by. The join that closes the ring takes extra care.
     invariant every k in 1..marked.size { is_short_tether(marked[k - 1], marked[k], river) }
     invariant if i > 0 {
       (marked[0] is :stone(_) and ring[0] is :afloat(_) or identical(marked[0], ring[0]))
@@ -115,6 +122,7 @@ fn with_stones(ring: [Post], river: [Point]) -> Ring {
       ring[i % ring.size] is :stone(_)
     }
 
+    // Nothing comes between two floating posts.
     invariant if i > 0 and ring[i - 1] is :afloat(_) and ring[i % ring.size] is :afloat(_) {
       marked.last() == ring[i - 1]
     }

@@ -26,6 +26,18 @@ These need Node 22.15 or later, and the tests need Chromium.
 
 ## The rules
 
+The proofs are about the values that the page is drawn from, and cover every valley. They stop at
+three things, which are only tested:
+
+- **The geometry:** which side of a line a point is on, where lines cross, and whether water covers
+  a point. The claims share it with the code. It's tested against models in whole numbers, and
+  against the drawn shapes.
+- **The words** that a story's chapters, causes, floods and spells are put into.
+- **The drawing.** Page tests read the stories and the paths back, with geometry of their own, in
+  all 301 years: every farm and village of valleys 1 and 25, and every lake and bridge of 1 and 41.
+
+The proofs also say nothing of a run that panics or never ends.
+
 ### Each farm belongs to exactly one country in every year
 
 A farm is one point, so the border can't divide it. It keeps a country even while it's under water.
@@ -37,23 +49,35 @@ A farm is one point, so the border can't divide it. It keeps a country even whil
 
 ### The border moves with erosion, and keeps its old course at a cutoff
 
-The border is a line of posts. Each is either afloat in midstream or set in stone.
+The border is a line of posts. Each is either afloat in midstream or set in stone. In each year the
+river creeps, the border is untangled, and then any loops are cut off.
 
-- **Proved:** cutting off a loop moves no post, and changes no point's country. Just the posts in the
-  abandoned bed turn to stone. In the step in which the river creeps, each post that's afloat goes
-  with it, and each stone stays.
-- **Only tested:** the steps on either side of that one, which add posts, respace them and untangle
-  the border. For 200 points in each of four valleys, in every year, dry ground never changes country,
-  and ground that a border stretch of river creeps across joins the country of its new bank.
+- **Proved, of every year that an atlas holds:**
+  - In 1700, the whole river is the border. After that, those three steps are all that changes it.
+  - Between two floating posts, the border is the middle of the stream, and cuts no corner.
+  - As the river creeps, each stretch that was the border still is, and the border spreads along the
+    river by no more than a node or two. No stone moves or is lost, and new ones are only set in
+    last year's midstream.
+  - Untangling sets no stone afloat. It drops a post only with a whole ring that it finds to be
+    under water, or to have one country on both sides.
+  - The cutoffs move no post, and change no point's country. Only posts in the abandoned beds turn
+    to stone, and each loop puts just the ground inside it on the other bank.
+- **Only tested:** that a year's creep is short, that a narrow neck is cut, and where untangling
+  cuts and rejoins the border, and which rings it finds needless. So it's only tested that ground
+  that's dry in two years running keeps its country. That's checked in every year of four valleys,
+  all along 300 lines across the sheet, as is the rule that away from stones, ground changes country
+  just when a border stretch of river creeps across it. Four valleys are also sampled at 200 points.
 
 ### A farm's written history matches the map, year for year
 
 - **Proved:** in each year of each chapter, the chapter's country and bank are those that the year's
   border and river give for that spot. The places counted as stranded in a year are just those that
   its border and river strand. There's one passage for each chapter.
-- **Only tested:** the geometry that says which side of a line a point is on, which those claims
-  share with the code, the wording of the passages, and the drawing. One page test reads the drawn
-  shapes back in all 301 years, with geometry of its own, and compares them with one farm's story.
+- **Proved:** each later passage is given a list of causes to tell. It has the river creeping across
+  just when midstream crossed the place, a change of country just when there was one, with the right
+  countries, and a jump for each lake that was cut off round the place in that year.
+- **Only tested:** the sentence for each cause, for every change in six valleys, and the totals in
+  the summary and under the ribbon.
 
 ### A story has a place under water in just the years that the map does
 
@@ -66,12 +90,30 @@ In just those years, the line under the place's name ends with "(under water)".
   place is on exactly one passage's list, and a dry year is on none. Each flood that's listed is a
   whole run, and never a piece of one.
 - **Only tested:** that each listed flood becomes one sentence, which passage it goes in and where,
-  the year's line, and the geometry that says whether the river covers a point, which the claims
-  share with the code and the map. Tests read the floods back from the words, for every place in
-  three valleys, and for rivers that come and go at random.
+  and the year's line. Tests read the floods back from the words, for every place in four valleys,
+  and for rivers that come and go at random.
 
-The proofs say nothing of a run that panics or never ends. Lakes, bridges, the controls and the
-address are only tested. The hills, woods and fields were only looked at.
+The stories and the signs go by the river's course, which is straight from node to node, and the
+painted river rounds off its corners. So a place that's very near the water's edge, or midstream,
+can be painted just the other side of it. The page tests allow 5 m for that, which is a tenth of the
+width of a farm's sign. The rounding is greater for a while at the sharp corners of a new cutoff.
+
+### A lake's story and a bridge's match the map, year for year
+
+A bridge is over the river if the river covers the middle of any of its three arches. Otherwise it's
+over a lake if a pool, as it's drawn, lies under the line through them. Otherwise it's dry.
+
+- **Proved:** a year's new lakes are just the loops that were cut off in it, at least partly on the
+  sheet. Each year from the one before the cutoff is in exactly one spell of a lake's story, which
+  has it as a lake just when it has a pool to draw. The year's list has just those lakes, and the
+  places listed as put on the other bank are just those inside the loop.
+- **Proved:** each year from a bridge's building is in exactly one spell of its story, which names
+  what that year's river and lakes put under it. The bridges listed as dry are just those that are.
+- **Only tested:** how a lake silts up, that no pool outlasts the river's return, that a closed lake
+  never fills again, that a bridge is built over the river, its years of use, and that its story
+  only says that the river has jumped in the year of the cutoff.
+
+The controls and the address are only tested. The hills, woods and fields were only looked at.
 
 ## Where the brief was silent
 
@@ -80,6 +122,8 @@ address are only tested. The hills, woods and fields were only looked at.
 - Where the border leaves the river, it trails stones behind it as the river creeps away.
 - When a creeping stretch of border runs into old stones, both lines go, since the same country is
   then on each side. A pocket that this closes off is an enclave, unless it's all under water.
+- A farm that's under water can change country without midstream crossing it, when its pocket is
+  washed away, or as the border swings beside its last stone. Its story says that the border shifts.
 - A farm that the river crosses is rebuilt on the same spot. The anecdotes are invented.
 - The river follows Howard and Knutson's model, tuned for looks. Farms and roads are sited with
   hindsight, so the valley is more eventful than chance would make it.
@@ -88,7 +132,7 @@ address are only tested. The hills, woods and fields were only looked at.
 
 | In site/src | |
 |-|-|
-| rules/ | The river, the treaty and the histories, with no vars or views. Start at frontier.stet and story.stet |
+| rules/ | The river, the treaty and the histories, with no vars or views. Start at frontier.stet and story.stet. treaty.stet states the border's rules |
 | state/ | The open valley, the year, the camera and the open story |
 | map/ | The layers of the map |
 | panel/ | The stories, the lists, the key and the index |

@@ -138,11 +138,27 @@ fn reconnect(edit chain: Links, crossings: [Crossing]) {
 
   first_stone = chain.all.size
   for crossing in crossings {
+    // Without this, the proof takes a long search.
+    invariant chain.all.size >= first_stone and every i, link in chain.all {
+      if i < first_stone {
+        identical(link.post, (old chain.all)[i].post)
+      } else {
+        link.post is :stone(_)
+      }
+    }
+
     chain.add_stone(last_before(crossing.at, crossing.first, chain.all, first_stone), crossing.at)
     chain.add_stone(last_before(crossing.at, crossing.second, chain.all, first_stone), crossing.at)
   }
 
-  for stone in first_stone..chain.all.size by 2 { chain.exchange(stone, stone + 1) }
+  spec marked = chain.all
+  for stone in first_stone..chain.all.size by 2 {
+    // Without these, the proof takes a long search.
+    invariant chain.all.size == marked.size
+    invariant every i, link in chain.all { identical(link.post, marked[i].post) }
+
+    chain.exchange(stone, stone + 1)
+  }
 }
 
 // The link that comes just before a point on an edge, which may have new stones on it already.

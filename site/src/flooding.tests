@@ -1,5 +1,5 @@
 import test_tabs { BrowserTab, css }
-import ./reading { mark, open_atlas }
+import ./reading { distance_to, drawn_at, mark, open_atlas, painted_curve }
 
 with test_tabs
 
@@ -89,4 +89,12 @@ test "a village that's never flooded has no word of a flood, in any year" {
         + "goes on keeping the time of Aldermark.",
     ]
   }
+}
+
+test "a farm that's under water at a sharp bend is painted in the river" {
+  set_time_limit(3m)
+  tab = open_atlas("/?valley=446")
+  open_story(tab, "Ca’ Pigra")
+  expect line_in(tab, 1764).ends_with(" (under water)")
+  expect distance_to(painted_curve(tab, "#river"), drawn_at(tab, "Ca’ Pigra")) <= 11.0
 }

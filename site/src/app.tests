@@ -57,6 +57,12 @@ test "the border is drawn just where the colors meet, and floats only in midstre
   }
 }
 
+// The other tests take the water to be all that's within half its width of midstream.
+test "the river's banks go round the outside of each corner" {
+  set_time_limit(3m)
+  expect open_atlas().attribute(css("#river"), "stroke-linejoin") == "round"
+}
+
 test "a cutoff leaves a lake, with the border running through it" {
   set_time_limit(3m)
   tab = open_atlas()

@@ -1,17 +1,14 @@
 // Holds every farm's and village's story against the shapes that the page draws, in every year.
 import test_tabs { BrowserTab, css }
 import ./reading {
-  Period, Spot, distance_to, drawn_at, drawn_lines, is_filled, north_of, open_atlas, painted_curve,
-  read_story, title_in, years_in,
+  Period, Spot, distance_to, drawn_at, drawn_lines, is_filled, north_of, open_atlas, read_story,
+  title_in, years_in,
 }
 
 with test_tabs
 
 // A path's numbers are rounded to hundredths, so a spot that's this near a line has no side.
 const rounding = 0.02
-
-// The painted river rounds off the corners of its course, which the stories go by.
-const smoothing = 1.0
 
 data Told { name: Text, at: Spot, story: List<Period>, floods: List<(Int, Int)> }
 
@@ -58,18 +55,16 @@ fn read_place(tab: BrowserTab, name: Str) -> Told {
 
 fn expect_shapes_as_told(tab: BrowserTab, places: [Told], year: Int) {
   (aldermark, hatched) = (drawn_lines(tab, "#aldermark"), drawn_lines(tab, ".wrong-bank"))
-  (course, painted) = (drawn_lines(tab, "#river")[0], painted_curve(tab, "#river"))
+  river = drawn_lines(tab, "#river")[0]
+  north = [north_of(river)]
   width = tab.attribute(css(".map .river.shallows"), "stroke-width")?.to_float()
     else panic("it has a width")
-  rivers = [([north_of(course)], rounding), ([north_of(painted)], smoothing)]
   for place in places {
     (at, title) = (place.at, title_in(place.story, year) else panic("it starts in 1700"))
-    for (north, margin) in rivers {
-      from_midstream = distance_to(north[0], at)
-      expect is_filled(north, at) == title.ends_with("north bank") or from_midstream < margin
-      expect (from_midstream <= width / 2.0) == place.is_flooded(year)
-        or from_midstream.is_near(width / 2.0, margin)
-    }
+    from_midstream = distance_to(river, at)
+    expect is_filled(north, at) == title.ends_with("north bank") or from_midstream < rounding
+    expect (from_midstream <= width / 2.0) == place.is_flooded(year)
+      or from_midstream.is_near(width / 2.0, rounding)
 
     is_as_told = is_filled(aldermark, at) == title.starts_with("Aldermark")
       and is_filled(hatched, at) == title.contains("stranded")

@@ -11,28 +11,25 @@ pub fn open_atlas(address: Str = "/") -> BrowserTab {
 pub type Spot = (F64, F64)
 
 pub fn spot(text: Str) -> Spot {
-  (x, some(y)) = text.cut(',').0.cut(' ') else panic("a spot has two numbers")
+  (x, some(y)) = text.cut(' ') else panic("a spot has two numbers")
   (x.to_float() else panic("x is a number"), y.to_float() else panic("y is a number"))
 }
 
-// The corners of each line in a path that has only M, L, Q and Z in it.
+// Each line that's painted by a path of M, L, Q and Z. A curve is read in short straight steps.
 pub fn drawn_lines(tab: BrowserTab, selector: Str) -> List<List<Spot>> {
   path = tab.attribute(css(selector), "d") else panic("the path is drawn")
   var lines = List<List<Spot>>()
-  for line in path.replace("Z", "").replace("Q", "L").split('M') {
-    if not line.is_empty() { lines.push(line.split('L').list().map(spot)) }
+  for steps in path.replace("Z", "").replace("Q", "L").split('M') {
+    if not steps.is_empty() { lines.push(painted_by(steps)) }
   }
 
   lines
 }
 
-// The line that a path of M, Q and L paints, in short straight steps.
-pub fn painted_curve(tab: BrowserTab, selector: Str) -> List<Spot> {
-  path = tab.attribute(css(selector), "d") else panic("the path is drawn")
-  (curves, some(end)) = path[1..].cut('L') else panic("it ends with a straight piece")
+fn painted_by(steps: Str) -> List<Spot> {
   var line = List<Spot>()
-  for curve in curves.split('Q') {
-    (first, second) = curve.cut(',')
+  for step in steps.split('L') {
+    (first, second) = step.cut(',')
     if second is some(last) {
       (a, b, c) = (line[line.size - 1], spot(first), spot(last))
       for t in [0.25, 0.5, 0.75, 1.0] { line.push(between(between(a, b, t), between(b, c, t), t)) }
@@ -41,7 +38,7 @@ pub fn painted_curve(tab: BrowserTab, selector: Str) -> List<Spot> {
     }
   }
 
-  line + [spot(end)]
+  line
 }
 
 fn between(a: Spot, b: Spot, share: F64) -> Spot {

@@ -93,10 +93,8 @@ In just those years, the line under the place's name ends with "(under water)".
   and the year's line. Tests read the floods back from the words, for every place in four valleys,
   and for rivers that come and go at random.
 
-The stories and the signs go by the river's course, which is straight from node to node, and the
-painted river rounds off its corners. So a place that's very near the water's edge, or midstream,
-can be painted just the other side of it. The page tests allow 5 m for that, which is a tenth of the
-width of a farm's sign. The rounding is greater for a while at the sharp corners of a new cutoff.
+The river is painted straight from node to node, on the same course that the stories and the signs
+go by. The page tests allow only 10 cm between them, since a path's numbers are rounded.
 
 ### A lake's story and a bridge's match the map, year for year
 

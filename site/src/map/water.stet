@@ -9,8 +9,9 @@ import ./tappable { Tappable }
 
 const years_between_ridges = 10
 
+// Straight pieces with round joins paint just the ground that the stories have under water.
 pub view River(survey: Survey) {
-  <defs><path id="river" d={paths.curve(survey.river())}/></defs>
+  <defs><path id="river" d={paths.line(survey.river())} stroke-linejoin="round"/></defs>
   <use class="river banks" href="#river" stroke-width={river_width + 1.6}/>
   <use class="river shallows" href="#river" stroke-width={river_width}/>
   <use class="river deeps" href="#river" stroke-width={river_width - 8.0}/>

@@ -101,3 +101,14 @@ test "a lake's story leads to the places that its cutoff moved" {
   tab.click(css(".names > :first-child button"))
   expect tab.has_text(css(".periods"), "the old bed becomes {name}.")
 }
+
+test "a lake whose last water is beyond the edge of the sheet isn't told or listed as a lake" {
+  set_time_limit(3m)
+  tab = open_atlas("/?year=1937")
+  expect tab.texts(css("section.lakes li")).has("Widow’s Elbow")
+
+  tab.type("Year", "1960")
+  expect not tab.texts(css("section.lakes li")).has("Widow’s Elbow")
+  tab.press_in(css(mark("Widow’s Elbow")), "enter")
+  expect tab.texts(css(".period[aria-current] strong")) == ["A marsh"]
+}

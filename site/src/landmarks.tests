@@ -17,6 +17,8 @@ data Bridge { name: Text, story: List<Period>, at: Spot, angle: F64 }
 // The outlines of a lake's pools in one year.
 data Water { lake: Lake, shores: List<List<Spot>> }
 
+fn is_on_sheet(at: Spot) -> Bool { 0.0 <= at.0 <= 4200.0 and 0.0 <= at.1 <= 1200.0 }
+
 fn names_of(tab: BrowserTab, kind: Str) -> List<Text> {
   List.filled_by(tab.count(css(".map .{kind}")), i => {
     tab.attribute(css(".map > :nth-child({i + 1} of .{kind})"), "aria-label")
@@ -90,10 +92,11 @@ fn expect_valley_as_told(number: Int) -> List<Period> {
     tab.type("Year", "{year}")
     river = drawn_lines(tab, "#river")[0]
 
-    // The lakes that are told as open each have a pool, and no others do.
+    // The lakes that are told as open each have a pool that can be seen, and no others have any.
     open = lakes.filter(lake => title_in(lake.story, year) == "A lake")
     waters = open.map(lake => Water { lake, shores: drawn_lines(tab, "{mark(lake.name)} .pool") })
     expect tab.count(css(".map .pool")) == open.size
+    expect waters.all(water => water.shores.any(shore => shore.any(is_on_sheet)))
     expect tab.count(css(".map .bed")) == lakes.count(lake => lake.story[1].from <= year)
     expect tab.texts(css("section.lakes li")) == open.map(lake => lake.name)
     for lake in lakes {

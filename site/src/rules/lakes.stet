@@ -102,6 +102,11 @@ fn silt_after(years: Int, node_count: Int) -> F64 {
 
 // The stretches of open water in a year, each as its nodes and the water's width at them.
 pub fn Lake.pools(self, year: Year) -> List<List<(Point, F64)>> {
+  // A reader can find each of them on the map.
+  claim every pool in result {
+    any water in pool { sheet.holds(water.0) }
+  }
+
   if year < @formed { return [] }
   silt = silt_after(year - @formed, @bed.size)
   var pools: List<List<(Point, F64)>> = [[]]

@@ -103,8 +103,9 @@ over a lake if a pool, as it's drawn, lies under the line through them. Otherwis
 
 - **Proved:** a year's new lakes are just the loops that were cut off in it, at least partly on the
   sheet. Each year from the one before the cutoff is in exactly one spell of a lake's story, which
-  has it as a lake just when it has a pool to draw. The year's list has just those lakes, and the
-  places listed as put on the other bank are just those inside the loop.
+  has it as a lake just when it has a pool to draw. Each such pool is at least partly on the sheet.
+  The year's list has just those lakes, and the places listed as put on the other bank are just
+  those inside the loop.
 - **Proved:** each year from a bridge's building is in exactly one spell of its story, which names
   what that year's river and lakes put under it. The bridges listed as dry are just those that are.
 - **Only tested:** how a lake silts up, that no pool outlasts the river's return, that a closed lake
@@ -122,6 +123,7 @@ The controls and the address are only tested. The hills, woods and fields were o
   then on each side. A pocket that this closes off is an enclave, unless it's all under water.
 - A farm that's under water can change country without midstream crossing it, when its pocket is
   washed away, or as the border swings beside its last stone. Its story says that the border shifts.
+- A lake at the edge of the sheet is told as a marsh once it has no water left on the sheet.
 - A farm that the river crosses is rebuilt on the same spot. The anecdotes are invented.
 - The river follows Howard and Knutson's model, tuned for looks. Farms and roads are sited with
   hindsight, so the valley is more eventful than chance would make it.

@@ -100,7 +100,8 @@ fn silt_after(years: Int, node_count: Int) -> F64 {
   F64(years) / (years_per_node * F64(node_count))
 }
 
-// The stretches of open water in a year, each as its nodes and the water's width at them.
+// The stretches of open water that reach the sheet in a year, each as its nodes and the water's
+// width at them.
 pub fn Lake.pools(self, year: Year) -> List<List<(Point, F64)>> {
   // A reader can find each of them on the map.
   claim every pool in result {
@@ -121,7 +122,7 @@ pub fn Lake.pools(self, year: Year) -> List<List<(Point, F64)>> {
     }
   }
 
-  pools.filter(pool => pool.size >= 4)
+  pools.filter(pool => pool.size >= 4 and pool.any(((node, _)) => sheet.holds(node)))
 }
 
 pub fn Lake.has_water(self, year: Year) -> Bool { not @pools(year).is_empty() }

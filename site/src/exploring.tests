@@ -123,3 +123,11 @@ test "the index agrees with a place's story and its sign, and leads to them" {
   turns = List.filled_by(is_southern.size - 1, i => is_southern[i] != is_southern[i + 1])
   expect changes == "{turns.count(is_turn => is_turn)}"
 }
+
+test "a bridge that's never dry can be opened by keyboard" {
+  set_time_limit(3m)
+  tab = open_atlas("/?year=2000")
+  tab.press_in(css(".panel button", text: "Bishop’s Bridge"), "enter")
+  expect tab.texts(css(".story h2")) == ["Bishop’s Bridge"]
+  expect not tab.texts(css(".period strong")).has("A dry bridge")
+}

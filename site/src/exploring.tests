@@ -1,5 +1,5 @@
 import test_tabs { BrowserTab, css, role, wait }
-import ./reading { is_in_view, mark, open_atlas }
+import ./reading { is_in_view, mark, names_of, open_atlas }
 
 with test_tabs
 
@@ -130,4 +130,22 @@ test "a bridge that's never dry can be opened by keyboard" {
   tab.press_in(css(".panel button", text: "Bishop’s Bridge"), "enter")
   expect tab.texts(css(".story h2")) == ["Bishop’s Bridge"]
   expect not tab.texts(css(".period strong")).has("A dry bridge")
+}
+
+test "whatever can be tapped on the map has a button in the panel's lists or the index" {
+  set_time_limit(10m)
+  tab = open_atlas("/?year={each(1700, 2000)}")
+  tappable = names_of(tab, "[role=button]")
+  expect tappable.size > 120
+
+  var listed = tab.texts(css(".names button"))
+  tab.click("Cutoffs")
+  listed += tab.texts(css(".chronicle button strong")).map(entry => "{entry.cut(' ').1 else ""}")
+
+  tab.click(role(:button, "Index"))
+  for name in tappable.filter(name => not listed.has(name)) {
+    tab.type("Find a place", name)
+    wait(1s)
+    expect tab.texts(css("td button")).has(name)
+  }
 }

@@ -2,7 +2,7 @@
 import math { pi }
 import test_tabs { BrowserTab, css }
 import ./reading {
-  Period, Spot, distance_to, drawn_at, drawn_lines, is_filled, mark, open_atlas, read_story,
+  Period, Spot, distance_to, drawn_at, drawn_lines, is_filled, mark, names_of, open_atlas, read_story,
   title_in,
 }
 
@@ -18,13 +18,6 @@ data Bridge { name: Text, story: List<Period>, at: Spot, angle: F64 }
 data Water { lake: Lake, shores: List<List<Spot>> }
 
 fn is_on_sheet(at: Spot) -> Bool { 0.0 <= at.0 <= 4200.0 and 0.0 <= at.1 <= 1200.0 }
-
-fn names_of(tab: BrowserTab, kind: Str) -> List<Text> {
-  List.filled_by(tab.count(css(".map .{kind}")), i => {
-    tab.attribute(css(".map > :nth-child({i + 1} of .{kind})"), "aria-label")
-      else panic("it has a name")
-  })
-}
 
 fn read_lake(tab: BrowserTab, name: Str, places: [(Text, Spot)]) -> Lake {
   (story, bed) = (read_story(tab, name), drawn_lines(tab, "{mark(name)} .bed")[0])
@@ -83,8 +76,8 @@ fn expect_bridge_as_told(bridge: Bridge, river: [Spot], waters: [Water], year: I
 fn expect_valley_as_told(number: Int) -> List<Period> {
   tab = open_atlas("/?valley={number}&year=2000")
   places = tab.texts(css(".map .place text")).map(name => (name, drawn_at(tab, name)))
-  lakes = names_of(tab, "lake").map(name => read_lake(tab, name, places))
-  bridges = names_of(tab, "bridge").map(name => read_bridge(tab, name))
+  lakes = names_of(tab, ".lake").map(name => read_lake(tab, name, places))
+  bridges = names_of(tab, ".bridge").map(name => read_bridge(tab, name))
   expect lakes.size > 10 and bridges.size > 10
   tab.click("Close the story")
 

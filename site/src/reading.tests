@@ -90,6 +90,14 @@ pub fn passes_through(lines: [List<Spot>], x: F64, y: F64) -> Bool {
 // The selector for something on the map.
 pub fn mark(name: Str) -> Text { ".map [aria-label=\"{name}\"]" }
 
+// The names of the things on the map that a selector finds.
+pub fn names_of(tab: BrowserTab, selector: Str) -> List<Text> {
+  List.filled_by(tab.count(css(".map {selector}")), i => {
+    tab.attribute(css(".map > :nth-child({i + 1} of {selector})"), "aria-label")
+      else panic("it has a name")
+  })
+}
+
 pub fn drawn_at(tab: BrowserTab, name: Str) -> Spot {
   transform = tab.attribute(css(mark(name)), "transform") else panic("it's on the map")
   spot(transform.replace("translate(", "").replace(")", ""))

@@ -20,7 +20,8 @@ These need Node 22.15 or later, and the tests need Chromium.
 - **Slide or play** the years. `P` plays, and `,` and `.` step by a year.
 - **Tap** a farm, a village, a lake or a bridge for its story, and tap a chapter to go to its year.
   A chosen place is ringed, and its name steps down clear of the ring, as does a dry bridge's note.
-- The **Index** searches and sorts the places. With the panel's lists, it's the way in by keyboard.
+- The **Index** searches and sorts the places. With the panel's lists, it leads to every story by
+  keyboard.
 - **Another valley** runs a different river, which takes about two seconds. The address holds the
   valley, the year and the open story, so it can be sent to a friend.
 
@@ -107,7 +108,8 @@ over a lake if a pool, as it's drawn, lies under the line through them. Otherwis
   The year's list has just those lakes, and the places listed as put on the other bank are just
   those inside the loop.
 - **Proved:** each year from a bridge's building is in exactly one spell of its story, which names
-  what that year's river and lakes put under it. The bridges listed as dry are just those that are.
+  what that year's river and lakes put under it. The bridges listed as dry are just those that are,
+  and the rest of those that have been built are listed as over water.
 - **Only tested:** how a lake silts up, that no pool outlasts the river's return, that a closed lake
   never fills again, that a bridge is built over the river, its years of use, and that its story
   only says that the river has jumped in the year of the cutoff.

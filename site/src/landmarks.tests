@@ -2,8 +2,8 @@
 import math { pi }
 import test_tabs { BrowserTab, css }
 import ./reading {
-  Period, Spot, distance_to, drawn_at, drawn_lines, is_filled, mark, names_of, open_atlas, read_story,
-  title_in,
+  Period, Spot, distance_to, drawn_at, drawn_lines, is_filled, mark, names_of, open_atlas,
+  read_story, title_in,
 }
 
 with test_tabs
@@ -109,6 +109,9 @@ fn expect_valley_as_told(number: Int) -> List<Period> {
     expect tab.count(css(".map .bridge")) == bridges.count(bridge => bridge.story[0].from <= year)
     expect tab.count(css(".map .bridge .note")) == dry.size
     expect tab.texts(css(".dry-bridges li")) == dry.map(bridge => bridge.name)
+
+    wet = bridges.filter(bridge => (title_in(bridge.story, year) else "").starts_with("Over"))
+    expect tab.texts(css(".wet-bridges li")) == wet.map(bridge => bridge.name)
   }
 
   bridges.flat_map(bridge => bridge.story)

@@ -68,10 +68,13 @@ view ThisYear(atlas: Atlas, year: Year) {
     for index in lakes { <NameLink atlas={atlas} subject={:lake(index)}/> }
   </Finds>
 
-  bridges = atlas.dry_bridges(year)
+  (dry, wet) = (atlas.dry_bridges(year), atlas.wet_bridges(year))
 
-  <Finds class="dry-bridges" title="Dry bridges" count={bridges.size}>
-    for index in bridges { <NameLink atlas={atlas} subject={:bridge(index)}/> }
+  <Finds class="dry-bridges" title="Dry bridges" count={dry.size}>
+    for index in dry { <NameLink atlas={atlas} subject={:bridge(index)}/> }
+  </Finds>
+  <Finds class="wet-bridges" title="Bridges over water" count={wet.size}>
+    for index in wet { <NameLink atlas={atlas} subject={:bridge(index)}/> }
   </Finds>
 }
 

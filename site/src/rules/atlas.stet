@@ -98,6 +98,15 @@ pub fn Atlas.dry_bridges(self, year: Year) -> List<Size> {
   indexes_where(@bridges, bridge => bridge.underneath(year) == :grass)
 }
 
+pub fn Atlas.wet_bridges(self, year: Year) -> List<Size> {
+  // Each bridge on the map is in one list or the other.
+  claim every index, bridge in @bridges {
+    result.has(index) == (bridge.built <= year and not @dry_bridges(year).has(index))
+  }
+
+  indexes_where(@bridges, bridge => bridge.underneath(year) is some(:river | :lake))
+}
+
 // The indexes of all the places. Those that are long stranded come first, by the length of their
 // stories.
 pub fn Atlas.oddest_first(self) -> List<Size> {

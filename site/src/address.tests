@@ -1,5 +1,5 @@
 import test_tabs { css, wait }
-import ./reading { is_in_view, open_atlas }
+import ./reading { is_in_view, mark, open_atlas }
 
 with test_tabs
 
@@ -44,4 +44,17 @@ test "an address that makes no sense opens the usual valley" {
   tab = open_atlas("/?valley=-5&year=9999&story=Atlantis")
   wait(1s)
   expect tab.address() == "/?valley=1&year=2000" and tab.is_visible("Find a story")
+}
+
+test "a story that's opened while the years are playing survives a reload" {
+  set_time_limit(3m)
+  tab = open_atlas()
+  tab.set_frame_rate(4)
+  tab.click("Watch from 1700")
+  tab.press_in(css(mark("Eelsby")), "enter")
+  wait(3s)
+  tab.reload()
+  wait(1s)
+  expect tab.texts(css(".story h2")) == ["Eelsby"]
+  expect "1724" <= tab.value("Year") <= "1736"
 }

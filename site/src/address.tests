@@ -1,4 +1,4 @@
-import test_tabs { css, wait }
+import test_tabs { BrowserTab, css, wait }
 import ./reading { is_in_view, mark, open_atlas }
 
 with test_tabs
@@ -57,4 +57,33 @@ test "a story that's opened while the years are playing survives a reload" {
   wait(1s)
   expect tab.texts(css(".story h2")) == ["Eelsby"]
   expect "1724" <= tab.value("Year") <= "1736"
+}
+
+type Step = play_or_pause | next_year | open_story | close_story
+
+fn expect_address_to_follow(tab: BrowserTab, step: Step) {
+  match step {
+    :play_or_pause => tab.press("p")
+    :next_year => tab.press(".")
+    :open_story => tab.press_in(css(mark("Eelsby")), "enter")
+    :close_story => tab.press("escape")
+  }
+
+  earliest = tab.value("Year")
+  wait(1s)
+  story = tab.texts(css(".story h2")).map(name => "&story={name}").join("")
+  year = tab.address().strip_prefix("/?valley=1&year=")?.strip_suffix(story)
+  expect year is some(digits) and digits.size == 4 and earliest <= digits <= tab.value("Year")
+}
+
+test "after any two steps, the address has the open story and is at most a second behind" {
+  set_time_limit(5m)
+  tab = open_atlas()
+  tab.set_frame_rate(4)
+  for first in Step.all {
+    for second in Step.all {
+      tab.type("Year", "1800")
+      for step in [first, second] { expect_address_to_follow(tab, step) }
+    }
+  }
 }

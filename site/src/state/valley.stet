@@ -36,12 +36,11 @@ task open_valley {
   @atlas = Frozen.of(opened)
 }
 
+// Browsers limit how often the address can change, but the router keeps within that by itself.
 task update_address {
   run while @atlas?.number == @number
   restart on calendar.year, selection.subject
 
-  // Browsers limit how often the address can change, so wait for the year to settle.
-  await sleep(400ms)
   if selection.subject is some(subject) and @atlas is some(opened) {
     router.replace("?valley={@number}&year={calendar.year}&story={opened.value.name(subject)}")
   } else {

@@ -75,6 +75,8 @@ pub fn Atlas.stranded(self, year: Year) -> List<Size> {
     places.reads_as_mapped(place, @surveys, year)
   }
 
+  claim lists_once(result, @places.size)
+
   indexes_where(@places, place => place.story.standing_in(year).is_stranded())
 }
 
@@ -88,12 +90,14 @@ pub fn Atlas.liveliest_spot(self, year: Year) -> Point {
 
 pub fn Atlas.open_lakes(self, year: Year) -> List<Size> {
   claim every index, lake in @lakes { result.has(index) == lake.has_water(year) }
+  claim lists_once(result, @lakes.size)
 
   indexes_where(@lakes, lake => lake.has_water(year))
 }
 
 pub fn Atlas.dry_bridges(self, year: Year) -> List<Size> {
   claim every index, bridge in @bridges { result.has(index) == (bridge.underneath(year) == :grass) }
+  claim lists_once(result, @bridges.size)
 
   indexes_where(@bridges, bridge => bridge.underneath(year) == :grass)
 }
@@ -103,6 +107,8 @@ pub fn Atlas.wet_bridges(self, year: Year) -> List<Size> {
   claim every index, bridge in @bridges {
     result.has(index) == (bridge.built <= year and not @dry_bridges(year).has(index))
   }
+
+  claim lists_once(result, @bridges.size)
 
   indexes_where(@bridges, bridge => bridge.underneath(year) is some(:river | :lake))
 }
@@ -118,12 +124,21 @@ pub fn Atlas.oddest_first(self) -> List<Size> {
 
 pub fn Atlas.places_inside(self, lake: Lake) -> List<Size> {
   claim every index, place in @places { result.has(index) == geometry.encloses(lake.bed, place.at) }
+  claim lists_once(result, @places.size)
 
   indexes_where(@places, place => lake.encloses(place.at))
 }
 
+// Whether each index is that of an item, and none comes twice, so that the list's size counts them.
+spec fn lists_once(indexes: [Size], item_count: Int) -> Bool {
+  every later, index in indexes {
+    index < item_count and every earlier in 0..later { indexes[earlier] < index }
+  }
+}
+
 fn indexes_where<T>(items: [T], is_wanted: fn(T) -> Bool) -> List<Size> {
   claim every index, item in items { result.has(index) == is_wanted(item) }
+  claim lists_once(result, items.size)
 
   var found = List<Size>()
   for index, item in items {

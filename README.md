@@ -57,8 +57,8 @@ river creeps, the border is untangled, and then any loops are cut off.
   - In 1700, the whole river is the border. After that, those three steps are all that changes it.
   - Between two floating posts, the border is the middle of the stream, and cuts no corner.
   - As the river creeps, each stretch between two floating posts is still the border, which spreads
-    along the river by no more than a node or two. No stone moves or is lost, and new ones are only
-    set in last year's midstream.
+    along the river by no more than a node or two. No stone moves or is lost, each stretch between
+    two stones is still the border, and new stones are only set in last year's midstream.
   - Untangling sets no stone afloat. It drops a post only with a whole ring that it finds to be
     under water, or to have one country on both sides.
   - The cutoffs move no post, and change no point's country. Only posts in the abandoned beds turn

@@ -3,8 +3,8 @@
 import ./frontier { Post, Ring, each_leads_on, keeps_to_midstream, post_before }
 import ./geometry { Point }
 import ./treaty {
-  is_made_fast, is_short_tether, keeps_stones, runs_along, sets_stones_in, spreads_at_most,
-  stays_afloat,
+  is_made_fast, is_short_tether, keeps_course, keeps_stones, runs_along, runs_between,
+  sets_stones_in, spreads_at_most, stays_afloat,
 }
 
 // A stone is set each time the river has moved this far from the last one.
@@ -37,6 +37,7 @@ fn rounded_out(ring: [Post], river: [Point], is_border: [Bool]) -> Ring {
   claim result.all(post => post.fits(river.size))
   claim keeps_to_midstream(result)
   claim keeps_stones(ring, result) and keeps_stones(result, ring)
+  claim keeps_course(ring, result)
   claim stays_afloat(ring, result)
   claim spreads_at_most(1, ring, result)
 
@@ -56,6 +57,17 @@ fn rounded_out(ring: [Post], river: [Point], is_border: [Bool]) -> Ring {
     invariant every done in 0..i {
       if post_before(ring, done) is :afloat(node) and ring[done] == :afloat(node + 1) {
         runs_along(ring[ring.size - 1], posts, node)
+      }
+    }
+
+    // Nor between two stones.
+    invariant if i > 0 and ring[i - 1] is :stone(_) and ring[i % ring.size] is :stone(_) {
+      identical(posts[posts.size - 1], ring[i - 1])
+    }
+
+    invariant every done in 0..i {
+      if post_before(ring, done) is :stone(_) and ring[done] is :stone(_) {
+        runs_between(ring[ring.size - 1], posts, post_before(ring, done), ring[done])
       }
     }
 
@@ -81,6 +93,7 @@ fn with_stones(ring: [Post], river: [Point]) -> Ring {
   claim result.all(post => post.fits(river.size))
   claim keeps_to_midstream(result)
   claim keeps_stones(ring, result)
+  claim keeps_course(ring, result)
   claim sets_stones_in(river, ring, result)
   claim stays_afloat(ring, result)
   claim spreads_at_most(0, ring, result)
@@ -130,6 +143,13 @@ fn with_stones(ring: [Post], river: [Point]) -> Ring {
     invariant every done in 0..i {
       if post_before(ring, done) is :afloat(node) and ring[done] == :afloat(node + 1) {
         runs_along(ring[ring.size - 1], marked, node)
+      }
+    }
+
+    // Nor between two stones.
+    invariant every done in 0..i {
+      if post_before(ring, done) is :stone(_) and ring[done] is :stone(_) {
+        runs_between(ring[ring.size - 1], marked, post_before(ring, done), ring[done])
       }
     }
 

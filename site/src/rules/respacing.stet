@@ -1,7 +1,7 @@
 // Carries the border over to a river whose nodes have been spaced evenly again.
 import ./frontier { Post, Ring, each_leads_on, keeps_to_midstream, post_before }
 import ./meander { Respaced }
-import ./treaty { comes_from, is_on, keeps_stones, runs_along }
+import ./treaty { comes_from, is_on, keeps_stones, runs_along, runs_between }
 
 pub fn renumbered(ring: [Post], even: Respaced) -> Ring {
   proved require keeps_to_midstream(ring) and ring.all(post => post.fits(even.new_index.size))
@@ -24,6 +24,12 @@ pub fn renumbered(ring: [Post], even: Respaced) -> Ring {
     invariant every done in 0..i {
       if post_before(ring, done) is :afloat(before) and ring[done] is :afloat(node) {
         every between in new_index[before]..new_index[node] { runs_along(start, posts, between) }
+      }
+    }
+
+    invariant every done in 0..i {
+      if post_before(ring, done) is :stone(_) and ring[done] is :stone(_) {
+        runs_between(start, posts, post_before(ring, done), ring[done])
       }
     }
 

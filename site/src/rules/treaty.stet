@@ -83,6 +83,7 @@ pub spec fn strands_only(loops: [List<Point>], before: Frontier, after: Frontier
 // Making a ring ready for the river to creep moves no stone, and grounds no floating stretch.
 pub spec fn is_moored(before: [Post], after: [Post], river: [Point]) -> Bool {
   keeps_stones(before, after)
+    and keeps_course(before, after)
     and sets_stones_in(river, before, after)
     and stays_afloat(before, after)
     and spreads_at_most(1, before, after)
@@ -94,6 +95,7 @@ pub spec fn is_moored(before: [Post], after: [Post], river: [Point]) -> Bool {
 pub spec fn is_carried(before: [Post], after: [Post], new_index: [Size]) -> Bool {
   keeps_stones(before, after)
     and keeps_stones(after, before)
+    and keeps_course(before, after)
     and every node in 0..new_index.size - 1 {
       if floats_along(before, node) {
         every between in new_index[node]..new_index[node + 1] { floats_along(after, between) }
@@ -114,6 +116,25 @@ pub spec fn is_on_any(post: Post, rings: [Ring]) -> Bool {
 
 pub spec fn keeps_stones(before: [Post], after: [Post]) -> Bool {
   every post in before { post is :afloat(_) or is_on(post, after) }
+}
+
+// Whether the posts, which come after `start`, run straight from one of these to the other.
+pub spec fn runs_between(start: Post, posts: [Post], from: Post, to: Post) -> Bool {
+  any i, post in posts {
+    identical(if i == 0 { start } else { posts[i - 1] }, from) and identical(post, to)
+  }
+}
+
+// Whether the border runs straight from one of these stones to the other.
+spec fn is_fixed_between(ring: [Post], from: Point, to: Point) -> Bool {
+  ring.size > 0 and runs_between(ring[ring.size - 1], ring, :stone(from), :stone(to))
+}
+
+// The same stones in another order would be another border, so the lines between them stay too.
+pub spec fn keeps_course(before: [Post], after: [Post]) -> Bool {
+  every from: Point, to: Point {
+    if is_fixed_between(before, from, to) { is_fixed_between(after, from, to) }
+  }
 }
 
 // Whether each stone is an old one, or stands on a node of this river.

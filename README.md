@@ -8,6 +8,17 @@ stranded on the wrong bank.
 It's made of HTML and SVG, and written in Stet. Stet's pages are experimental, and this one has only
 been tried in Chromium.
 
+## Open questions
+
+1. **Should a pocket of one country be washed away once it's all under water?** Today it is, even by
+   a stretch of river that isn't the border. With the border's swing beside a last stone, this is
+   how a flooded farm can change country though midstream never crosses it, as Corte Fonda does in
+   valley 25, in 1959. That happens to a farm in about one valley in thirty. Keeping the pockets
+   would be truer to "keeps its old course", and would leave over twice as many enclaves by 2000.
+2. **Is a place stranded if it's on its own bank, but the other country lies all round it?** Today
+   it isn't, and it's not listed as cut off. Canneto, in valley 0, is such a place from 1818 to
+   1844, and a valley has about ten at some time. Counting them would need a new kind of chapter.
+
 ## Using it
 
     stet run --watch    # serves the page, and prints its address
@@ -114,12 +125,15 @@ over a lake if a pool, as it's drawn, lies under the line through them. Otherwis
   never fills again, that a bridge is built over the river, its years of use, and that its story
   only says that the river has jumped in the year of the cutoff.
 
-The controls and the address are only tested. The hills, woods and fields were only looked at.
+No list of stranded places, lakes or bridges names anything twice, which is proved. The controls and
+the address are only tested. The hills, woods and fields were only looked at. A lake's name can fall
+beyond the edge of the sheet, or under a road or a country's name.
 
 ## Where the brief was silent
 
-- The channel that a cutoff opens lies inside one country, so it isn't the border. It moves no border
-  as it creeps, even across old stones, and can strand a farm or bring one home that way.
+- The channel that a cutoff opens lies inside one country, so it isn't the border. It carries no
+  border with it as it creeps, even across old stones, and can strand a farm or bring one home that
+  way. But it does wash away an enclave that's small enough for it to cover.
 - Where the border leaves the river, it trails stones behind it as the river creeps away.
 - When a creeping stretch of border runs into old stones, both lines go, since the same country is
   then on each side. A pocket that this closes off is an enclave, unless it's all under water.

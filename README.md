@@ -8,17 +8,6 @@ stranded on the wrong bank.
 It's made of HTML and SVG, and written in Stet. Stet's pages are experimental, and this one has only
 been tried in Chromium.
 
-## Open questions
-
-1. **Should a pocket of one country be washed away once it's all under water?** Today it is, even by
-   a stretch of river that isn't the border. With the border's swing beside a last stone, this is
-   how a flooded farm can change country though midstream never crosses it, as Corte Fonda does in
-   valley 25, in 1959. That happens to a farm in about one valley in thirty. Keeping the pockets
-   would be truer to "keeps its old course", and would leave over twice as many enclaves by 2000.
-2. **Is a place stranded if it's on its own bank, but the other country lies all round it?** Today
-   it isn't, and it's not listed as cut off. Canneto, in valley 0, is such a place from 1818 to
-   1844, and a valley has about ten at some time. Counting them would need a new kind of chapter.
-
 ## Using it
 
     stet run --watch    # serves the page, and prints its address
@@ -128,6 +117,31 @@ over a lake if a pool, as it's drawn, lies under the line through them. Otherwis
 No list of stranded places, lakes or bridges names anything twice, which is proved. The controls and
 the address are only tested. The hills, woods and fields were only looked at. A lake's name can fall
 beyond the edge of the sheet, or under a road or a country's name.
+
+### A spot has a story too, by a farm's rules
+
+A spot is any point of the sheet, edges included, in whole meters from its northwest corner. It
+belongs to exactly one country in every year, and its story matches the map, water included. It's
+under water when the river or a lake's open water covers it, and an unbroken run of both is one
+flood. It has no anecdotes, and is never rebuilt.
+
+### All ground on the wrong bank is in exactly one scrap, and no other ground is in any
+
+A scrap is a whole connected piece of one country's ground on the other's bank, within the sheet,
+wet or dry. Pieces that only touch at a point are separate. A place or a spot is in a scrap just
+when its story has it stranded.
+
+### Every area is that of the ground that the map shows, to the hectare
+
+A country's total counts all of its scraps, and its list has those of a hectare or more, largest
+first. The tally is the net change over the sheet since 1700. Areas are rounded only to be shown.
+
+### Two rules that the owner has settled
+
+- A pocket of one country that's all under water is washed away, even by a stretch of river that
+  isn't the border.
+- "Stranded" only means on the wrong bank. A place on its own bank isn't stranded, even if the other
+  country lies all round it.
 
 ## Where the brief was silent
 

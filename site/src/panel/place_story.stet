@@ -1,5 +1,6 @@
 // The story of a farm or a village.
 import ../rules/atlas { Atlas }
+import ../rules/localities { Locality }
 import ../rules/places { Place }
 import ../rules/sheet
 import ../rules/story { Story }
@@ -9,30 +10,36 @@ import ../state/selection
 import ./story_parts { Period, StoryCard }
 
 pub view PlaceStory(atlas: Atlas, place: Place) {
-  live passages = telling.passages(place, atlas.surveys, atlas.lakes)
-  live now = place.story.standing_in(calendar.year)
+  live locality = Locality.place(copy place)
 
   <StoryCard kind={place.kind.name} name={place.name}>
-    <p class="now {@now.country.name}">{telling.year_line(place, @passages, calendar.year)}</p>
-    <p class="summary">{telling.summary(place)}</p>
-    <Ribbon story={place.story}/>
-    <ol class="periods">
-      for passage in @passages key passage.chapter.from {
-        standing = passage.chapter.standing
-        <li class="{standing.country.name}" class.stranded={standing.is_stranded()}>
-          <Period
-            from={passage.chapter.from}
-            until={passage.chapter.until}
-            title={telling.standing_text(standing)}
-            text={passage.text}
-          />
-        </li>
-      }
-    </ol>
-    <div class="actions">
-      <button on.click={selection.visit_next_curiosity(atlas)}>"Find another story"</button>
-    </div>
+    <History atlas={atlas} locality={@locality}/>
   </StoryCard>
+}
+
+view History(atlas: Atlas, locality: Locality) {
+  live passages = telling.passages(locality, atlas.surveys, atlas.lakes)
+  live now = locality.story().standing_in(calendar.year)
+
+  <p class="now {@now.country.name}">{telling.year_line(locality, @passages, calendar.year)}</p>
+  <p class="summary">{telling.summary(locality)}</p>
+  <Ribbon story={locality.story()}/>
+  <ol class="periods">
+    for passage in @passages key passage.chapter.from {
+      standing = passage.chapter.standing
+      <li class="{standing.country.name}" class.stranded={standing.is_stranded()}>
+        <Period
+          from={passage.chapter.from}
+          until={passage.chapter.until}
+          title={telling.standing_text(standing)}
+          text={passage.text}
+        />
+      </li>
+    }
+  </ol>
+  <div class="actions">
+    <button on.click={selection.visit_next_curiosity(atlas)}>"Find another story"</button>
+  </div>
 }
 
 // The three centuries as a band in the countries' colors, with a needle at the year.

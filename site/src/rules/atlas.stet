@@ -4,10 +4,13 @@ import ./bridges { Bridge, build_bridges, lay_roads, spans_what_is_mapped }
 import ./centuries
 import ./geometry { Point }
 import ./lakes { Lake, are_the_loops, find_lakes }
+import ./localities { Locality }
 import ./places { Place, matches_map, settle }
 import ./roads { Road }
 import ./sheet { Year }
 import ./sites { choose_sites }
+import ./spots { Spot }
+import ./story { Story, is_true_to }
 import ./survey { Survey }
 
 pub type Atlas {
@@ -63,6 +66,15 @@ pub fn Atlas.location(self, subject: Subject) -> Point {
     :lake(index) => @lakes[index].center()
     :bridge(index) => @bridges[index].at
   }
+}
+
+pub fn Atlas.locality(self, spot: Spot) -> Locality {
+  // The spot's history matches the map, year for year.
+  claim result is :spot(at, story)
+    and identical(at, spot.point())
+    and every chapter in story.chapters { is_true_to(chapter, @surveys, at) }
+
+  :spot(spot.point(), Story(@surveys, spot.point()))
 }
 
 // The indexes of the places that are on the wrong bank.

@@ -20,7 +20,7 @@ test "each passage tells of just the changes that its year's map shows" {
   set_time_limit(5m)
   atlas = Atlas(each(1, 5))
   for place in atlas.places {
-    for passage in telling.passages(place, atlas.surveys, atlas.lakes)[1..] {
+    for passage in telling.passages(:place(place), atlas.surveys, atlas.lakes)[1..] {
       (before, after) = (atlas.survey(passage.chapter.from - 1), atlas.survey(passage.chapter.from))
       (was, now) = (before.standing_at(place.at).country, after.standing_at(place.at).country)
       expect passage.text.contains("passes from {was.title} to {now.title}") == (was != now)
@@ -100,7 +100,7 @@ test "each passage opens with just the reasons that the river's two courses give
   set_time_limit(10m)
   atlas = Atlas(each(1, 2, 3, 25, 52, 53))
   for place in atlas.places {
-    for passage in telling.passages(place, atlas.surveys, atlas.lakes)[1..] {
+    for passage in telling.passages(:place(place), atlas.surveys, atlas.lakes)[1..] {
       due = reasons_due(atlas, place, passage.chapter.from)
       rest = passage.text.strip_prefix(due.join(" "))
       expect not due.is_empty() and rest is some(more) and not more.contains("The river")

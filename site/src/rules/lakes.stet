@@ -176,6 +176,8 @@ pub fn Lake.lies_under(self, arches: [Point], year: Year) -> Bool {
   @is_beside(arches) and @shores(year).any(outline => geometry.meets(arches, outline))
 }
 
+pub fn Lake.covers(self, point: Point, year: Year) -> Bool { @lies_under([point], year) }
+
 // Whether the point is inside the loop, so that the cutoff put it on the other bank.
 pub fn Lake.encloses(self, point: Point) -> Bool { geometry.encloses(@bed, point) }
 

@@ -5,6 +5,8 @@ pub const width = 4200.0
 pub const height = 1200.0
 pub const middle = height / 2.0
 pub const meters_per_unit = 5.0
+pub const meters_across = 21_000
+pub const meters_down = 6000
 
 pub const first_year = 1700
 pub const last_year = 2000

@@ -1,11 +1,10 @@
-// Puts a place's story into words.
+// Puts the story of a place or a spot into words.
 import ./causes { Cause, accounts_for, find_causes }
 import ./floods { Flood, find_floods, is_wet, is_whole_run }
 import ./lakes { Lake }
 import ./local_color
-import ./places { Place }
+import ./localities { Locality }
 import ./sheet { Year, first_year, last_year }
-import ./sites { Kind }
 import ./story { Chapter, Story }
 import ./survey { Standing, Survey }
 
@@ -30,38 +29,43 @@ pub fn standing_text(standing: Standing) -> Text {
   "{standing.country.title}, {how} the {standing.bank.name} bank"
 }
 
-// The line for one year, which goes under the place's name.
-pub fn year_line(place: Place, written: [Passage], year: Year) -> Text {
+// The line for one year, which goes under the story's heading.
+pub fn year_line(locality: Locality, written: [Passage], year: Year) -> Text {
   water = if written.any(passage => passage.has_under_water(year)) { " (under water)" } else { "" }
-  "{year}: {standing_text(place.story.standing_in(year))}{water}"
+  "{year}: {standing_text(locality.story().standing_in(year))}{water}"
 }
 
-pub fn summary(place: Place) -> Text {
-  moves = match place.story.changes_of_country() {
+pub fn summary(locality: Locality) -> Text {
+  moves = match locality.story().changes_of_country() {
     0 => "never changes country"
     1 => "changes country once"
     2 => "changes country twice"
-    else => "changes country {place.story.changes_of_country()} times"
+    else => "changes country {locality.story().changes_of_country()} times"
   }
 
-  years = place.story.years_stranded()
+  years = locality.story().years_stranded()
   exile = if years == 0 {
     "is never stranded"
   } else {
     "is stranded for {years.with_noun("year", "years")}"
   }
 
-  "In three centuries, this {place.kind.name} {moves} and {exile}."
+  "In three centuries, this {locality.noun()} {moves} and {exile}."
 }
 
-spec fn explains_change(passage: Passage, place: Place, surveys: [Survey], lakes: [Lake]) -> Bool {
+spec fn explains_change(
+  passage: Passage,
+  locality: Locality,
+  surveys: [Survey],
+  lakes: [Lake],
+) -> Bool {
   opaque
   age = passage.chapter.from - first_year
   if age == 0 { return passage.causes.is_empty() }
   age < surveys.size
     and accounts_for(
       passage.causes,
-      place.at,
+      locality.at(),
       surveys[age - 1],
       surveys[age],
       lakes,
@@ -69,68 +73,76 @@ spec fn explains_change(passage: Passage, place: Place, surveys: [Survey], lakes
     )
 }
 
-pub fn passages(place: Place, surveys: [Survey], lakes: [Lake]) -> List<Passage> {
+pub fn passages(locality: Locality, surveys: [Survey], lakes: [Lake]) -> List<Passage> {
   require surveys.size == sheet.year_count
-  claim result.map(passage => passage.chapter) == place.story.chapters
+  claim result.map(passage => passage.chapter) == locality.story().chapters
 
   // Each passage gives just the causes that its first year's map and the one before it show.
-  claim every passage in result { explains_change(passage, place, surveys, lakes) }
+  claim every passage in result { explains_change(passage, locality, surveys, lakes) }
+
+  spec waters = locality.flooding_lakes(lakes)
 
   // One passage tells of each year in which the map shows a flood, and none of any other year.
   claim every year in first_year..=last_year {
     result.count(passage => passage.has_under_water(year))
-      == if is_wet(surveys, place.at, year) { 1 } else { 0 }
+      == if is_wet(surveys, waters, locality.at(), year) { 1 } else { 0 }
   }
 
   // No flood is told in pieces.
   claim every passage in result {
-    every flood in passage.floods { is_whole_run(flood, surveys, place.at) }
+    every flood in passage.floods { is_whole_run(flood, surveys, waters, locality.at()) }
   }
 
-  all_floods = find_floods(surveys, place.at)
+  all_floods = find_floods(surveys, locality.flooding_lakes(lakes), locality.at())
   written = List.filled_by(
-    place.story.chapters.size,
-    i => passage_for(place, i, all_floods, surveys, lakes),
+    locality.story().chapters.size,
+    i => passage_for(locality, i, all_floods, surveys, lakes),
   )
   prove every year in first_year..=last_year {
     written.count(passage => passage.has_under_water(year))
       == all_floods.count(flood => flood.covers(year))
   } by {
-    is_told_once(year, written, all_floods, place.story)
+    is_told_once(year, written, all_floods, locality.story())
   }
 
   written
 }
 
 fn passage_for(
-  place: Place,
+  locality: Locality,
   index: Int,
   all_floods: [Flood],
   surveys: [Survey],
   lakes: [Lake],
 ) -> Passage {
-  require 0 <= index < place.story.chapters.size
-  claim result.chapter == place.story.chapters[index]
-  claim explains_change(result, place, surveys, lakes)
-  claim result.floods == floods_told_in(result.chapter, all_floods, place.story)
+  require 0 <= index < locality.story().chapters.size
+  claim result.chapter == locality.story().chapters[index]
+  claim explains_change(result, locality, surveys, lakes)
+  claim result.floods == floods_told_in(result.chapter, all_floods, locality.story())
 
-  chapter = place.story.chapters[index]
-  told = floods_told_in(chapter, all_floods, place.story)
+  chapter = locality.story().chapters[index]
+  told = floods_told_in(chapter, all_floods, locality.story())
   if chapter.from == first_year {
-    text = (opening(place) + told.map(flood_text)).join(" ")
+    text = (opening(locality) + told.map(flood => flood_text(locality, flood))).join(" ")
     return Passage { chapter, causes: [], floods: told, text }
   }
 
   age = chapter.from - first_year
-  why = find_causes(place.at, surveys[age - 1], surveys[age], lakes, chapter.from)
-  var sentences = why.map(cause => cause_text(place.kind, cause))
-  sentences += told.filter(flood => flood.from <= chapter.from).map(flood_text)
+  why = find_causes(locality.at(), surveys[age - 1], surveys[age], lakes, chapter.from)
+  var sentences = why.map(cause => cause_text(locality.noun(), cause))
+  sentences += told
+    .filter(flood => flood.from <= chapter.from)
+    .map(flood => flood_text(locality, flood))
 
   // If nobody lives there during this chapter, there's no anecdote to tell.
   is_deserted = all_floods.any(flood => flood.covers(chapter.from) and flood.covers(chapter.until))
-  if not is_deserted { sentences.push(local_color.aftermath(place, index)) }
+  if locality is :place(place) and not is_deserted {
+    sentences.push(local_color.aftermath(place, index))
+  }
 
-  sentences += told.filter(flood => flood.from > chapter.from).map(flood_text)
+  sentences += told
+    .filter(flood => flood.from > chapter.from)
+    .map(flood => flood_text(locality, flood))
   Passage { chapter, causes: why, floods: told, text: sentences.join(" ") }
 }
 
@@ -143,32 +155,30 @@ fn year_told(flood: Flood, story: Story) -> Year {
   story.chapters.first_where(chapter => flood.covers(chapter.from))?.from else flood.from
 }
 
-fn opening(place: Place) -> List<Text> {
-  country = place.story.chapters[0].standing.country
-  [
-    "The treaty draws the border down the middle of the Wend, and gives the {place.kind.name} to {country.title}.",
-    local_color.founding(place),
-  ]
+fn opening(locality: Locality) -> List<Text> {
+  country = locality.story().chapters[0].standing.country
+  grant = "The treaty draws the border down the middle of the Wend, and gives the {locality.noun()} to {country.title}."
+  if locality is :place(place) { [grant, local_color.founding(place)] } else { [grant] }
 }
 
-fn cause_text(kind: Kind, cause: Cause) -> Text {
+fn cause_text(noun: Str, cause: Cause) -> Text {
   match cause {
-    :border_creeps(from, to) => "The river creeps across the {kind.name}, and the border with it, "
+    :border_creeps(from, to) => "The river creeps across the {noun}, and the border with it, "
       + "so it passes from {from.title} to {to.title}."
-    :river_creeps(within) =>
-      "The river creeps across the {kind.name}, but this stretch is no longer "
-        + "the border, so it stays in {within.title}."
-    :border_shifts(from, to) => "The border shifts in the riverbed, so the {kind.name} passes from "
+    :river_creeps(within) => "The river creeps across the {noun}, but this stretch is no longer "
+      + "the border, so it stays in {within.title}."
+    :border_shifts(from, to) => "The border shifts in the riverbed, so the {noun} passes from "
       + "{from.title} to {to.title}, though midstream doesn’t cross it."
     :river_jumps(lake) =>
       "The river cuts through the neck of its loop, and the old bed becomes {lake}. "
-        + "A jump moves no border, so the {kind.name} changes banks and keeps its country."
+        + "A jump moves no border, so the {noun} changes banks and keeps its country."
   }
 }
 
-fn flood_text(flood: Flood) -> Text {
+fn flood_text(locality: Locality, flood: Flood) -> Text {
   if flood.until == last_year { return "It’s under water from {flood.from} on." }
-  "Under water in {years_text(flood.from, flood.until)}, it’s rebuilt on the same spot."
+  rebuilding = if locality is :place(_) { ", it’s rebuilt on the same spot" } else { "" }
+  "Under water in {years_text(flood.from, flood.until)}{rebuilding}."
 }
 
 // The year in which a flood is told is in just one chapter, so just one passage tells it.

@@ -2,6 +2,7 @@ import random
 import ./atlas { Atlas }
 import ./geometry { Point }
 import ./meander
+import ./places { Place }
 import ./rivers
 import ./story { Story }
 
@@ -12,7 +13,7 @@ fn farm_at(surveys: [Survey], x: F64, y: F64) -> Place {
 fn told(place: Place, surveys: [Survey]) -> List<Text> {
   var rng = random.new(1)
   found = lakes.find_lakes(surveys, edit rng).map(lake => Lake { ..lake, name: "Eel Pool" })
-  passages(place, surveys, found).map(passage => {
+  passages(:place(place), surveys, found).map(passage => {
     chapter = passage.chapter
     "{years_text(chapter.from, chapter.until)} {standing_text(chapter.standing)}: {passage.text}"
   })
@@ -26,7 +27,7 @@ test "a farm that the river creeps across changes country" {
   expect first.contains("gives the farm to Serrava.")
   expect second.starts_with("1750–2000 Aldermark, on the north bank: The river creeps")
   expect second.contains("passes from Serrava to Aldermark. Under water in 1739–1760, it’s rebuilt")
-  expect summary(farm)
+  expect summary(:place(farm))
     == "In three centuries, this farm changes country once and is never stranded."
 }
 
@@ -42,7 +43,7 @@ test "a farm inside a loop is stranded by the cutoff, and one outside it isn't" 
   [_, second] = told(inside, surveys) else panic("there are two chapters")
   expect second.starts_with("1800–2000 Aldermark, stranded on the south bank: The river cuts")
   expect second.contains("becomes Eel Pool.") and not second.contains("Under water")
-  expect summary(inside)
+  expect summary(:place(inside))
     == "In three centuries, this farm never changes country and is stranded for 201 years."
   expect told(farm_at(surveys, 700.0, 200.0), surveys).size == 1
 }
@@ -61,7 +62,7 @@ test "a farm that changes country on the same bank isn't said to be crossed by t
   set_time_limit(5m)
   valley = Atlas(25)
   farm = valley.places.first_where(place => place.name == "Corte Fonda") else panic("it's there")
-  written = passages(farm, valley.surveys, valley.lakes)
+  written = passages(:place(farm), valley.surveys, valley.lakes)
   passage = written.first_where(one => one.chapter.from == 1959) else panic("a chapter starts then")
   expect farm.story.standing_in(1958) == Standing { country: :aldermark, bank: :north }
   expect passage.chapter.standing == Standing { country: :serrava, bank: :north }
@@ -100,9 +101,9 @@ fn floods_on_map(place: Place, surveys: [Survey]) -> List<(Int, Int, Text)> {
 
 // Reads the floods back from a story's words, and checks them against the map.
 fn expect_each_flood_told(place: Place, surveys: [Survey], oxbows: [Lake]) {
-  written = passages(place, surveys, oxbows)
+  written = passages(:place(place), surveys, oxbows)
   for age, survey in surveys {
-    expect year_line(place, written, 1700 + age).ends_with(" (under water)")
+    expect year_line(:place(place), written, 1700 + age).ends_with(" (under water)")
       == survey.is_in_river(place.at)
   }
 

@@ -1,0 +1,20 @@
+// Any ground that a reader asks about.
+import ./geometry { Point }
+import ./sheet { meters_per_unit }
+
+type Easting = Int where 0 <= it <= sheet.meters_across
+type Southing = Int where 0 <= it <= sheet.meters_down
+
+// A point of the sheet, in whole meters from its northwest corner.
+pub data Spot { east: Easting, south: Southing }
+
+pub fn Spot.point(self) -> Point {
+  Point(F64(@east) / meters_per_unit, F64(@south) / meters_per_unit)
+}
+
+pub fn Spot.position(self) -> Text {
+  "{@east.with_commas()} m east, {@south.with_commas()} m south"
+}
+
+expect Spot { east: 1200, south: 4050 }.position() == "1,200 m east, 4,050 m south"
+expect Spot { east: 21_000, south: 6000 }.point() == Point(sheet.width, sheet.height)

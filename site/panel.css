@@ -24,6 +24,7 @@
   margin-bottom: 0.4rem;
 }
 .story h2 { margin: 0; outline: none; font-size: 1.7rem; font-weight: 400; line-height: 1.15 }
+.panel .position { margin-bottom: 0.3rem; color: var(--faint-ink); font-size: 0.9375rem }
 .now { color: var(--country-ink); font-weight: 700; font-size: 0.9375rem }
 .summary { font-style: italic }
 

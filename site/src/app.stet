@@ -4,7 +4,7 @@ import ./overview { Overview, ScaleBar }
 import ./panel/front_page { FrontPage }
 import ./panel/gazetteer { IndexButton }
 import ./panel/landmark_stories { BridgeStory, LakeStory }
-import ./panel/place_story { PlaceStory }
+import ./panel/place_story { PlaceStory, SpotStory }
 import ./rules/atlas { Atlas }
 import ./state/calendar
 import ./state/camera
@@ -47,6 +47,7 @@ view Panel(atlas: Atlas) {
     some(:place(index)) => <PlaceStory key={index} atlas={atlas} place={atlas.places[index]}/>
     some(:lake(index)) => <LakeStory key={index} atlas={atlas} lake={atlas.lakes[index]}/>
     some(:bridge(index)) => <BridgeStory key={index} atlas={atlas} bridge={atlas.bridges[index]}/>
+    some(:spot(spot)) => <SpotStory key={spot.position()} atlas={atlas} spot={spot}/>
     none => <FrontPage atlas={atlas}/>
   }
 }

@@ -1,8 +1,10 @@
 // The map of the valley in one year.
 import ../rules/atlas { Atlas }
 import ../rules/sheet { Year }
+import ../state/selection
 import ./countries { Border, Countries }
 import ./crossings { BridgeMark, Ferries, Roads }
+import ./pin { Pin }
 import ./scenery { CountryNames, Scenery }
 import ./settlements { PlaceMark }
 import ./water { OldCourses, Oxbow, River }
@@ -26,5 +28,6 @@ pub view ValleyMap(atlas: Atlas, year: Year) {
     for index, place in atlas.places {
       <PlaceMark place={place} index={index} survey={atlas.survey(year)}/>
     }
+    if selection.subject is some(:spot(spot)) { <Pin spot={spot}/> }
   </svg>
 }

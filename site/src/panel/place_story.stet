@@ -1,8 +1,9 @@
-// The story of a farm or a village.
+// The story of a farm, a village or a spot.
 import ../rules/atlas { Atlas }
 import ../rules/localities { Locality }
 import ../rules/places { Place }
 import ../rules/sheet
+import ../rules/spots { Spot }
 import ../rules/story { Story }
 import ../rules/telling
 import ../state/calendar
@@ -13,6 +14,15 @@ pub view PlaceStory(atlas: Atlas, place: Place) {
   live locality = Locality.place(copy place)
 
   <StoryCard kind={place.kind.name} name={place.name}>
+    <History atlas={atlas} locality={@locality}/>
+  </StoryCard>
+}
+
+pub view SpotStory(atlas: Atlas, spot: Spot) {
+  live locality = atlas.locality(spot)
+
+  <StoryCard kind="spot" name={atlas.name(:spot(spot))}>
+    <p class="position">{spot.position()}</p>
     <History atlas={atlas} locality={@locality}/>
   </StoryCard>
 }

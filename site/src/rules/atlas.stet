@@ -31,8 +31,8 @@ pub type Atlas {
   // Each place's history matches the map, year for year.
   claim every place in @places { matches_map(place, @surveys) }
 
-// Something that has a story. Each case holds an index into one of the atlas's lists.
-pub type Subject = place(Size) | lake(Size) | bridge(Size)
+// Something that has a story. Each Size is an index into one of the atlas's lists.
+pub type Subject = place(Size) | lake(Size) | bridge(Size) | spot(Spot)
 
 pub fn Atlas.new(number: u32) -> Atlas {
   surveys = centuries.surveys(number)
@@ -46,12 +46,17 @@ pub fn Atlas.new(number: u32) -> Atlas {
 
 pub fn Atlas.survey(self, year: Year) -> read Survey { @surveys[year - sheet.first_year] }
 
-pub fn Atlas.name(self, subject: Subject) -> Str {
+pub fn Atlas.name(self, subject: Subject) -> Text {
   match subject {
     :place(index) => @places[index].name
     :lake(index) => @lakes[index].name
     :bridge(index) => @bridges[index].name
+    :spot(spot) => "Near {@closest_place(at => at.distance(spot.point())).name}"
   }
+}
+
+pub fn Atlas.closest_place(self, distance: fn(Point) -> F64) -> read Place {
+  @places.min_by(place => distance(place.at)) else panic("each road has a village")
 }
 
 pub fn Atlas.find(self, name: Str) -> Subject? {
@@ -65,6 +70,7 @@ pub fn Atlas.location(self, subject: Subject) -> Point {
     :place(index) => @places[index].at
     :lake(index) => @lakes[index].center()
     :bridge(index) => @bridges[index].at
+    :spot(spot) => spot.point()
   }
 }
 

@@ -8,6 +8,15 @@ type Southing = Int where 0 <= it <= sheet.meters_down
 // A point of the sheet, in whole meters from its northwest corner.
 pub data Spot { east: Easting, south: Southing }
 
+// Reads "1200,4050". Anything but two whole numbers on the sheet gives none.
+pub fn Spot.parse(text: Str) -> Spot? {
+  (east, some(south)) = text.cut(',') else return none
+  Spot {
+    east: try Easting.of(try east.bytes.parse_digits(10)),
+    south: try Southing.of(try south.bytes.parse_digits(10)),
+  }
+}
+
 pub fn Spot.point(self) -> Point {
   Point(F64(@east) / meters_per_unit, F64(@south) / meters_per_unit)
 }

@@ -3,6 +3,19 @@ import ./rivers
 import ./story { Story }
 import ./telling
 
+test "a spot is read from two whole numbers on the sheet, edges included" {
+  expect Spot.parse("1200,4050") == Spot { east: 1200, south: 4050 }
+  expect Spot.parse("0,0") == Spot { east: 0, south: 0 }
+  expect Spot.parse("21000,6000") == Spot { east: 21_000, south: 6000 }
+  for text in [
+    "21001,100", "100,6001", "-1,100", "12.5,100", "100", "", ",", "1,2,3", "1, 2", "1e3,2",
+  ] {
+    expect Spot.parse(text) is none
+  }
+
+  expect Spot.parse("99999999999999999999,1") is none
+}
+
 fn told(atlas: Atlas, spot: Spot) -> List<Text> {
   telling.passages(atlas.locality(spot), atlas.surveys, atlas.lakes).map(passage => {
     chapter = passage.chapter

@@ -73,6 +73,10 @@
 .map * { pointer-events: none }
 .map [role=button] { outline: none; cursor: pointer }
 .map [role=button] * { pointer-events: visiblePainted }
+
+/* Where the river runs over an old lake's bed, a tap is on the river. */
+.map .river, #river { pointer-events: stroke }
+
 .target { fill: transparent }
 [role=button]:hover > .target { fill: #fffaf080 }
 .map [aria-pressed=true] > .target {

@@ -1,5 +1,5 @@
-import test_tabs { BrowserTab, css, wait }
-import ./reading { mark, open_atlas }
+import test_tabs { BrowserTab, css, open_blank_tab, wait }
+import ./reading { drawn_lines, mark, open_atlas }
 
 with test_tabs
 
@@ -67,4 +67,105 @@ test "a known story in the address comes before a spot, and an unknown one doesn
   tab = open_atlas("/?spot=1600,3800&story={story}")
   expect tab.texts(css(".story h2")) == [heading]
   expect (pinned_at(tab) is none) == (story == "Eelsby")
+}
+
+// Where a point of the sheet is drawn, in pixels from the plate's corner.
+fn pixel_of(tab: BrowserTab, at: reading.Spot) -> (F64, F64) {
+  (map, plate) = (tab.bounding_box(css(".map")), tab.bounding_box(css(".plate")))
+  (map.x + at.0 / 4200.0 * map.width - plate.x, map.y + at.1 / 1200.0 * map.height - plate.y)
+}
+
+fn click_sheet(tab: BrowserTab, at: reading.Spot) {
+  (x, y) = pixel_of(tab, at)
+  tab.point_at(css(".plate"), x, y)
+  tab.pointer_down()
+  tab.pointer_up()
+  wait(1s)
+}
+
+// Whether the pin's point is drawn within a pixel and a half of this pixel of the plate.
+fn is_pinned_at(tab: BrowserTab, pixel: (F64, F64)) -> Bool {
+  (pin, plate) = (tab.bounding_box(css(".map .pin")), tab.bounding_box(css(".plate")))
+  (pin.x + pin.width / 2.0 - plate.x).is_near(pixel.0, 1.5)
+    and (pin.y + pin.height - plate.y).is_near(pixel.1, 1.5)
+}
+
+test "a tap on open ground pins it, and the pin outlasts a drag and a reload" {
+  set_time_limit(5m)
+  tab = open_atlas("/?year=1990&story=Eelsby")
+  click_sheet(tab, (3300.0, 880.0))
+  expect is_pinned_at(tab, pixel_of(tab, (3300.0, 880.0)))
+  (story, pin) = (tab.texts(css(".story")), pinned_at(tab))
+  expect story[0].contains("this spot")
+
+  (x, y) = pixel_of(tab, (3300.0, 880.0))
+  tab.point_at(css(".plate"), 300.0, 300.0)
+  tab.pointer_down()
+  tab.point_at(css(".plate"), 380.0, 260.0)
+  tab.pointer_up()
+  expect pinned_at(tab) == pin and is_pinned_at(tab, (x + 80.0, y - 40.0))
+
+  tab.reload()
+  wait(1s)
+  expect tab.texts(css(".story")) == story and pinned_at(tab) == pin and tab.value("Year") == "1990"
+
+  bed = drawn_lines(tab, "{mark("Lago Morto")} .bed")[0]
+  click_sheet(tab, bed[bed.size / 2])
+  expect tab.texts(css(".story h2")) == ["Lago Morto"] and pinned_at(tab) is none
+}
+
+test "the river can be pinned, even over an old lake's bed" {
+  set_time_limit(3m)
+  tab = open_atlas("/?year=1741&story=Eelsby")
+  neck = drawn_lines(tab, "{mark("Lago Morto")} .bed")[0][0]
+  click_sheet(tab, neck)
+  expect is_pinned_at(tab, pixel_of(tab, neck))
+  expect tab.texts(css(".now"))[0].ends_with("(under water)")
+}
+
+test "a key pins the middle of the view, wherever the arrows have taken it" {
+  set_time_limit(3m)
+  tab = open_atlas()
+  plate = tab.bounding_box(css(".plate"))
+  var pins = Set<Text?>()
+  for key in ["left", "+", "up", "0"] {
+    tab.press_in(css(".zoomable-frame"), key)
+    wait(1s)
+    tab.press("s")
+    expect is_pinned_at(tab, (plate.width / 2.0, plate.height / 2.0))
+    pins.add(pinned_at(tab))
+  }
+
+  expect pins.size == 3 and tab.texts(css(".position")) == ["10,500 m east, 3,000 m south"]
+
+  // The margin round the sheet has no ground to pin.
+  tab.press("escape")
+  click_sheet(tab, (2100.0, -100.0))
+  expect pinned_at(tab) is none
+}
+
+test "on a phone, a tap pins a spot, and a drag or a pinch doesn't" {
+  set_time_limit(3m)
+  tab = open_blank_tab()
+  tab.add_touch_screen()
+  tab.resize(360, 740)
+  tab.visit("/?year=1700")
+  wait(1s)
+  plate = css(".plate")
+  tab.finger_down(plate, 150.0, 60.0)
+  tab.finger_move(plate, 150.0, 330.0)
+  tab.finger_up()
+  tab.finger_down(plate, 150.0, 80.0)
+  tab.finger_down(plate, 200.0, 80.0, finger: 2)
+  tab.finger_move(plate, 210.0, 80.0, finger: 2)
+  tab.finger_up(finger: 2)
+  tab.finger_up()
+  wait(1s)
+  expect pinned_at(tab) is none
+
+  tab.finger_down(plate, 100.0, 60.0)
+  tab.finger_up()
+  wait(1s)
+  expect is_pinned_at(tab, (100.0, 60.0)) and tab.count(css(".position")) == 1
+  expect not tab.overflows_horizontally(css("html"))
 }

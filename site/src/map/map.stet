@@ -1,6 +1,7 @@
 // The map of the valley in one year.
 import ../rules/atlas { Atlas }
 import ../rules/sheet { Year }
+import ../state/camera
 import ../state/selection
 import ./countries { Border, Countries }
 import ./crossings { BridgeMark, Ferries, Roads }
@@ -11,7 +12,7 @@ import ./water { OldCourses, Oxbow, River }
 
 pub view ValleyMap(atlas: Atlas, year: Year) {
   <Scenery atlas={atlas}/>
-  <svg class="map" viewBox="0 0 {sheet.width} {sheet.height}">
+  <svg class="map" role="presentation" viewBox="0 0 {sheet.width} {sheet.height}" on.click={selection.pin(camera.point_under(event.client_x, event.client_y) else return)}>
     <Countries survey={atlas.survey(year)}/>
     <OldCourses atlas={atlas} year={year}/>
     for index, lake in atlas.lakes if lake.formed <= year {

@@ -9,7 +9,11 @@ pub view Tappable(subject: Subject, name: Str, children: view(), ...g) {
     tabindex="-1"
     aria-label={name}
     aria-pressed={selection.subject == subject}
-    on.click={selection.open(subject)}
+    on.click={
+      // Otherwise the map would pin the ground beneath it.
+      event.stop_propagation()
+      selection.open(subject)
+    }
     on.keydown.enter={selection.open(subject)}
     ...
   >

@@ -8,6 +8,15 @@ type Southing = Int where 0 <= it <= sheet.meters_down
 // A point of the sheet, in whole meters from its northwest corner.
 pub data Spot { east: Easting, south: Southing }
 
+// The spot that a point rounds to, if that's on the sheet.
+pub fn Spot.nearest(point: Point) -> Spot? {
+  meters = point * meters_per_unit
+  Spot {
+    east: try Easting.of(try meters.x.round().to_int()),
+    south: try Southing.of(try meters.y.round().to_int()),
+  }
+}
+
 // Reads "1200,4050". Anything but two whole numbers on the sheet gives none.
 pub fn Spot.parse(text: Str) -> Spot? {
   (east, some(south)) = text.cut(',') else return none

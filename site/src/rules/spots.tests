@@ -16,6 +16,17 @@ test "a spot is read from two whole numbers on the sheet, edges included" {
   expect Spot.parse("99999999999999999999,1") is none
 }
 
+test "a point is pinned to the nearest meter" {
+  expect Spot.nearest(Point(240.09, 809.91)) == Spot { east: 1200, south: 4050 }
+  expect Spot.nearest(Point(240.11, 809.89)) == Spot { east: 1201, south: 4049 }
+  expect Spot.nearest(Point(-0.09, 1200.09)) == Spot { east: 0, south: 6000 }
+  expect Spot.nearest(Point(-0.11, 600.0)) is none and Spot.nearest(Point(9.0, 1200.11)) is none
+}
+
+test "every spot comes back from its point, and from its address" (spot: Spot) {
+  expect Spot.nearest(spot.point()) == spot and Spot.parse("{spot.east},{spot.south}") == spot
+}
+
 fn told(atlas: Atlas, spot: Spot) -> List<Text> {
   telling.passages(atlas.locality(spot), atlas.surveys, atlas.lakes).map(passage => {
     chapter = passage.chapter

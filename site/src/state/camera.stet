@@ -45,6 +45,17 @@ fn view_of(point: Point, scale: F64) -> Zoom {
   )
 }
 
+// The point of the sheet that's drawn at this pixel of the window.
+pub fn point_under(x: F64, y: F64) -> Point? {
+  map = try page.rect(".map")
+  Point((x - map.x) / map.width * sheet.width, (y - map.y) / map.height * sheet.height)
+}
+
+pub fn middle_of_view() -> Point? {
+  frame = try page.rect(".plate")
+  point_under(frame.x + frame.width / 2.0, frame.y + frame.height / 2.0)
+}
+
 pub fn jump_to(point: Point) { @zoom = view_of(point, reading_scale()) }
 
 pub fn slide_to(share: F64) {

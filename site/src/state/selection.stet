@@ -1,5 +1,7 @@
 // Whose story is open.
 import ../rules/atlas { Atlas, Subject }
+import ../rules/geometry { Point }
+import ../rules/spots { Spot }
 import ./calendar
 import ./camera
 
@@ -9,6 +11,10 @@ var curiosities_shown = 0
 
 pub fn open(chosen: Subject) { @subject = chosen }
 pub fn close() { @subject = none }
+
+pub fn pin(point: Point) {
+  if Spot.nearest(point) is some(spot) { open(:spot(spot)) }
+}
 
 // Forgets the valley that was open.
 pub fn reset() {

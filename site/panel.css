@@ -88,6 +88,11 @@ button.period[aria-current] { background: var(--bright-paper); box-shadow: 0 1px
 .actions { display: flex; gap: 0.5rem; margin: 0.9rem 0 0.7rem }
 .actions button { flex: 1 }
 .count { float: right; color: var(--ink); font-size: 1rem; line-height: 1; letter-spacing: 0 }
+.scraps .count { text-transform: none }
+.scraps .names { flex-direction: column }
+
+/* It has room for two lines, so that the lists don't jump when it needs them. */
+.panel .tally { min-height: 2lh; margin-top: 0.9rem; font-weight: 700 }
 .panel [role=tabpanel] { margin: 0; padding: 0 }
 .chronicle > .to-come { border-left-color: var(--rule) }
 

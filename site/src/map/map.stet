@@ -12,7 +12,12 @@ import ./water { OldCourses, Oxbow, River }
 
 pub view ValleyMap(atlas: Atlas, year: Year) {
   <Scenery atlas={atlas}/>
-  <svg class="map" role="presentation" viewBox="0 0 {sheet.width} {sheet.height}" on.click={selection.pin(camera.point_under(event.client_x, event.client_y) else return)}>
+  <svg
+    class="map"
+    role="presentation"
+    viewBox="0 0 {sheet.width} {sheet.height}"
+    on.click={selection.pin(camera.point_under(event.client_x, event.client_y) else return)}
+  >
     <Countries survey={atlas.survey(year)}/>
     <OldCourses atlas={atlas} year={year}/>
     for index, lake in atlas.lakes if lake.formed <= year {

@@ -1,6 +1,8 @@
 // What the panel shows when no story is open.
 import widgets/tabs
 import ../rules/atlas { Atlas }
+import ../rules/land { Land }
+import ../rules/land_words
 import ../rules/sheet { Year, first_year }
 import ../rules/survey { Country }
 import ../rules/telling
@@ -54,6 +56,10 @@ pub view FrontPage(atlas: Atlas) {
 }
 
 view ThisYear(atlas: Atlas, year: Year) {
+  live at_treaty = Land(atlas.survey(first_year))
+  live land = Land(atlas.survey(year))
+
+  <p class="tally">{land_words.tally_text(@land.aldermark_gain(@at_treaty))}</p>
   for country in Country.all {
     stranded =
       atlas.stranded(year).filter(i => atlas.places[i].story.standing_in(year).country == country)
@@ -61,6 +67,8 @@ view ThisYear(atlas: Atlas, year: Year) {
       for index in stranded { <NameLink atlas={atlas} subject={:place(index)}/> }
     </Finds>
   }
+
+  for country in Country.all { <Scraps atlas={atlas} land={@land} country={country}/> }
 
   lakes = atlas.open_lakes(year)
 
@@ -76,6 +84,21 @@ view ThisYear(atlas: Atlas, year: Year) {
   <Finds class="wet-bridges" title="Bridges over water" count={wet.size}>
     for index in wet { <NameLink atlas={atlas} subject={:bridge(index)}/> }
   </Finds>
+}
+
+view Scraps(atlas: Atlas, land: Land, country: Country) {
+  sizable = land.sizable_scraps(country)
+
+  <section class="scraps of-{country.name}">
+    <h3 class="eyebrow">
+      "{country.title} on the wrong bank "
+      <b class="count">{land_words.area_text(land.hectares_stranded(country))}</b>
+    </h3>
+    if sizable.is_empty() { <p class="hint">"No scrap of a hectare or more."</p> }
+    <ul class="names {country.name}">
+      for i, scrap in sizable key i { <li>{land_words.entry_text(atlas, scrap)}</li> }
+    </ul>
+  </section>
 }
 
 view Finds(title: Str, count: Int, children: view(), ...section) {

@@ -7,6 +7,7 @@ import ./lakes { Lake, are_the_loops, find_lakes }
 import ./localities { Locality }
 import ./places { Place, matches_map, settle }
 import ./roads { Road }
+import ./scraps { Scrap }
 import ./sheet { Year }
 import ./sites { choose_sites }
 import ./spots { Spot }
@@ -51,12 +52,12 @@ pub fn Atlas.name(self, subject: Subject) -> Text {
     :place(index) => @places[index].name
     :lake(index) => @lakes[index].name
     :bridge(index) => @bridges[index].name
-    :spot(spot) => "Near {@closest_place(at => at.distance(spot.point())).name}"
+    :spot(spot) => "Near {@nearest_place(spot.point()).name}"
   }
 }
 
-pub fn Atlas.closest_place(self, distance: fn(Point) -> F64) -> read Place {
-  @places.min_by(place => distance(place.at)) else panic("each road has a village")
+fn Atlas.nearest_place(self, point: Point) -> read Place {
+  @places.min_by(place => place.at.distance(point)) else panic("each road has a village")
 }
 
 pub fn Atlas.find(self, name: Str) -> Subject? {
@@ -145,6 +146,13 @@ pub fn Atlas.places_inside(self, lake: Lake) -> List<Size> {
   claim lists_once(result, @places.size)
 
   indexes_where(@places, place => lake.encloses(place.at))
+}
+
+pub fn Atlas.places_in(self, scrap: Scrap) -> List<Size> {
+  claim every index, place in @places { result.has(index) == scrap.holds(place.at) }
+  claim lists_once(result, @places.size)
+
+  indexes_where(@places, place => scrap.holds(place.at))
 }
 
 // Whether each index is that of an item, and none comes twice, so that the list's size counts them.

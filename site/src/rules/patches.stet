@@ -1,7 +1,7 @@
 // Cuts a year's map into patches, each of which is in one country and on one bank. The cuts run
 // from north to south, through each corner of the river or the border, and each point where they
 // cross.
-import ./geometry { Point }
+import ./geometry { Point, distance_to_segment }
 import ./sheet
 import ./survey { Standing, Survey }
 
@@ -148,4 +148,38 @@ pub fn Patch.holds(self, point: Point) -> Bool {
   top <= point.y < bottom or point.y == bottom == sheet.height
 }
 
+// The northwest, northeast, southwest and southeast corners.
+pub fn Patch.corners(self) -> [Point; 4] {
+  [
+    Point(@west, @north.west),
+    Point(@east, @north.east),
+    Point(@west, @south.west),
+    Point(@east, @south.east),
+  ]
+}
+
+// How far the point is from the nearest of the patch's sides.
+pub fn Patch.distance_to(self, point: Point) -> F64 {
+  [northwest, northeast, southwest, southeast] = @corners()
+  min(
+    min(
+      distance_to_segment(point, northwest, northeast),
+      distance_to_segment(point, southwest, southeast),
+    ),
+    min(
+      distance_to_segment(point, northwest, southwest),
+      distance_to_segment(point, northeast, southeast),
+    ),
+  )
+}
+
 fn Slope.at(self, share: F64) -> F64 { @west + (@east - @west) * share }
+
+// Lines that are nearer than this, which is 5 micrometers, are only parted by rounding.
+const least_gap = 1e-6
+
+// Whether this patch's east side and the other's west side have more than a point in common.
+pub fn Patch.leads_to(self, other: Patch) -> Bool {
+  @east == other.west
+    and min(@south.east, other.south.west) - max(@north.east, other.north.west) > least_gap
+}

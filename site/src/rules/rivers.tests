@@ -12,6 +12,21 @@ pub fn creeping() -> List<Survey> {
   List.filled_by(sheet.year_count, age => straight(100.5 + F64(age)))
 }
 
+// A river along y = 100 that has been cut off from these loops. Each begins and ends on that line.
+pub fn without_loops(beds: [List<Point>]) -> Survey {
+  var frontier =
+    Frontier([Point(-500.0, 100.0)] + beds.flat_map(bed => bed) + [Point(4500.0, 100.0)])
+  for i, bed in beds {
+    frontier.cut_off(Neck { upstream: 2 * i + 1, downstream: 2 * i + bed.size })
+  }
+
+  Survey(frontier)
+}
+
+pub fn course(corners: [(Int, Int)]) -> List<Point> {
+  corners.map(((x, y)) => Point(F64(x), F64(y)))
+}
+
 // A still river along y = 100, with a loop from x = 400 to 600 that reaches south to y = 300. The
 // loop is cut off in 1800.
 pub fn jumping() -> List<Survey> {

@@ -1,0 +1,35 @@
+// How the ground is shared out in one year.
+import ./geometry { Point }
+import ./patches
+import ./scraps { Scrap, find_scraps }
+import ./survey { Country, Standing, Survey }
+
+pub type Land { pub readonly scraps: List<Scrap>, aldermark_hectares: F64 }
+
+pub fn Land.new(survey: Survey) -> Land {
+  all = patches.patches(survey)
+  Land {
+    scraps: find_scraps(all, :aldermark) + find_scraps(all, :serrava),
+    aldermark_hectares: all.sum(patch => if patch.standing.country == :aldermark {
+      patch.hectares()
+    } else {
+      0.0
+    }),
+  }
+}
+
+// This is negative if Serrava has gained.
+pub fn Land.aldermark_gain(self, since: Land) -> F64 {
+  @aldermark_hectares - since.aldermark_hectares
+}
+
+pub fn Land.hectares_stranded(self, country: Country) -> F64 {
+  @scraps.filter(scrap => scrap.country == country).sum(scrap => scrap.hectares)
+}
+
+// The country's scraps of a hectare or more, largest first.
+pub fn Land.sizable_scraps(self, country: Country) -> List<Scrap> {
+  @scraps
+    .filter(scrap => scrap.country == country and scrap.hectares >= 1.0)
+    .sorted_by(scrap => -scrap.hectares)
+}

@@ -93,10 +93,7 @@
 .houses { fill: var(--country-ink); stroke: var(--paper); stroke-width: 1.6; paint-order: stroke }
 .halo { fill: transparent }
 .stranded > .halo { fill: #fffaf0; stroke: var(--country-ink); stroke-width: 1.4 }
-.flooded > .pin path { fill: var(--ink); stroke: var(--bright-paper); stroke-width: 1.4 }
-.pin circle { fill: var(--bright-paper) }
-
-.houses { fill-opacity: 0.35 }
+.flooded > .houses { fill-opacity: 0.35 }
 .place text { fill: var(--ink); font-size: 14px }
 .place.village text { font-size: 18px; font-weight: 700; letter-spacing: 0.6px }
 .country-name {

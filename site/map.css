@@ -65,6 +65,10 @@
 }
 .lake-name { fill: var(--water-ink); font-size: 14.5px; font-style: italic; letter-spacing: 0.6px }
 
+.scrap-outline, .scrap-glow { fill: none }
+.scrap-glow { stroke: var(--bright-paper); stroke-width: 9 }
+.scrap-outline { stroke: var(--ink); stroke-width: 4.5 }
+
 .border { fill: none; stroke: var(--border-ink); stroke-width: 1.5 }
 .border.floating { stroke-dasharray: 7 3 1.5 3 }
 .stones { fill: var(--paper); stroke: var(--border-ink); stroke-width: 1.1 }

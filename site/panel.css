@@ -25,7 +25,19 @@
 }
 .story h2 { margin: 0; outline: none; font-size: 1.7rem; font-weight: 400; line-height: 1.15 }
 .panel .position { margin-bottom: 0.3rem; color: var(--faint-ink); font-size: 0.9375rem }
-.now { color: var(--country-ink); font-weight: 700; font-size: 0.9375rem }
+
+/* The year's line and the note on the scrap keep their heights, so that the chapters stay still. */
+.now { min-height: 2lh; color: var(--country-ink); font-weight: 700; font-size: 0.9375rem }
+.scrap-note {
+  height: 5.6rem;
+  margin-top: 0.7rem;
+  padding: 0.3rem 0.6rem;
+  overflow-y: auto;
+  border: 1px solid var(--rule);
+  outline: none;
+  scrollbar-width: thin;
+}
+
 .summary { font-style: italic }
 
 .ribbon { margin: 0.8rem 0 0 }

@@ -1,5 +1,6 @@
 // The two countries' colors, and the line between them.
 import ../rules/geometry { Point }
+import ../rules/scraps { Scrap }
 import ../rules/sheet
 import ../rules/survey { Survey }
 import ./borderline { Borderline }
@@ -48,6 +49,13 @@ pub view Border(survey: Survey) {
   <path class="border floating" d={paths.lines(@parts.floating)}/>
   <path class="border fixed" d={paths.lines(@parts.fixed)}/>
   <path class="stones" d={@parts.markers.map(stone).join("")}/>
+}
+
+pub view Outline(scrap: Scrap) {
+  live path = paths.rings(scrap.outline())
+
+  <path class="scrap-glow" d={@path}/>
+  <path class="scrap-outline" d={@path}/>
 }
 
 fn stone(at: Point) -> Text { "M{paths.pair(at)}m-1.8 -1.8h3.6v3.6h-3.6Z" }

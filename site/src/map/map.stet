@@ -2,8 +2,9 @@
 import ../rules/atlas { Atlas }
 import ../rules/sheet { Year }
 import ../state/camera
+import ../state/outlined
 import ../state/selection
-import ./countries { Border, Countries }
+import ./countries { Border, Countries, Outline }
 import ./crossings { BridgeMark, Ferries, Roads }
 import ./pin { Pin }
 import ./scenery { CountryNames, Scenery }
@@ -26,6 +27,7 @@ pub view ValleyMap(atlas: Atlas, year: Year) {
     <Roads across={atlas.roads}/>
     <CountryNames/>
     <River survey={atlas.survey(year)}/>
+    if outlined.scrap is some(scrap) { <Outline scrap={scrap}/> }
     <Border survey={atlas.survey(year)}/>
     <Ferries atlas={atlas} year={year}/>
     for index, bridge in atlas.bridges if bridge.built <= year {

@@ -1,5 +1,6 @@
 // The story of a farm, a village or a spot.
 import ../rules/atlas { Atlas }
+import ../rules/land_words
 import ../rules/localities { Locality }
 import ../rules/places { Place }
 import ../rules/sheet
@@ -7,8 +8,9 @@ import ../rules/spots { Spot }
 import ../rules/story { Story }
 import ../rules/telling
 import ../state/calendar
+import ../state/outlined
 import ../state/selection
-import ./story_parts { Period, StoryCard }
+import ./story_parts { NameLink, Period, StoryCard }
 
 pub view PlaceStory(atlas: Atlas, place: Place) {
   live locality = Locality.place(copy place)
@@ -34,6 +36,7 @@ view History(atlas: Atlas, locality: Locality) {
   <p class="now {@now.country.name}">{telling.year_line(locality, @passages, calendar.year)}</p>
   <p class="summary">{telling.summary(locality)}</p>
   <Ribbon story={locality.story()}/>
+  if locality.story().years_stranded() > 0 { <ScrapNote atlas={atlas}/> }
   <ol class="periods">
     for passage in @passages key passage.chapter.from {
       standing = passage.chapter.standing
@@ -49,6 +52,32 @@ view History(atlas: Atlas, locality: Locality) {
   </ol>
   <div class="actions">
     <button on.click={selection.visit_next_curiosity(atlas)}>"Find another story"</button>
+  </div>
+}
+
+// This keeps its height in every year, so that the chapters below it stay still.
+view ScrapNote(atlas: Atlas) {
+  <div class="scrap-note" tabindex="-1">
+    if outlined.scrap is some(scrap) {
+      others = atlas.places_in(scrap)
+        .filter(index => selection.subject != :place(index))
+        .sorted_by(index => atlas.places[index].name[..])
+      <p>
+        "In a scrap of " <b>{land_words.size_text(scrap.hectares)}</b>
+        if not others.is_empty() {
+          ", with"
+        } else if selection.subject is some(:spot(_)) {
+          ", with no place in it."
+        } else {
+          ", with no other place in it."
+        }
+      </p>
+      <ul class="names">
+        for index in others { <NameLink atlas={atlas} subject={:place(index)}/> }
+      </ul>
+    } else {
+      <p class="hint">"On its own country’s bank this year."</p>
+    }
   </div>
 }
 

@@ -4,6 +4,7 @@ import ./bridges { Bridge, build_bridges, lay_roads, spans_what_is_mapped }
 import ./centuries
 import ./geometry { Point }
 import ./lakes { Lake, are_the_loops, find_lakes }
+import ./land { Land }
 import ./localities { Locality }
 import ./places { Place, matches_map, settle }
 import ./roads { Road }
@@ -146,6 +147,18 @@ pub fn Atlas.places_inside(self, lake: Lake) -> List<Size> {
   claim lists_once(result, @places.size)
 
   indexes_where(@places, place => lake.encloses(place.at))
+}
+
+pub fn Atlas.scrap_at(self, point: Point, year: Year) -> Scrap? {
+  spec mapped = @survey(year).standing_at(point)
+  claim (result is not none) == mapped.is_stranded()
+  claim if result is some(scrap) { scrap.holds(point) and scrap.country == mapped.country }
+
+  standing = @survey(year).standing_at(point)
+  if not standing.is_stranded() { return none }
+  Land(@survey(year)).scraps
+      .first_where(scrap => scrap.country == standing.country and scrap.holds(point))
+    else panic("all ground on the wrong bank is in a scrap")
 }
 
 pub fn Atlas.places_in(self, scrap: Scrap) -> List<Size> {

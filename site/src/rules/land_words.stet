@@ -8,6 +8,10 @@ fn whole(hectares: F64) -> Int { hectares.round().to_int() else panic("an area i
 
 pub fn area_text(hectares: F64) -> Text { "{whole(hectares).with_commas()} ha" }
 
+pub fn size_text(hectares: F64) -> Text {
+  if hectares < 1.0 { "under 1 ha" } else { area_text(hectares) }
+}
+
 pub fn tally_text(aldermark_gain: F64) -> Text {
   change = aldermark_gain.abs()
   if whole(change) == 0 { return "Neither country has gained land since {first_year}" }
@@ -29,6 +33,13 @@ pub fn entry_text(atlas: Atlas, scrap: Scrap) -> Text {
   }
 
   "{title}, {area_text(scrap.hectares)}"
+}
+
+test size_text {
+  0.0  => "under 1 ha"
+  0.99 => "under 1 ha"
+  1.0  => "1 ha"
+  1.5  => "2 ha"
 }
 
 test tally_text {

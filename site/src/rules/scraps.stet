@@ -36,6 +36,35 @@ pub fn Scrap.closest(self, points: [Point]) -> Size {
   best
 }
 
+// The rings that bound the scrap and its holes, by the even-odd rule.
+pub fn Scrap.outline(self) -> List<List<Point>> {
+  // Corners 2n and 2n + 1 are the ends of a patch's north side or its south side.
+  corners = @patches.flat_map(patch => patch.corners())
+
+  // Down each cut, the corners pair off. The outline runs from one of a pair to the other, which is
+  // no distance if one patch just carries on from the last.
+  order = List.filled_by(corners.size, i => i).sorted_by(i => (corners[i].x, corners[i].y))
+  var partner = List.filled(corners.size, 0)
+  for rank, corner in order { partner[corner] = order[rank ^ 1] }
+
+  var is_traced = List.filled(corners.size, false), rings = List<List<Point>>()
+  for start in 0..corners.size {
+    var ring = List<Point>(), from: Int = start
+    while not is_traced[from] {
+      for end in [from, from ^ 1] {
+        is_traced[end] = true
+        if ring.last() != corners[end] { ring.push(corners[end]) }
+      }
+
+      from = partner[from ^ 1]
+    }
+
+    if not ring.is_empty() { rings.push(ring) }
+  }
+
+  rings
+}
+
 pub fn find_scraps(all: [Patch], country: Country) -> List<Scrap> {
   stranded = all.filter(patch => patch.standing.country == country and patch.standing.is_stranded())
   labels = label_connected(stranded)

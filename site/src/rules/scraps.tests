@@ -44,6 +44,36 @@ test "a scrap ends at the sheet's edge, and pieces that only meet beyond it are 
   expect sizes_text([course([(4100, 100), (4100, 50), (4300, 50), (4300, 100)])]) == " | 12.50"
 }
 
+// Just one side of each stretch of the outline is in the scrap. The other isn't that country's
+// ground on the wrong bank, or the scrap wouldn't be whole.
+fn expect_bounded(scrap: Scrap, survey: Survey) {
+  rings = scrap.outline()
+  for ring in rings {
+    for i in 0..ring.size by 3 {
+      (from, to) = (ring[i], ring[(i + 1) % ring.size])
+      if from.is_near(to, 0.1) { continue }
+      sides = [-1e-7, 1e-7].map(gap => from.toward(to, 0.5) + (to - from).rightward() * gap)
+      expect sides.count(side => scrap.holds(side)) == 1
+      for side in sides.filter(side => sheet.holds(side)) {
+        standing = survey.standing_at(side)
+        expect scrap.holds(side) == (standing.is_stranded() and standing.country == scrap.country)
+        expect scrap.holds(side) == (rings.count(other => geometry.encloses(other, side)) % 2 == 1)
+      }
+    }
+  }
+}
+
+test "an outline runs just between its scrap and other ground" {
+  set_time_limit(10m)
+  surveys = centuries.surveys(each(1, 25))
+  for age in 20..=300 by 40 {
+    all = patches.patches(surveys[age])
+    for scrap in Country.all.flat_map(country => find_scraps(all, country)) {
+      if scrap.hectares > 0.001 { expect_bounded(scrap, surveys[age]) }
+    }
+  }
+}
+
 // The model reads the map along lines from west to east, 25 cm apart, and joins what overlaps.
 const line_gap = 0.05
 const line_count = 24_000

@@ -102,6 +102,7 @@ button.period[aria-current] { background: var(--bright-paper); box-shadow: 0 1px
 .count { float: right; color: var(--ink); font-size: 1rem; line-height: 1; letter-spacing: 0 }
 .scraps .count { text-transform: none }
 .scraps .names { flex-direction: column }
+.scraps .names button { text-align: start; white-space: normal }
 
 /* It has room for two lines, so that the lists don't jump when it needs them. */
 .panel .tally { min-height: 2lh; margin-top: 0.9rem; font-weight: 700 }

@@ -159,3 +159,24 @@ test "the scrap follows the years as they play, and the chapters stay where they
     expect notes.size > 4 and notes.has("On its own country’s bank this year.")
   }
 }
+
+test "choosing an entry pins a dry spot in its scrap, and brings it into view" {
+  set_time_limit(5m)
+  tab = open_atlas("/?year=1760")
+  tab.set_reduced_motion(true)
+  tab.press_in("Empty land near Cascina Sola, 69 ha", "enter")
+  expect tab.texts(css(".now")) == ["1760: Aldermark, stranded on the south bank"]
+  expect note(tab) == "In a scrap of 69 ha, with no place in it."
+  outline = drawn_lines(tab, ".map .scrap-outline")
+  expect is_filled(outline, (240.0, 810.0)) and tab.is_focused(css(".story h2"))
+
+  tab.resize(360, 740)
+  tab.click("Close the story")
+  tab.type("Year", "2000")
+  for entry in tab.texts(css(".scraps li")) {
+    tab.click(entry)
+    expect entry.ends_with(", {tab.texts(css(".scrap-note b"))[0]}")
+    expect tab.bounding_box(css(".map .pin")).overlaps(tab.bounding_box(css(".plate")))
+    tab.press("escape")
+  }
+}

@@ -96,7 +96,13 @@ view Scraps(atlas: Atlas, land: Land, country: Country) {
     </h3>
     if sizable.is_empty() { <p class="hint">"No scrap of a hectare or more."</p> }
     <ul class="names {country.name}">
-      for i, scrap in sizable key i { <li>{land_words.entry_text(atlas, scrap)}</li> }
+      for i, scrap in sizable key i {
+        <li>
+          <button class="link" on.click={selection.visit_scrap(atlas, scrap)}>
+            {land_words.entry_text(atlas, scrap)}
+          </button>
+        </li>
+      }
     </ul>
   </section>
 }

@@ -2,6 +2,7 @@
 import random
 import ./bridges { Bridge, build_bridges, lay_roads, spans_what_is_mapped }
 import ./centuries
+import ./floods
 import ./geometry { Point }
 import ./lakes { Lake, are_the_loops, find_lakes }
 import ./land { Land }
@@ -159,6 +160,11 @@ pub fn Atlas.scrap_at(self, point: Point, year: Year) -> Scrap? {
   Land(@survey(year)).scraps
       .first_where(scrap => scrap.country == standing.country and scrap.holds(point))
     else panic("all ground on the wrong bank is in a scrap")
+}
+
+// Where a reader who chooses one of the year's scraps is taken.
+pub fn Atlas.spot_in(self, scrap: Scrap, year: Year) -> Spot? {
+  scrap.best_spot(at => floods.is_under_water(at, @survey(year), @lakes, year))
 }
 
 pub fn Atlas.places_in(self, scrap: Scrap) -> List<Size> {

@@ -1,4 +1,5 @@
 import ./atlas { Atlas }
+import ./floods
 import ./land_words { area_text, entry_text }
 import ./rivers { course, without_loops }
 
@@ -46,4 +47,25 @@ test "in every year, a place is in one scrap if its story has it stranded, and o
     if year % 10 != 0 { continue }
     for scrap in land.scraps { expect entry_text(atlas, scrap) == entry_due(atlas, scrap) }
   }
+}
+
+// Each of these valleys has a scrap that's all under water.
+test "each entry leads to a spot in its own scrap, which is only wet if the whole scrap is" {
+  set_time_limit(10m)
+  atlas = Atlas(each(2, 3))
+  var wet_scraps = 0
+  for year in 1720..=2000 by 20 {
+    (survey, land) = (atlas.survey(year), Land(atlas.survey(year)))
+    for scrap in Country.all.flat_map(country => land.sizable_scraps(country)) {
+      at = atlas.spot_in(scrap, year)?.point() else panic("it has a spot")
+      expect atlas.scrap_at(at, year) == scrap
+      if not floods.is_under_water(at, survey, atlas.lakes, year) { continue }
+
+      wet_scraps += 1
+      middles = scrap.patches.map(patch => patch.corners()[0].toward(patch.corners()[3], 0.5))
+      expect middles.all(middle => floods.is_under_water(middle, survey, atlas.lakes, year))
+    }
+  }
+
+  expect wet_scraps > 0
 }

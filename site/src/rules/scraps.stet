@@ -3,6 +3,7 @@ import graph { UnionFind }
 import ./geometry { Point }
 import ./patches { Patch }
 import ./sheet
+import ./spots { Spot, grid_over }
 import ./survey { Country }
 
 // Its patches are in order from west to east.
@@ -34,6 +35,44 @@ pub fn Scrap.closest(self, points: [Point]) -> Size {
   }
 
   best
+}
+
+// A spot well inside the scrap, which is dry if any is. It's none if the scrap is too small to have
+// one.
+pub fn Scrap.best_spot(self, is_wet: fn(Point) -> Bool) -> Spot? {
+  edges = @outline().map(ring => ring + [ring[0]])
+  var best_wet: Spot? = none
+
+  // A coarse grid nearly always finds dry ground. The last one has every spot.
+  for step in [50, 10, 1] {
+    inside = @spots(step)
+    dry = inside.filter(spot => not is_wet(spot.point()))
+    if dry.max_by(spot => clearance(spot.point(), edges)) is some(best) { return best }
+    if best_wet is none {
+      best_wet = inside.max_by(spot => clearance(spot.point(), edges))
+    }
+  }
+
+  best_wet
+}
+
+fn Scrap.spots(self, step: Int) -> List<Spot> {
+  @patches.flat_map(patch => {
+    northwest = Point(patch.west, min(patch.north.west, patch.north.east))
+    southeast = Point(patch.east, max(patch.south.west, patch.south.east))
+    grid_over(northwest, southeast, step).filter(spot => patch.holds(spot.point()))
+  })
+}
+
+fn clearance(point: Point, lines: [List<Point>]) -> F64 {
+  var least = sheet.width
+  for line in lines {
+    for i in 1..line.size {
+      least = min(least, geometry.distance_to_segment(point, line[i - 1], line[i]))
+    }
+  }
+
+  least
 }
 
 // The rings that bound the scrap and its holes, by the even-odd rule.

@@ -44,6 +44,22 @@ test "a scrap ends at the sheet's edge, and pieces that only meet beyond it are 
   expect sizes_text([course([(4100, 100), (4100, 50), (4300, 50), (4300, 100)])]) == " | 12.50"
 }
 
+test "a scrap's spot is in its middle, unless that's wet and some other spot is dry" {
+  square = course([(400, 100), (400, 140), (440, 140), (440, 100)])
+  [scrap] =
+    find_scraps(patches.patches(without_loops([square])), :aldermark) else panic("there's one")
+  expect scrap.best_spot(_ => false) == Spot { east: 2100, south: 600 }
+  expect scrap.best_spot(_ => true) == Spot { east: 2100, south: 600 }
+  expect scrap.best_spot(at => at.x < 425.0)?.east == 2150
+
+  island = each(
+    Spot { east: 2001, south: 501 },
+    Spot { east: 2199, south: 699 },
+    Spot { east: 2010, south: 630 },
+  )
+  expect scrap.best_spot(at => at != island.point()) == island
+}
+
 // Just one side of each stretch of the outline is in the scrap. The other isn't that country's
 // ground on the wrong bank, or the scrap wouldn't be whole.
 fn expect_bounded(scrap: Scrap, survey: Survey) {

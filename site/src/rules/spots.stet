@@ -17,6 +17,22 @@ pub fn Spot.nearest(point: Point) -> Spot? {
   }
 }
 
+// The spots on a grid of this many meters that cover the box between two corners.
+pub fn grid_over(northwest: Point, southeast: Point, step: Int) -> List<Spot> {
+  (first, last) =
+    (northwest * (meters_per_unit / F64(step)), southeast * (meters_per_unit / F64(step)))
+  (columns, rows) = (sheet.meters_across / step, sheet.meters_down / step)
+  var found = List<Spot>()
+  for column in first.x.floor().to_int_clamped(0, columns)..=last.x.floor()
+      .to_int_clamped(0, columns) {
+    for row in first.y.floor().to_int_clamped(0, rows)..=last.y.floor().to_int_clamped(0, rows) {
+      found.push(Spot { east: column * step, south: row * step })
+    }
+  }
+
+  found
+}
+
 // Reads "1200,4050". Anything but two whole numbers on the sheet gives none.
 pub fn Spot.parse(text: Str) -> Spot? {
   (east, some(south)) = text.cut(',') else return none

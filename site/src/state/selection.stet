@@ -1,6 +1,7 @@
 // Whose story is open.
 import ../rules/atlas { Atlas, Subject }
 import ../rules/geometry { Point }
+import ../rules/scraps { Scrap }
 import ../rules/spots { Spot }
 import ./calendar
 import ./camera
@@ -27,6 +28,13 @@ pub fn reset() {
 pub fn visit(atlas: Atlas, chosen: Subject) {
   open(chosen)
   camera.fly_to(atlas.location(chosen))
+}
+
+pub fn visit_scrap(atlas: Atlas, scrap: Scrap) {
+  visit(
+    atlas,
+    :spot(atlas.spot_in(scrap, calendar.year) else panic("a hectare has room for a spot")),
+  )
 }
 
 // Visits the next of the places with the oddest stories.

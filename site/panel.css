@@ -100,7 +100,8 @@ button.period[aria-current] { background: var(--bright-paper); box-shadow: 0 1px
 .actions { display: flex; gap: 0.5rem; margin: 0.9rem 0 0.7rem }
 .actions button { flex: 1 }
 .count { float: right; color: var(--ink); font-size: 1rem; line-height: 1; letter-spacing: 0 }
-.scraps .count { text-transform: none }
+.scraps h3 { display: flex; justify-content: space-between; align-items: baseline; gap: 0.8rem }
+.scraps .count { flex: none; text-transform: none }
 .scraps .names { flex-direction: column }
 .scraps .names button { text-align: start; white-space: normal }
 

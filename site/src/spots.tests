@@ -169,3 +169,14 @@ test "on a phone, a tap pins a spot, and a drag or a pinch doesn't" {
   expect is_pinned_at(tab, (100.0, 60.0)) and tab.count(css(".position")) == 1
   expect not tab.overflows_horizontally(css("html"))
 }
+
+test "the opening hint and the key explain spots and scraps" {
+  set_time_limit(3m)
+  tab = open_atlas()
+  hint = tab.texts(css(".lead + .hint"))[0]
+  expect hint.contains("any other spot") and hint.contains("a scrap")
+
+  tab.click("Key")
+  expect tab.count(css(".key .pin")) == 1 and tab.count(css(".key .scrap-outline")) == 1
+  expect tab.has_text(css("[role=tabpanel]"), "Pin the middle of the view")
+}

@@ -29,7 +29,11 @@ pub view FrontPage(atlas: Atlas) {
       " agreed that their border " <em>"follows the river when it creeps"</em> " and "
       <em>"stays put when it jumps."</em> " Nobody asked the river."
     </p>
-    <p class="hint">"Drag the map, slide through the years, and tap any farm for its story."</p>
+    <p class="hint">
+      "Drag the map, slide through the years, and tap a farm or any other spot for its story. "
+      "Hatched land is a scrap, left on the wrong bank."
+      <span class="wide-only">" S pins the middle of the view."</span>
+    </p>
     <div class="actions">
       <button class="primary" on.click={calendar.play_from_start()}>
         "Watch from {first_year}"
@@ -91,7 +95,7 @@ view Scraps(atlas: Atlas, land: Land, country: Country) {
 
   <section class="scraps of-{country.name}">
     <h3 class="eyebrow">
-      "{country.title} on the wrong bank "
+      "{country.title}’s land on the wrong bank "
       <b class="count">{land_words.area_text(land.hectares_stranded(country))}</b>
     </h3>
     if sizable.is_empty() { <p class="hint">"No scrap of a hectare or more."</p> }

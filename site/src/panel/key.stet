@@ -2,9 +2,11 @@
 import widgets/shortcuts
 import ../commands
 import ../map/crossings { BridgeSign, FerrySign }
+import ../map/pin { PinSign }
 import ../map/settlements { PlaceSign }
 
 const across = "M-30 0H30"
+const scrap = "M-21 -10H21Q22 12 0 12T-21 -10Z"
 
 pub view Key() {
   <ul class="key">
@@ -14,10 +16,20 @@ pub view Key() {
       </g>
       <g class="serrava" transform="translate(15)"><Land width={30}/><PlaceSign kind={:farm}/></g>
     </Entry>
-    <Entry meaning="Land on the wrong bank, with a stranded village">
+    <Entry meaning="A scrap of land on the wrong bank, with a stranded village">
       <g class="aldermark"><Land width={60}/></g>
       <rect x="-30" y="-18" width="60" height="36" fill="url(#hatching)"/>
       <g class="aldermark stranded" transform="scale(0.75)"><PlaceSign kind={:village}/></g>
+    </Entry>
+    <Entry meaning="A pinned spot. Tap any ground or the river for its story">
+      <g class="serrava"><Land width={60}/></g>
+      <g class="pin" transform="translate(0 15)"><PinSign/></g>
+    </Entry>
+    <Entry meaning="The outline of the scrap that the open story is in. A hectare (ha) is 100 m square">
+      <g class="aldermark"><Land width={60}/></g>
+      <path fill="url(#hatching)" d={scrap}/>
+      <path class="scrap-glow" d={scrap}/>
+      <path class="scrap-outline" d={scrap}/>
     </Entry>
     <Entry meaning="The border in midstream, which creeps">
       <Stream/>

@@ -53,3 +53,20 @@ test "the scale stays on one line and keeps its true length, however small the m
     expect label.x + label.width < plate.x + plate.width
   }
 }
+
+// In valley 1, Horseshoe Lake lies by Aldermark's name, and Widow's Elbow is mostly off the sheet.
+test "each lake's name is on the sheet, and clear of the countries' names" {
+  set_time_limit(5m)
+  tab = open_atlas("/?valley={each(1, 25)}")
+  tab.click("Show all")
+  wait(1s)
+  (map, countries) = (tab.bounding_box(css(".map")), tab.bounding_boxes(css(".country-name")))
+  tab.click("Cutoffs")
+  for cutoff in tab.texts(css(".chronicle .years")) + ["2000"] {
+    tab.type("Year", cutoff)
+    for name in tab.bounding_boxes(css(".lake-name")) {
+      expect map.x <= name.x and name.x + name.width <= map.x + map.width
+      expect not countries.any(country => country.overlaps(name))
+    }
+  }
+}

@@ -6,12 +6,15 @@ import ../state/outlined
 import ../state/selection
 import ./countries { Border, Countries, Outline }
 import ./crossings { BridgeMark, Ferries, Roads }
+import ./lake_names
 import ./pin { Pin }
 import ./scenery { CountryNames, Scenery }
 import ./settlements { PlaceMark }
 import ./water { OldCourses, Oxbow, River }
 
 pub view ValleyMap(atlas: Atlas, year: Year) {
+  live name_lines = lake_names.lines(atlas)
+
   <Scenery atlas={atlas}/>
   <svg
     class="map"
@@ -22,7 +25,7 @@ pub view ValleyMap(atlas: Atlas, year: Year) {
     <Countries survey={atlas.survey(year)}/>
     <OldCourses atlas={atlas} year={year}/>
     for index, lake in atlas.lakes if lake.formed <= year {
-      <Oxbow lake={lake} index={index} year={year}/>
+      <Oxbow lake={lake} name_line={@name_lines[index]} index={index} year={year}/>
     }
     <Roads across={atlas.roads}/>
     <CountryNames/>

@@ -1,5 +1,6 @@
 // The river, and the marks that it leaves.
 import ../rules/atlas { Atlas }
+import ../rules/geometry { Point }
 import ../rules/lakes { Lake }
 import ../rules/meander { river_width }
 import ../rules/sheet { Year }
@@ -29,7 +30,7 @@ pub view OldCourses(atlas: Atlas, year: Year) {
 
 view OldCourse(atlas: Atlas, year: Year) { <path d={paths.line(atlas.survey(year).river())}/> }
 
-pub view Oxbow(lake: Lake, index: Size, year: Year) {
+pub view Oxbow(lake: Lake, name_line: [Point], index: Size, year: Year) {
   live shores = lake.shores(year)
   live bed = paths.curve(lake.bed)
 
@@ -37,13 +38,13 @@ pub view Oxbow(lake: Lake, index: Size, year: Year) {
     <path class="bed" d={@bed} stroke-width={river_width}/>
     if not @shores.is_empty() {
       <path class="pool" d={paths.rings(@shores)}/>
-      <LakeName lake={lake} index={index}/>
+      <LakeName lake={lake} line={name_line} index={index}/>
     }
   </Tappable>
 }
 
-view LakeName(lake: Lake, index: Int) {
-  <path id="lake-name-{index}" fill="none" d={paths.curve(lake.name_line())}/>
+view LakeName(lake: Lake, line: [Point], index: Int) {
+  <path id="lake-name-{index}" fill="none" d={paths.curve(line)}/>
   <text class="lake-name">
     <textPath href="#lake-name-{index}" startOffset="50%">{lake.name}</textPath>
   </text>

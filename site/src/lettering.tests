@@ -70,3 +70,22 @@ test "each lake's name is on the sheet, and clear of the countries' names" {
     }
   }
 }
+
+// In valley 25, two of them are close together, to the west of Corte Fonda.
+test "dry bridges' notes are well apart along the road, or else on opposite sides of it" {
+  set_time_limit(5m)
+  tab = open_atlas(each("/?valley=25&year=1959", "/?valley=1&year=2000"))
+  unit = tab.bounding_box(css(".map")).width / 4200.0
+  notes = tab.texts(css(".dry-bridges li")).map(name => {
+    note = middle(tab.bounding_box(css("{mark(name)} .note"))) * (1.0 / unit)
+    deck = middle(tab.bounding_box(css("{mark(name)} .deck"))) * (1.0 / unit)
+    (note, note.x < deck.x)
+  })
+
+  expect notes.any(note => note.1)
+  for i, (at, is_west) in notes {
+    for (other, is_other_west) in notes[..i] {
+      expect at.distance(other) > 68.0 or is_west != is_other_west
+    }
+  }
+}

@@ -8,6 +8,9 @@ import ./tappable { Caption, Tappable }
 
 const ring_radius = 25.0
 
+// Notes on the same side of the road run together if their bridges are nearer than this.
+const note_length = 76.0
+
 pub view Roads(across: [Road]) {
   live lines = across.map(road => road.line()) + [roads.highway(:north), roads.highway(:south)]
   live path = @lines.map(line => paths.curve(line)).join("")
@@ -29,7 +32,17 @@ pub view BridgeSign() {
   <path class="parapets" d="M-20 -8l4 4h32l4 -4M-20 8l4 -4h32l4 4M-6 -4v-3M6 -4v-3M-6 4v3M6 4v3"/>
 }
 
-pub view BridgeMark(bridge: Bridge, index: Size, year: Year) {
+// Notes go to the east of the road, but change sides down a row of bridges that are close together.
+fn has_note_to_west(bridge: Bridge, all: [Bridge]) -> Bool {
+  close = all.filter(other => other.at.y < bridge.at.y and other.at.is_near(bridge.at, note_length))
+  close.max_by(other => other.at.y) is some(neighbor) and not has_note_to_west(neighbor, all)
+}
+
+pub view BridgeMark(atlas: Atlas, index: Size, year: Year) {
+  live note_turn = if has_note_to_west(atlas.bridges[index], atlas.bridges) { 0.0 } else { 180.0 }
+
+  bridge = atlas.bridges[index]
+
   <Tappable
     subject={:bridge(index)}
     name={bridge.name}
@@ -45,7 +58,7 @@ pub view BridgeMark(bridge: Bridge, index: Size, year: Year) {
         y={16.0}
         ring_radius={ring_radius}
         class="note"
-        transform="rotate({bridge.heading.degrees() - 180.0})"
+        transform="rotate({bridge.heading.degrees() - @note_turn})"
       />
     }
   </Tappable>

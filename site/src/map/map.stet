@@ -34,7 +34,7 @@ pub view ValleyMap(atlas: Atlas, year: Year) {
     <Border survey={atlas.survey(year)}/>
     <Ferries atlas={atlas} year={year}/>
     for index, bridge in atlas.bridges if bridge.built <= year {
-      <BridgeMark bridge={bridge} index={index} year={year}/>
+      <BridgeMark atlas={atlas} index={index} year={year}/>
     }
     for index, place in atlas.places {
       <PlaceMark place={place} index={index} survey={atlas.survey(year)}/>

@@ -1,21 +1,14 @@
 // How the ground is shared out in one year.
-import ./geometry { Point }
-import ./patches
+import ./patches { Patchwork }
 import ./scraps { Scrap, find_scraps }
-import ./survey { Country, Standing, Survey }
+import ./survey { Country, Survey }
 
 pub type Land { pub readonly scraps: List<Scrap>, aldermark_hectares: F64 }
 
 pub fn Land.new(survey: Survey) -> Land {
-  all = patches.patches(survey)
-  Land {
-    scraps: find_scraps(all, :aldermark) + find_scraps(all, :serrava),
-    aldermark_hectares: all.sum(patch => if patch.standing.country == :aldermark {
-      patch.hectares()
-    } else {
-      0.0
-    }),
-  }
+  Patchwork { stranded, aldermark_hectares } = Patchwork(survey)
+  scraps = find_scraps(stranded, :aldermark) + find_scraps(stranded, :serrava)
+  Land { scraps, aldermark_hectares }
 }
 
 // This is negative if Serrava has gained.

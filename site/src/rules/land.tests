@@ -1,5 +1,6 @@
 import ./atlas { Atlas }
 import ./floods
+import ./geometry { Point }
 import ./land_words { area_text, entry_text }
 import ./rivers { course, without_loops }
 

@@ -1,15 +1,21 @@
-// Cuts a year's map into patches, each of which is in one country and on one bank. The cuts run
-// from north to south, through each corner of the river or the border, and each point where they
-// cross.
+// Cuts the ground on the wrong bank into patches. The cuts run from north to south, through each
+// corner of the river or the border, and each point where they cross.
 import ./geometry { Point, distance_to_segment }
 import ./sheet
-import ./survey { Standing, Survey }
+import ./survey { Country, Survey }
+
+// Lines that are nearer than this, which is 5 micrometers, are only parted by rounding.
+const least_gap = 1e-6
 
 // How far south a line is at a patch's west side, and at its east side.
 pub data Slope { west: F64, east: F64 }
 
 // The ground between two cuts and two lines.
-pub data Patch { standing: Standing, west: F64, east: F64, north: Slope, south: Slope }
+pub data Patch { country: Country, west: F64, east: F64, north: Slope, south: Slope }
+
+// `stranded` runs from west to east. The rest of the sheet is only measured, since this is done for
+// each year as they play.
+pub data Patchwork { stranded: List<Patch>, aldermark_hectares: F64 }
 
 // Where the border floats, one edge is both the border and the river.
 data Edge {
@@ -20,25 +26,34 @@ data Edge {
   is_margin: Bool = false,
 }
 
-// The sheet's patches, from west to east, and between two cuts from south to north.
-pub fn patches(survey: Survey) -> List<Patch> {
+// An edge, and the part of it that's between two cuts.
+data Span { edge: Edge, slope: Slope }
+
+pub fn Patchwork.new(survey: Survey) -> Patchwork {
   all = edges(survey)
-  var found = List<Patch>(), open = List<Edge>(), next = 0, west = 0.0
+  var found = Patchwork { stranded: [], aldermark_hectares: 0.0 }
+  var open = List<Span>(), next = 0, west = 0.0
   while west < sheet.width {
     while next < all.size and all[next].west.x <= west {
-      open.push(all[next])
+      open.push(Span { edge: all[next], slope: Slope { west: 0.0, east: 0.0 } })
       next += 1
     }
 
-    open.retain(edge => edge.east.x > west)
-    var corner = all.get(next)?.west.x else sheet.width
-    for edge in open { corner = min(corner, edge.east.x) }
+    open.retain(span => span.edge.east.x > west)
+    var east = all.get(next)?.west.x else sheet.width
+    for span in open { east = min(east, span.edge.east.x) }
 
-    for east in cuts_up_to(corner, west, open) {
-      open.sort_with((a, b) => a.y_at(west) + a.y_at(east) > b.y_at(west) + b.y_at(east))
-      add_column(edit found, open, west, east)
-      west = east
+    loop {
+      for edit span in open {
+        span.slope = Slope { west: span.edge.y_at(west), east: span.edge.y_at(east) }
+      }
+
+      open.sort_with((a, b) => a.slope.west + a.slope.east > b.slope.west + b.slope.east)
+      east = find_crossing(open, west, east) else break
     }
+
+    found.add_column(open, west, east)
+    west = east
   }
 
   found
@@ -63,7 +78,11 @@ fn edges(survey: Survey) -> List<Edge> {
   }
 
   all.retain(edge => max(edge.west.x, 0.0) < min(edge.east.x, sheet.width))
-  all.sort_by(edge => (edge.west.x, edge.west.y, edge.east.x, edge.east.y))
+  all.sort_with((a, b) => {
+    if a.west.x != b.west.x { return a.west.x < b.west.x }
+    (a.west.y, a.east.x, a.east.y) < (b.west.y, b.east.x, b.east.y)
+  })
+
   merged(all)
 }
 
@@ -96,49 +115,46 @@ fn Edge.y_at(self, x: F64) -> F64 {
   @west.y + (@east.y - @west.y) * (x - @west.x) / (@east.x - @west.x)
 }
 
-// The cuts that come after `west`: one wherever two of the edges cross, and one at the next corner.
-fn cuts_up_to(corner: F64, west: F64, open: [Edge]) -> List<F64> {
-  slopes = open.map(edge => Slope { west: edge.y_at(west), east: edge.y_at(corner) })
-  var cuts: List<F64> = [corner]
-  for i, a in slopes {
-    for b in slopes[..i] {
-      (before, after) = (a.west - b.west, a.east - b.east)
-      if before * after >= 0.0 { continue }
-      x = west + (corner - west) * before / (before - after)
-      if west < x < corner and not cuts.has(x) { cuts.push(x) }
-    }
+// If any of the spans cross, then so do two that are neighbors halfway along.
+fn find_crossing(northward: [Span], west: F64, east: F64) -> F64? {
+  for i in 1..northward.size {
+    (south, north) = (northward[i - 1].slope, northward[i].slope)
+    (before, after) = (south.west - north.west, south.east - north.east)
+    if min(before, after) >= -least_gap { continue }
+    x = west + (east - west) * before / (before - after)
+    if west < x < east { return x }
   }
 
-  cuts.sort_with((a, b) => a < b)
-  cuts
+  none
 }
 
 // Walks north from the far side of Serrava. This is the even-odd rule, which the map is painted by.
-fn add_column(edit found: List<Patch>, northward: [Edge], west: F64, east: F64) {
+fn Patchwork.add_column(edit self, northward: [Span], west: F64, east: F64) {
   var is_aldermark = false, is_north = false, is_on_sheet = false
-  var south = Slope { west: sheet.height, east: sheet.height }
-  for edge in northward {
-    north = Slope { west: edge.y_at(west), east: edge.y_at(east) }
-    if is_on_sheet {
-      standing = Standing {
-        country: if is_aldermark { :aldermark } else { :serrava },
-        bank: if is_north { :north } else { :south },
-      }
+  for i in 1..northward.size {
+    (south, north) = (northward[i - 1], northward[i])
+    is_aldermark = is_aldermark != south.edge.is_border
+    is_north = is_north != south.edge.is_river
+    is_on_sheet = is_on_sheet != south.edge.is_margin
+    if not is_on_sheet { continue }
 
-      found.push(Patch { standing, west, east, north, south })
+    if is_aldermark {
+      @aldermark_hectares += hectares_between(north.slope, south.slope, east - west)
     }
 
-    is_aldermark = is_aldermark != edge.is_border
-    is_north = is_north != edge.is_river
-    is_on_sheet = is_on_sheet != edge.is_margin
-    south = north
+    if is_aldermark != is_north {
+      country: Country = if is_aldermark { :aldermark } else { :serrava }
+      @stranded.push(Patch { country, west, east, north: north.slope, south: south.slope })
+    }
   }
 }
 
-pub fn Patch.hectares(self) -> F64 {
-  depth = (@south.west - @north.west + @south.east - @north.east) / 2.0
-  depth * (@east - @west) * sheet.meters_per_unit * sheet.meters_per_unit / 10_000.0
+fn hectares_between(north: Slope, south: Slope, width: F64) -> F64 {
+  depth = (south.west - north.west + south.east - north.east) / 2.0
+  depth * width * sheet.meters_per_unit * sheet.meters_per_unit / 10_000.0
 }
+
+pub fn Patch.hectares(self) -> F64 { hectares_between(@north, @south, @east - @west) }
 
 // A point on a line belongs to the patch that's south or east of it, as it does in a survey.
 pub fn Patch.holds(self, point: Point) -> Bool {
@@ -174,9 +190,6 @@ pub fn Patch.distance_to(self, point: Point) -> F64 {
 }
 
 fn Slope.at(self, share: F64) -> F64 { @west + (@east - @west) * share }
-
-// Lines that are nearer than this, which is 5 micrometers, are only parted by rounding.
-const least_gap = 1e-6
 
 // Whether this patch's east side and the other's west side have more than a point in common.
 pub fn Patch.leads_to(self, other: Patch) -> Bool {

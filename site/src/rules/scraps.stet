@@ -105,7 +105,7 @@ pub fn Scrap.outline(self) -> List<List<Point>> {
 }
 
 pub fn find_scraps(all: [Patch], country: Country) -> List<Scrap> {
-  stranded = all.filter(patch => patch.standing.country == country and patch.standing.is_stranded())
+  stranded = all.filter(patch => patch.country == country)
   labels = label_connected(stranded)
   var groups = Map<Size, List<Patch>>()
   for i, patch in stranded { groups.get_or_insert(labels[i], []).push(patch) }

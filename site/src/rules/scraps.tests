@@ -1,9 +1,12 @@
 import ./centuries
+import ./patches { Patchwork }
 import ./rivers { course, without_loops }
 import ./survey { Survey }
 
 fn sizes(survey: Survey, country: Country) -> List<F64> {
-  find_scraps(patches.patches(survey), country).map(scrap => scrap.hectares).sorted_by(size => size)
+  find_scraps(Patchwork(survey).stranded, country)
+    .map(scrap => scrap.hectares)
+    .sorted_by(size => size)
 }
 
 fn sizes_text(beds: [List<Point>]) -> Text {
@@ -47,7 +50,7 @@ test "a scrap ends at the sheet's edge, and pieces that only meet beyond it are 
 test "a scrap's spot is in its middle, unless that's wet and some other spot is dry" {
   square = course([(400, 100), (400, 140), (440, 140), (440, 100)])
   [scrap] =
-    find_scraps(patches.patches(without_loops([square])), :aldermark) else panic("there's one")
+    find_scraps(Patchwork(without_loops([square])).stranded, :aldermark) else panic("there's one")
   expect scrap.best_spot(_ => false) == Spot { east: 2100, south: 600 }
   expect scrap.best_spot(_ => true) == Spot { east: 2100, south: 600 }
   expect scrap.best_spot(at => at.x < 425.0)?.east == 2150
@@ -83,7 +86,7 @@ test "an outline runs just between its scrap and other ground" {
   set_time_limit(10m)
   surveys = centuries.surveys(each(1, 25))
   for age in 20..=300 by 40 {
-    all = patches.patches(surveys[age])
+    all = Patchwork(surveys[age]).stranded
     for scrap in Country.all.flat_map(country => find_scraps(all, country)) {
       if scrap.hectares > 0.001 { expect_bounded(scrap, surveys[age]) }
     }

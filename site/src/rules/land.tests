@@ -1,6 +1,5 @@
 import ./atlas { Atlas }
 import ./floods
-import ./geometry { Point }
 import ./land_words { area_text, entry_text }
 import ./rivers { course, without_loops }
 

@@ -40,6 +40,8 @@ pub fn Scrap.closest(self, points: [Point]) -> Size {
 // A spot well inside the scrap, which is dry if any is. It's none if the scrap is too small to have
 // one.
 pub fn Scrap.best_spot(self, is_wet: fn(Point) -> Bool) -> Spot? {
+  claim if result is some(spot) { @patches.any(patch => patch.holds(spot.point())) }
+
   edges = @outline().map(ring => ring + [ring[0]])
   var best_wet: Spot? = none
 
@@ -57,6 +59,8 @@ pub fn Scrap.best_spot(self, is_wet: fn(Point) -> Bool) -> Spot? {
 }
 
 fn Scrap.spots(self, step: Int) -> List<Spot> {
+  claim every spot in result { @patches.any(patch => patch.holds(spot.point())) }
+
   @patches.flat_map(patch => {
     northwest = Point(patch.west, min(patch.north.west, patch.north.east))
     southeast = Point(patch.east, max(patch.south.west, patch.south.east))
@@ -105,10 +109,28 @@ pub fn Scrap.outline(self) -> List<List<Point>> {
 }
 
 pub fn find_scraps(all: [Patch], country: Country) -> List<Scrap> {
+  claim every scrap in result {
+    scrap.country == country and every patch in scrap.patches { patch.country == country }
+  }
+
+  // No ground is lost, added or given to two scraps.
+  claim every point: Point {
+    result.sum(scrap => scrap.patches.count(patch => patch.holds(point)))
+      == all.count(patch => patch.country == country and patch.holds(point))
+  }
+
   stranded = all.filter(patch => patch.country == country)
   labels = label_connected(stranded)
   var groups = Map<Size, List<Patch>>()
-  for i, patch in stranded { groups.get_or_insert(labels[i], []).push(patch) }
+  for i, patch in stranded {
+    invariant every _, members in groups { members.all(member => member.country == country) }
+    invariant every point: Point {
+      groups.values().sum(members => members.count(member => member.holds(point)))
+        == stranded[..i].count(done => done.holds(point))
+    }
+
+    groups.get_or_insert(labels[i], []).push(patch)
+  }
 
   groups.map((_, members) => Scrap {
     country,

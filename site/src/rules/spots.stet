@@ -50,5 +50,8 @@ pub fn Spot.position(self) -> Text {
   "{@east.with_commas()} m east, {@south.with_commas()} m south"
 }
 
+// The address gives back the very spot that was put in it.
+pub proof fn reads_back(spot: Spot) { claim Spot.parse("{spot.east},{spot.south}") == spot }
+
 expect Spot { east: 1200, south: 4050 }.position() == "1,200 m east, 4,050 m south"
 expect Spot { east: 21_000, south: 6000 }.point() == Point(sheet.width, sheet.height)

@@ -80,7 +80,8 @@ pub fn passages(locality: Locality, surveys: [Survey], lakes: [Lake]) -> List<Pa
   // Each passage gives just the causes that its first year's map and the one before it show.
   claim every passage in result { explains_change(passage, locality, surveys, lakes) }
 
-  spec waters = locality.flooding_lakes(lakes)
+  // Lakes flood a spot, and only the river floods a farm or a village.
+  spec waters = if locality is :spot(..) { lakes } else { lakes[..0] }
 
   // One passage tells of each year in which the map shows a flood, and none of any other year.
   claim every year in first_year..=last_year {

@@ -95,6 +95,7 @@ test "a tap on open ground pins it, and the pin outlasts a drag and a reload" {
   tab = open_atlas("/?year=1990&story=Eelsby")
   click_sheet(tab, (3300.0, 880.0))
   expect is_pinned_at(tab, pixel_of(tab, (3300.0, 880.0)))
+  expect tab.texts(css(".position")) == ["16,500 m east, 4,400 m south"]
   (story, pin) = (tab.texts(css(".story")), pinned_at(tab))
   expect story[0].contains("this spot")
 
@@ -121,6 +122,18 @@ test "the river can be pinned, even over an old lake's bed" {
   click_sheet(tab, neck)
   expect is_pinned_at(tab, pixel_of(tab, neck))
   expect tab.texts(css(".now"))[0].ends_with("(under water)")
+}
+
+test "a double click on open ground still zooms, and pins the ground that was clicked" {
+  set_time_limit(3m)
+  tab = open_atlas("/?year=1990&story=Eelsby")
+  width = tab.bounding_box(css(".map")).width
+  (x, y) = pixel_of(tab, (3300.0, 880.0))
+  tab.point_at(css(".plate"), x, y)
+  tab.double_click(css(".plate"))
+  wait(1s)
+  expect tab.bounding_box(css(".map")).width > 1.5 * width
+  expect is_pinned_at(tab, pixel_of(tab, (3300.0, 880.0)))
 }
 
 test "a key pins the middle of the view, wherever the arrows have taken it" {

@@ -1,5 +1,6 @@
 // The map of the valley in one year.
 import ../rules/atlas { Atlas }
+import ../rules/geometry { Point }
 import ../rules/sheet { Year }
 import ../state/camera
 import ../state/outlined
@@ -13,6 +14,8 @@ import ./settlements { PlaceMark }
 import ./water { OldCourses, Oxbow, River }
 
 pub view ValleyMap(atlas: Atlas, year: Year) {
+  // A click's position is cut down to whole pixels, which can be 40 m wide, but a press's isn't.
+  var pressed: Point? = none
   live name_lines = lake_names.lines(atlas)
 
   <Scenery atlas={atlas}/>
@@ -20,7 +23,8 @@ pub view ValleyMap(atlas: Atlas, year: Year) {
     class="map"
     role="presentation"
     viewBox="0 0 {sheet.width} {sheet.height}"
-    on.click={selection.pin(camera.point_under(event.client_x, event.client_y) else return)}
+    on.pointerdown={@pressed = camera.point_under(event.client_x, event.client_y)}
+    on.click={selection.pin(@pressed else return)}
   >
     <Countries survey={atlas.survey(year)}/>
     <OldCourses atlas={atlas} year={year}/>

@@ -20,10 +20,15 @@ These need Node 22.15 or later, and the tests need Chromium.
 - **Slide or play** the years. `P` plays, and `,` and `.` step by a year.
 - **Tap** a farm, a village, a lake or a bridge for its story, and tap a chapter to go to its year.
   A chosen place is ringed, and its name steps down clear of the ring, as does a dry bridge's note.
+- **Tap anywhere else,** the river included, to pin that spot and read its story. `S` pins the middle
+  of the view, which the arrow keys move while the map has the focus.
+- **This year** gives the tally since 1700, and each country's scraps on the wrong bank. Choosing a
+  scrap pins a spot in it. A stranded place's or spot's story outlines its scrap, gives the area,
+  and links to the other places in it.
 - The **Index** searches and sorts the places. With the panel's lists, it leads to every story by
   keyboard.
 - **Another valley** runs a different river, which takes about two seconds. The address holds the
-  valley, the year and the open story, so it can be sent to a friend.
+  valley, the year and the open story or spot, so it can be sent to a friend.
 
 ## The rules
 
@@ -114,10 +119,6 @@ over a lake if a pool, as it's drawn, lies under the line through them. Otherwis
   never fills again, that a bridge is built over the river, its years of use, and that its story
   only says that the river has jumped in the year of the cutoff.
 
-No list of stranded places, lakes or bridges names anything twice, which is proved. The controls and
-the address are only tested. The hills, woods and fields were only looked at. A lake's name can fall
-beyond the edge of the sheet, or under a road or a country's name.
-
 ### A spot has a story too, by a farm's rules
 
 A spot is any point of the sheet, edges included, in whole meters from its northwest corner. It
@@ -125,16 +126,47 @@ belongs to exactly one country in every year, and its story matches the map, wat
 under water when the river or a lake's open water covers it, and an unbroken run of both is one
 flood. It has no anecdotes, and is never rebuilt.
 
+- **Proved:** all that's proved above of a farm's chapters, causes and floods, with the lakes' water
+  counted too. A spot's two numbers, written as the address has them, read back as the same spot.
+- **Only tested:** the words, which spot a tap or the key pins, the nearest place, and which
+  addresses are ignored. One spot's line is held against the drawn border, river and pools in all
+  301 years.
+
 ### All ground on the wrong bank is in exactly one scrap, and no other ground is in any
 
 A scrap is a whole connected piece of one country's ground on the other's bank, within the sheet,
 wet or dry. Pieces that only touch at a point are separate. A place or a spot is in a scrap just
 when its story has it stranded.
 
+The ground on the wrong bank is cut into four-sided patches, and those that share a side are joined.
+An opening of under 5 micrometers is taken for rounding, and joins nothing.
+
+- **Proved:** joining the patches loses no ground, adds none and gives none to two scraps, and all
+  of a scrap's patches are one country's. A point that isn't stranded is given no scrap to show.
+  The places found in a scrap are just those that it holds, each once. The spot that an entry pins
+  is in one of its scrap's patches.
+- **Checked on every call:** a stranded point is given a scrap of its own country that holds it.
+- **Only tested:** that the patches cover just the ground on the wrong bank, which of them are
+  joined, the outline, an entry's name, and that its spot is dry if any is. Tests try every place of
+  two valleys in every year, and random spots in three. They also compare four valleys' scraps with
+  a scan of the map along lines 25 cm apart.
+
 ### Every area is that of the ground that the map shows, to the hectare
 
 A country's total counts all of its scraps, and its list has those of a hectare or more, largest
 first. The tally is the net change over the sheet since 1700. Areas are rounded only to be shown.
+
+- **Proved:** a country's list has just its scraps that measure a hectare or more, largest first.
+- **Only tested:** the measuring, the totals, the tally and the rounding. Page tests measure the
+  painted shapes, for the tally and the totals in twelve years of valley 25, and for one scrap's
+  outline in each of its 137 years.
+
+### The rest
+
+No list of stranded places, lakes or bridges names anything twice, which is proved. The controls and
+the address are only tested. The hills, woods and fields were only looked at. It's tested that a
+lake's name is on the sheet and clear of the countries' names, and that dry bridges' notes don't run
+together. A lake's name can still fall under a road, or under the river if that comes back.
 
 ### Two rules that the owner has settled
 
@@ -154,6 +186,14 @@ first. The tally is the net change over the sheet since 1700. Areas are rounded 
 - A farm that's under water can change country without midstream crossing it, when its pocket is
   washed away, or as the border swings beside its last stone. Its story says that the border shifts.
 - A lake at the edge of the sheet is told as a marsh once it has no water left on the sheet.
+- A spot that's under water in 1700 has that flood told in its first passage, even if it changes
+  bank or country before the flood ends.
+- Where the river runs over an old lake's bed, a tap pins the river. A double click zooms, and also
+  pins the spot, just as it opens a farm.
+- An entry's spot is far from its scrap's edges, and its dry ground is looked for meter by meter. A
+  story lists the other places in its scrap by name.
+- A lake's name that would be beyond the sheet or under a country's name goes elsewhere on its
+  shore, or level beside it. Notes change sides of the road down a row of close bridges.
 - A farm that the river crosses is rebuilt on the same spot. The anecdotes are invented.
 - The river follows Howard and Knutson's model, tuned for looks. Farms and roads are sited with
   hindsight, so the valley is more eventful than chance would make it.
@@ -162,12 +202,13 @@ first. The tally is the net change over the sheet since 1700. Areas are rounded 
 
 | In site/src | |
 |-|-|
-| rules/ | The river, the treaty and the histories, with no vars or views. Start at frontier.stet and story.stet. treaty.stet states the border's rules |
-| state/ | The open valley, the year, the camera and the open story |
+| rules/ | The river, the treaty and the histories, with no vars or views. Start at frontier.stet and story.stet. treaty.stet states the border's rules, and land.stet leads to the scraps |
+| state/ | The open valley, the year, the camera, the open story and its scrap |
 | map/ | The layers of the map |
 | panel/ | The stories, the lists, the key and the index |
 
 It uses Stet's look, extra/zoomable, extra/data_table, icons, and the dialog, tabs and shortcuts
 widgets. It leaves out extra/panes, since the text has one good width and goes under the map on a
 phone. It has no combobox, since the index's table has a search, and no tooltips, since the map's
-names are printed on it.
+names are printed on it. It doesn't need extra/gestures, since extra/zoomable gives no click after
+a drag or a pinch.

@@ -102,6 +102,15 @@ In just those years, the line under the place's name ends with "(under water)".
 The river is painted straight from node to node, on the same course that the stories and the signs
 go by. The page tests allow only 10 cm between them, since a path's numbers are rounded.
 
+### A sign only leaves its site in a flood, and then stands on dry ground within 150 m
+
+While a farm or a village is under water, its sign, name and ring move to the nearest ground that
+will do, give or take 10 m, and ripples mark its site. Ground will do if it's on the sheet, at least
+30 m from the river and from any lake's open water, and at most 150 m from the site. Where none will
+do, the sign stays on its site, faded. A sign's position depends only on the valley and the year.
+
+Only the sign moves. The place's fields, country, bank, scrap and story are still those of its site.
+
 ### A lake's story and a bridge's match the map, year for year
 
 A bridge is over the river if the river covers the middle of any of its three arches. Otherwise it's

@@ -44,11 +44,15 @@ pub fn offset(line: [Point], distance: fn(Int) -> F64) -> List<Point> {
   })
 }
 
-pub fn distance_to_segment(point: Point, from: Point, to: Point) -> F64 {
+pub fn nearest_on_segment(point: Point, from: Point, to: Point) -> Point {
   step = to - from
-  if step.dot(step) == 0.0 { return point.distance(from) }
+  if step.dot(step) == 0.0 { return from }
   share = (point - from).dot(step) / step.dot(step)
-  point.distance(from.toward(to, share.clamp(0.0, 1.0)))
+  from.toward(to, share.clamp(0.0, 1.0))
+}
+
+pub fn distance_to_segment(point: Point, from: Point, to: Point) -> F64 {
+  point.distance(nearest_on_segment(point, from, to))
 }
 
 // Most segments are far to the east or the west, which is quick to see.

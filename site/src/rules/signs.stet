@@ -1,0 +1,49 @@
+// Where a farm's or a village's sign stands in a year. The place itself never moves.
+import ./geometry { Point }
+import ./lakes { Lake }
+import ./meander { river_width }
+import ./sheet { Year, meters_per_unit }
+import ./survey { Survey }
+import ./verges
+
+// A sign that has moved is this far from any water, and no farther than `reach` from its site.
+const clearance = 30.0 / meters_per_unit
+const reach = 150.0 / meters_per_unit
+
+// The search leaves this much to spare, since the map's numbers are rounded when it's drawn.
+const rounding = 0.02
+
+// A sign that's awash is on its site too, since no ground near it will do.
+pub type Footing = dry_site | ashore(Point) | awash
+
+pub fn Footing.sign_at(self, site: Point) -> Point {
+  if self is :ashore(at) { at } else { site }
+}
+
+pub fn footing(site: Point, survey: Survey, lakes: [Lake], year: Year) -> Footing {
+  if not survey.is_in_river(site) { return :dry_site }
+  shores = lakes.flat_map(lake => lake.shores(year))
+  at = verges.ways_out(site, reach, verges_near(site, survey.river(), shores))
+      .first_where(at => will_do(at, site, survey.river(), shores))
+    else return :awash
+  :ashore(at)
+}
+
+fn will_do(at: Point, site: Point, river: [Point], shores: [List<Point>]) -> Bool {
+  sheet.holds(at)
+    and site.distance(at) <= reach
+    and not geometry.is_within(at, river_width / 2.0 + clearance, river)
+    and shores.all(shore => {
+      not geometry.meets([at], shore) and not geometry.is_within(at, clearance, closed(shore))
+    })
+}
+
+fn verges_near(site: Point, river: [Point], shores: [List<Point>]) -> List<verges.Verge> {
+  (east, south) = (sheet.width, sheet.height)
+  corners = [Point(0.0, 0.0), Point(east, 0.0), Point(east, south), Point(0.0, south)]
+  verges.along(river, river_width / 2.0 + clearance + rounding, site, reach)
+    + shores.flat_map(shore => verges.along(closed(shore), clearance + rounding, site, reach))
+    + verges.along(closed(corners), rounding, site, reach)
+}
+
+fn closed(ring: [Point]) -> List<Point> { ring + ring[..1] }

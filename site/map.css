@@ -97,7 +97,9 @@
 .houses { fill: var(--country-ink); stroke: var(--paper); stroke-width: 1.6; paint-order: stroke }
 .halo { fill: transparent }
 .stranded > .halo { fill: #fffaf0; stroke: var(--country-ink); stroke-width: 1.4 }
-.flooded > .houses { fill-opacity: 0.35 }
+.awash > .houses { fill-opacity: 0.35 }
+.ripples { fill: #d9edf4; fill-opacity: 0.4; stroke: var(--water-ink); stroke-width: 0.8 }
+.ripples > :first-child { stroke-dasharray: 9 3 }
 .place text { fill: var(--ink); font-size: 14px }
 .place.village text { font-size: 18px; font-weight: 700; letter-spacing: 0.6px }
 .country-name {

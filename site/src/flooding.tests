@@ -1,5 +1,5 @@
 import test_tabs { BrowserTab, css }
-import ./reading { distance_to, drawn_at, drawn_lines, mark, open_atlas }
+import ./reading { distance_to, drawn_lines, mark, open_atlas, site_of }
 
 with test_tabs
 
@@ -96,5 +96,5 @@ test "a farm that's under water at a sharp bend is painted in the river" {
   tab = open_atlas("/?valley=446")
   open_story(tab, "Ca’ Pigra")
   expect line_in(tab, 1764).ends_with(" (under water)")
-  expect distance_to(drawn_lines(tab, "#river")[0], drawn_at(tab, "Ca’ Pigra")) <= 11.0
+  expect distance_to(drawn_lines(tab, "#river")[0], site_of(tab, "Ca’ Pigra")) <= 11.0
 }

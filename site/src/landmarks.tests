@@ -75,7 +75,7 @@ fn expect_bridge_as_told(bridge: Bridge, river: [Spot], waters: [Water], year: I
 
 fn expect_valley_as_told(number: Int) -> List<Period> {
   tab = open_atlas("/?valley={number}&year=2000")
-  places = tab.texts(css(".map .place text")).map(name => (name, drawn_at(tab, name)))
+  places = reading.read_sites(tab)
   lakes = names_of(tab, ".lake").map(name => read_lake(tab, name, places))
   bridges = names_of(tab, ".bridge").map(name => read_bridge(tab, name))
   expect lakes.size > 10 and bridges.size > 10

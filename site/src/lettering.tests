@@ -89,3 +89,21 @@ test "dry bridges' notes are well apart along the road, or else on opposite side
     }
   }
 }
+
+test "a flooded place's name stays by its sign, and off its ripples" {
+  set_time_limit(5m)
+  tab = open_atlas("/?year={each(1785, 1940)}")
+  unit = tab.bounding_box(css(".map")).width / 4200.0
+  var above = 0
+  for name in tab.texts(css(".map .ripples ~ text")) {
+    [words, sign, ripples] = ["text", ".halo", ".ripples"].map(
+      part => tab.bounding_box(css("{mark(name)} {part}"))
+    ) else panic("there are three")
+    step = (middle(words) - middle(sign)) * (1.0 / unit)
+    expect step.x.abs() < 1.0 and step.y.abs() < 30.0
+    expect (middle(words).y - middle(ripples).y).abs() > ripples.height / 2.0 + 5.0 * unit
+    if step.y < 0.0 { above += 1 }
+  }
+
+  expect 0 < above < tab.count(css(".map .ripples"))
+}

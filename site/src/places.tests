@@ -25,7 +25,7 @@ fn floods_in(text: Str) -> List<(Int, Int)> {
 }
 
 // Reads a place's story, and checks that its summary and its ribbon add up to the same.
-fn read_place(tab: BrowserTab, name: Str) -> Told {
+fn read_place(tab: BrowserTab, name: Str, at: Spot) -> Told {
   story = read_story(tab, name)
   titles = List.filled_by(301, age => title_in(story, 1700 + age) else panic("it starts in 1700"))
   countries = titles.map(title => "{title.cut(',').0}")
@@ -45,12 +45,7 @@ fn read_place(tab: BrowserTab, name: Str) -> Told {
     "{countries.count(other => other == country).with_noun("year", "years")} in {country}"
   })
 
-  Told {
-    name,
-    at: drawn_at(tab, name),
-    story,
-    floods: story.flat_map(period => floods_in(period.text)),
-  }
+  Told { name, at, story, floods: story.flat_map(period => floods_in(period.text)) }
 }
 
 fn expect_shapes_as_told(tab: BrowserTab, places: [Told], year: Int) {
@@ -82,17 +77,36 @@ fn expect_signs_as_told(tab: BrowserTab, places: [Told], year: Int) {
 
   flooded = places.filter(place => place.is_flooded(year))
   expect tab.texts(css(".map .place.flooded text")) == flooded.map(place => place.name)
+  expect tab.texts(css(".map .ripples ~ text")) == flooded.map(place => place.name)
+}
+
+// A flooded place has its ripples on its site, and its sign on dry ground. Any other sign is at
+// home.
+fn expect_signs_on_dry_ground(tab: BrowserTab, places: [Told], year: Int) {
+  river = drawn_lines(tab, "#river")[0]
+  for place in places.filter(place => place.is_flooded(year) or place.is_flooded(year - 1)) {
+    sign = drawn_at(tab, place.name)
+    if not place.is_flooded(year) {
+      expect sign == place.at
+      continue
+    }
+
+    (east, south) = reading.offset_of(tab, "{reading.mark(place.name)} .ripples")
+    expect (sign.0 + east - place.at.0).hypot(sign.1 + south - place.at.1) < rounding
+    expect 5.0 * east.hypot(south) <= 150.0 and 5.0 * distance_to(river, sign) >= 55.0 + 30.0
+  }
 }
 
 fn expect_valley_as_told(number: Int) {
   tab = open_atlas("/?valley={number}")
-  places = tab.texts(css(".map .place text")).map(name => read_place(tab, name))
+  places = reading.read_sites(tab).map(((name, at)) => read_place(tab, name, at))
   expect places.size > 100 and places.sum(place => place.floods.size) > 100
 
   for year in 1700..=2000 {
     tab.type("Year", "{year}")
     expect_shapes_as_told(tab, places, year)
     expect_signs_as_told(tab, places, year)
+    expect_signs_on_dry_ground(tab, places, year)
 
     // The year's line is read where it's likeliest to be wrong, as a flood begins or ends.
     place = places.first_where(place => place.is_flooded(year) != place.is_flooded(year - 1))

@@ -98,9 +98,25 @@ pub fn names_of(tab: BrowserTab, selector: Str) -> List<Text> {
   })
 }
 
-pub fn drawn_at(tab: BrowserTab, name: Str) -> Spot {
-  transform = tab.attribute(css(mark(name)), "transform") else panic("it's on the map")
+pub fn drawn_at(tab: BrowserTab, name: Str) -> Spot { offset_of(tab, mark(name)) }
+
+pub fn offset_of(tab: BrowserTab, selector: Str) -> Spot {
+  transform = tab.attribute(css(selector), "transform") else panic("it's on the map")
   spot(transform.replace("translate(", "").replace(")", ""))
+}
+
+// Each place's site. These are read in 1700, when no sign has been moved by a flood.
+pub fn read_sites(tab: BrowserTab) -> List<(Text, Spot)> {
+  year = tab.value("Year")
+  tab.type("Year", "1700")
+  expect tab.count(css(".map .flooded")) == 0
+  sites = tab.texts(css(".map .place text")).map(name => (name, drawn_at(tab, name)))
+  tab.type("Year", year)
+  sites
+}
+
+pub fn site_of(tab: BrowserTab, name: Str) -> Spot {
+  read_sites(tab).first_where(site => site.0 == name)?.1 else panic("it's a place")
 }
 
 // A chapter or a spell, as the panel has it.

@@ -1,5 +1,5 @@
 import test_tabs { BrowserTab, css, wait }
-import ./reading { Spot, distance_to, drawn_at, drawn_lines, is_filled, open_atlas }
+import ./reading { Spot, distance_to, drawn_lines, is_filled, open_atlas }
 
 with test_tabs
 
@@ -90,7 +90,7 @@ test "a spot's water and its scrap are as the map draws them, year for year" {
   set_time_limit(20m)
   tab = open_atlas("/?year=2000&spot=1600,3800")
   at = (320.0, 760.0)
-  places = tab.texts(css(".map .place text")).map(name => (name, drawn_at(tab, name)))
+  places = reading.read_sites(tab)
   lakes = reading.names_of(tab, ".lake").filter(name => {
     distance_to(drawn_lines(tab, "{reading.mark(name)} .bed")[0], at) < 30.0
   })

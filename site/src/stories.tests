@@ -1,5 +1,5 @@
 import test_tabs { BrowserTab, css }
-import ./reading { Spot, distance_to, drawn_at, drawn_lines, is_filled, mark, north_of, open_atlas }
+import ./reading { Spot, distance_to, drawn_lines, is_filled, mark, north_of, open_atlas }
 import ./rules/atlas { Atlas }
 
 with test_tabs
@@ -29,7 +29,7 @@ test "a farm's story matches the drawn map, year for year" {
   tab.click(css(mark(name)))
   expect tab.texts(css(".story h2")) == [name]
 
-  at = drawn_at(tab, name)
+  at = reading.site_of(tab, name)
   var northern_years = 0, flooded_years = 0
   for year in 1700..=2000 {
     tab.type("Year", "{year}")

@@ -41,7 +41,12 @@ pub view ValleyMap(atlas: Atlas, year: Year) {
       <BridgeMark atlas={atlas} index={index} year={year}/>
     }
     for index, place in atlas.places {
-      <PlaceMark place={place} index={index} survey={atlas.survey(year)}/>
+      <PlaceMark
+        place={place}
+        index={index}
+        survey={atlas.survey(year)}
+        footing={atlas.footing(place, year)}
+      />
     }
     if selection.subject is some(:spot(spot)) { <Pin spot={spot}/> }
   </svg>

@@ -53,7 +53,7 @@ pub view Key() {
       <Stream/>
       <g transform="translate(-19) rotate(90) scale(0.85)"><BridgeSign/></g>
       <FerrySign/>
-      <g class="aldermark flooded" transform="translate(19)"><PlaceSign kind={:farm}/></g>
+      <g class="aldermark awash" transform="translate(19)"><PlaceSign kind={:farm}/></g>
     </Entry>
   </ul>
   <div class="wide-only">

@@ -11,6 +11,7 @@ import ./places { Place, matches_map, settle }
 import ./roads { Road }
 import ./scraps { Scrap }
 import ./sheet { Year }
+import ./signs { Footing }
 import ./sites { choose_sites }
 import ./spots { Spot }
 import ./story { Story, is_true_to }
@@ -99,6 +100,10 @@ pub fn Atlas.stranded(self, year: Year) -> List<Size> {
   claim lists_once(result, @places.size)
 
   indexes_where(@places, place => place.story.standing_in(year).is_stranded())
+}
+
+pub fn Atlas.footing(self, place: Place, year: Year) -> Footing {
+  signs.footing(place.at, @survey(year), @lakes, year)
 }
 
 // The middle of the stretch of valley that has the most stranded places.

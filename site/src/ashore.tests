@@ -127,3 +127,11 @@ test "in 2000 sixteen signs have moved, to the same ground however the reader ge
   wait(1s)
   expect signs(tab) == played
 }
+
+test "the key shows the ripples with their sign" {
+  set_time_limit(3m)
+  tab = open_atlas()
+  tab.click("Key")
+  expect tab.texts(css(".key li:has(.ripples + .houses)"))
+    == ["A flooded farm, moved ashore. Ripples mark its site"]
+}

@@ -4,6 +4,7 @@ import ../commands
 import ../map/crossings { BridgeSign, FerrySign }
 import ../map/pin { PinSign }
 import ../map/settlements { PlaceSign }
+import ../rules/geometry { Point }
 
 const across = "M-30 0H30"
 const scrap = "M-21 -10H21Q22 12 0 12T-21 -10Z"
@@ -49,7 +50,14 @@ pub view Key() {
         d="M-28 14Q0 -44 28 14M-24 14Q0 -32 24 14M-20 14Q0 -20 20 14M-16 14Q0 -8 16 14"
       />
     </Entry>
-    <Entry meaning="A bridge, a ferry, and a flooded farm">
+    <Entry meaning="A flooded farm, moved ashore. Ripples mark its site">
+      <g class="aldermark">
+        <Land width={60}/>
+        <g transform="translate(0 10)"><Stream/></g>
+        <g transform="translate(5 -8)"><PlaceSign kind={:farm} ripples_at={Point(-10.0, 16.0)}/></g>
+      </g>
+    </Entry>
+    <Entry meaning="A bridge, a ferry, and a flooded farm with no dry ground near">
       <Stream/>
       <g transform="translate(-19) rotate(90) scale(0.85)"><BridgeSign/></g>
       <FerrySign/>

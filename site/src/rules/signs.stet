@@ -1,4 +1,5 @@
 // Where a farm's or a village's sign stands in a year. The place itself never moves.
+import ./floods
 import ./geometry { Point }
 import ./lakes { Lake }
 import ./meander { river_width }
@@ -20,7 +21,26 @@ pub fn Footing.sign_at(self, site: Point) -> Point {
   if self is :ashore(at) { at } else { site }
 }
 
+// On the sheet, within 150 m of the site, and over 30 m from the river and from each pool's shore.
+spec fn is_well_ashore(at: Point, site: Point, survey: Survey, lakes: [Lake], year: Year) -> Bool {
+  sheet.holds(at)
+    and site.distance(at) <= 150.0 / meters_per_unit
+    and not geometry.is_within(at, river_width / 2.0 + 30.0 / meters_per_unit, survey.river())
+    and every lake in lakes {
+      every shore in lake.shores(year) {
+        not geometry.is_within(at, 30.0 / meters_per_unit, closed(shore))
+      }
+    }
+}
+
 pub fn footing(site: Point, survey: Survey, lakes: [Lake], year: Year) -> Footing {
+  // A sign only moves or fades while its site is under water.
+  claim (result == :dry_site) == not survey.is_in_river(site)
+  claim if result is :ashore(at) { is_well_ashore(at, site, survey, lakes, year) }
+
+  // Nobody is moved out of one flood and into another.
+  claim if result is :ashore(at) { not floods.is_under_water(at, survey, lakes, year) }
+
   if not survey.is_in_river(site) { return :dry_site }
   shores = lakes.flat_map(lake => lake.shores(year))
   at = verges.ways_out(site, reach, verges_near(site, survey.river(), shores))
@@ -30,6 +50,8 @@ pub fn footing(site: Point, survey: Survey, lakes: [Lake], year: Year) -> Footin
 }
 
 fn will_do(at: Point, site: Point, river: [Point], shores: [List<Point>]) -> Bool {
+  claim if result { not meander.covers(river, at) }
+
   sheet.holds(at)
     and site.distance(at) <= reach
     and not geometry.is_within(at, river_width / 2.0 + clearance, river)

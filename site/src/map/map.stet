@@ -17,6 +17,7 @@ pub view ValleyMap(atlas: Atlas, year: Year) {
   // A click's position is cut down to whole pixels, which can be 40 m wide, but a press's isn't.
   var pressed: Point? = none
   live name_lines = lake_names.lines(atlas)
+  live footings = atlas.footings(year)
 
   <Scenery atlas={atlas}/>
   <svg
@@ -45,7 +46,7 @@ pub view ValleyMap(atlas: Atlas, year: Year) {
         place={place}
         index={index}
         survey={atlas.survey(year)}
-        footing={atlas.footing(place, year)}
+        footing={@footings[index]}
       />
     }
     if selection.subject is some(:spot(spot)) { <Pin spot={spot}/> }

@@ -102,8 +102,9 @@ pub fn Atlas.stranded(self, year: Year) -> List<Size> {
   indexes_where(@places, place => place.story.standing_in(year).is_stranded())
 }
 
-pub fn Atlas.footing(self, place: Place, year: Year) -> Footing {
-  signs.footing(place.at, @survey(year), @lakes, year)
+// Where each place's sign stands.
+pub fn Atlas.footings(self, year: Year) -> List<Footing> {
+  signs.footings(@places.map(place => place.at), @survey(year), @lakes, year)
 }
 
 // The middle of the stretch of valley that has the most stranded places.

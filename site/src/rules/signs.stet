@@ -33,16 +33,30 @@ spec fn is_well_ashore(at: Point, site: Point, survey: Survey, lakes: [Lake], ye
     }
 }
 
-pub fn footing(site: Point, survey: Survey, lakes: [Lake], year: Year) -> Footing {
+// The footing of each site's sign.
+pub fn footings(sites: [Point], survey: Survey, lakes: [Lake], year: Year) -> List<Footing> {
+  claim result.size == sites.size
+
   // A sign only moves or fades while its site is under water.
-  claim (result == :dry_site) == not survey.is_in_river(site)
-  claim if result is :ashore(at) { is_well_ashore(at, site, survey, lakes, year) }
+  claim every i, site in sites { (result[i] == :dry_site) == not survey.is_in_river(site) }
+  claim every i, site in sites {
+    if result[i] is :ashore(at) { is_well_ashore(at, site, survey, lakes, year) }
+  }
 
   // Nobody is moved out of one flood and into another.
-  claim if result is :ashore(at) { not floods.is_under_water(at, survey, lakes, year) }
+  claim every found in result {
+    if found is :ashore(at) { not floods.is_under_water(at, survey, lakes, year) }
+  }
+
+  shores = lakes.flat_map(lake => lake.shores(year))
+  sites.map(site => find_footing(site, survey, shores))
+}
+
+fn find_footing(site: Point, survey: Survey, shores: [List<Point>]) -> Footing {
+  claim (result == :dry_site) == not survey.is_in_river(site)
+  claim if result is :ashore(at) { will_do(at, site, survey.river(), shores) }
 
   if not survey.is_in_river(site) { return :dry_site }
-  shores = lakes.flat_map(lake => lake.shores(year))
   at = verges.ways_out(site, reach, verges_near(site, survey.river(), shores))
       .first_where(at => will_do(at, site, survey.river(), shores))
     else return :awash

@@ -10,6 +10,10 @@ fn lake_along(y: F64) -> Lake {
   Lake { name: "Long Water", formed: 1800, bed, buried: List.filled(41, none) }
 }
 
+fn footing(site: Point, survey: Survey, lakes: [Lake], year: Year) -> Footing {
+  footings([site], survey, lakes, year)[0]
+}
+
 fn stands_at(found: Footing, x: F64, y: F64) -> Bool {
   found is :ashore(at) and at.is_near(Point(x, y), 0.03)
 }
@@ -91,8 +95,8 @@ test "each flooded place's sign is on the nearest ground that will do" {
   var moved = 0
   for year in 1700..=2000 by 10 {
     (survey, pools) = (atlas.survey(year), atlas.lakes.flat_map(lake => lake.shores(year)))
-    for place in atlas.places {
-      found = footing(place.at, survey, atlas.lakes, year)
+    for index, found in atlas.footings(year) {
+      place = atlas.places[index]
       expect (found is :ashore(_)) == (meters_to(survey.river(), place.at) <= 55.0)
       :ashore(sign) = found else continue
       near = pools.filter(pool => meters_to(pool, place.at) < 300.0)

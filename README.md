@@ -20,6 +20,7 @@ These need Node 22.15 or later, and the tests need Chromium.
 - **Slide or play** the years. `P` plays, and `,` and `.` step by a year.
 - **Tap** a farm, a village, a lake or a bridge for its story, and tap a chapter to go to its year.
   A chosen place is ringed, and its name steps down clear of the ring, as does a dry bridge's note.
+  A flooded place's sign stands ashore, and the ripples on its site open the same story.
 - **Tap anywhere else,** the river included, to pin that spot and read its story. `S` pins the middle
   of the view, which the arrow keys move while the map has the focus.
 - **This year** gives the tally since 1700, and each country's scraps on the wrong bank. Choosing a
@@ -110,6 +111,14 @@ will do, give or take 10 m, and ripples mark its site. Ground will do if it's on
 do, the sign stays on its site, faded. A sign's position depends only on the valley and the year.
 
 Only the sign moves. The place's fields, country, bank, scrap and story are still those of its site.
+
+- **Proved:** a sign is only moved or faded in a year in which the river covers its site, and is
+  then always one or the other. A moved sign is on the sheet, within 150 m of the site, out of the
+  river and every lake, and over 30 m from the river's edge and from each pool's shore.
+- **Only tested:** that ground is found whenever some will do, that it's the nearest, and the
+  drawing. The search is compared with a fine grid on random shapes, and with a scan round each
+  flooded place in every tenth year of two valleys. No sign in valleys 0 to 99 has to stay faded, so
+  that's only tested on a made-up river, and not on the page.
 
 ### A lake's story and a bridge's match the map, year for year
 
@@ -203,6 +212,9 @@ together. A lake's name can still fall under a road, or under the river if that 
   story lists the other places in its scrap by name.
 - A lake's name that would be beyond the sheet or under a country's name goes elsewhere on its
   shore, or level beside it. Notes change sides of the road down a row of close bridges.
+- A moved sign's 30 m is measured from the water's edge. The sign takes no notice of roads, bridges
+  or the border, and keeps its site's color wherever it lands. Its name goes above it if it would
+  hide the ripples, except while it's ringed. A village's ripples are wider, to show round its houses.
 - A farm that the river crosses is rebuilt on the same spot. The anecdotes are invented.
 - The river follows Howard and Knutson's model, tuned for looks. Farms and roads are sited with
   hindsight, so the valley is more eventful than chance would make it.
@@ -211,7 +223,7 @@ together. A lake's name can still fall under a road, or under the river if that 
 
 | In site/src | |
 |-|-|
-| rules/ | The river, the treaty and the histories, with no vars or views. Start at frontier.stet and story.stet. treaty.stet states the border's rules, and land.stet leads to the scraps |
+| rules/ | The river, the treaty and the histories, with no vars or views. Start at frontier.stet and story.stet. treaty.stet states the border's rules, land.stet leads to the scraps, and signs.stet brings flooded signs ashore |
 | state/ | The open valley, the year, the camera, the open story and its scrap |
 | map/ | The layers of the map |
 | panel/ | The stories, the lists, the key and the index |

@@ -34,11 +34,12 @@ These need Node 22.15 or later, and the tests need Chromium.
 ## The rules
 
 The proofs are about the values that the page is drawn from, and cover every valley. They stop at
-three things, which are only tested:
+four things, which are only tested:
 
-- **The geometry:** which side of a line a point is on, where lines cross, and whether water covers
-  a point. The claims share it with the code. It's tested against models in whole numbers, and
-  against the drawn shapes.
+- **The geometry:** which side of a line a point is on, where lines cross, how far apart things are,
+  and whether water or a scrap covers a point. The claims share it with the code. It's tested
+  against models in whole numbers, and against the drawn shapes.
+- **The wiring:** that the page hands the proved rules the right year, place, river and lakes.
 - **The words** that a story's chapters, causes, floods and spells are put into.
 - **The drawing.** Page tests read the stories and the paths back, with geometry of their own, in
   all 301 years: every farm and village of valleys 1 and 25, and every lake and bridge of 1 and 41.
@@ -48,6 +49,7 @@ The proofs also say nothing of a run that panics or never ends.
 ### Each farm belongs to exactly one country in every year
 
 A farm is one point, so the border can't divide it. It keeps a country even while it's under water.
+Its history is told in chapters, each a run of years with the same country and bank.
 
 - **Proved:** each year from 1700 to 2000 is in exactly one chapter of a place's history, and a
   chapter names one country.
@@ -56,33 +58,37 @@ A farm is one point, so the border can't divide it. It keeps a country even whil
 
 ### The border moves with erosion, and keeps its old course at a cutoff
 
-The border is a line of posts. Each is either afloat in midstream or set in stone. In each year the
-river creeps, the border is untangled, and then any loops are cut off.
+The border is a line of posts. Each is either afloat in midstream or set in stone. A year has three
+steps: the river creeps, the border is untangled where it has crossed itself, and any loops are cut
+off.
 
 - **Proved, of every year that an atlas holds:**
   - In 1700, the whole river is the border. After that, those three steps are all that changes it.
   - Between two floating posts, the border is the middle of the stream, and cuts no corner.
-  - As the river creeps, each stretch between two floating posts is still the border, which spreads
-    along the river by no more than a node or two. No stone moves or is lost, each stretch between
-    two stones is still the border, and new stones are only set in last year's midstream.
+  - As the river creeps, each floating stretch of border goes with it, and spreads along it by no
+    more than a post or two. The stones and the lines between them stay put, and new stones are only
+    set in last year's midstream.
   - Untangling sets no stone afloat. It drops a post only with a whole ring that it finds to be
     under water, or to have one country on both sides.
   - The cutoffs move no post, and change no point's country. Only posts in the abandoned beds turn
     to stone, and each loop puts just the ground inside it on the other bank.
 - **Only tested:** that a year's creep is short, that a narrow neck is cut, and where untangling
   cuts and rejoins the border, and which rings it finds needless. So it's only tested that ground
-  that's dry in two years running keeps its country. That's checked in every year of four valleys,
-  all along 300 lines across the sheet, as is the rule that away from stones, ground changes country
-  just when a border stretch of river creeps across it. Four valleys are also sampled at 200 points.
+  that's dry in two years running keeps its country, and that away from stones, ground changes
+  country just when the floating border creeps across it. The tests follow 300 lines across the
+  sheet through every year of four valleys, and also sample four valleys at 200 points.
 
 ### A farm's written history matches the map, year for year
 
+The history is that of the farm's site. In a flood, that's where the ripples are, and the sign may
+stand in the other country.
+
 - **Proved:** in each year of each chapter, the chapter's country and bank are those that the year's
-  border and river give for that spot. The places counted as stranded in a year are just those that
-  its border and river strand. There's one passage for each chapter.
-- **Proved:** each later passage is given a list of causes to tell. It has the river creeping across
-  just when midstream crossed the place, a change of country just when there was one, with the right
-  countries, and a jump for each lake that was cut off round the place in that year.
+  border and river give for the place's site. The places counted as stranded in a year are just
+  those that its border and river strand. Each chapter has one passage of text.
+- **Proved:** each passage after the first is given just the causes that its first year shows:
+  midstream creeping across the site, a change from one named country to the other, and a jump for
+  each lake that was cut off round the site.
 - **Only tested:** the sentence for each cause, for every change in six valleys, and the totals in
   the summary and under the ribbon.
 
@@ -99,8 +105,10 @@ In just those years, the line under the place's name ends with "(under water)".
 - **Only tested:** that each listed flood becomes one sentence, which passage it goes in and where,
   and the year's line. Tests read the floods back from the words, for every place in four valleys,
   and for rivers that come and go at random.
+- **Neither proved nor tested:** that no lake ever covers a farm or a village. They're sited clear
+  of the lakes, so their stories and signs only count the river's floods.
 
-The river is painted straight from node to node, on the same course that the stories and the signs
+The river is painted in short straight pieces, on the same course that the stories and the signs
 go by. The page tests allow only 10 cm between them, since a path's numbers are rounded.
 
 ### A sign only leaves its site in a flood, and then stands on dry ground within 150 m
@@ -113,8 +121,8 @@ do, the sign stays on its site, faded. A sign's position depends only on the val
 Only the sign moves. The place's fields, country, bank, scrap and story are still those of its site.
 
 - **Proved:** a sign is only moved or faded in a year in which the river covers its site, and is
-  then always one or the other. A moved sign is on the sheet, within 150 m of the site, out of the
-  river and every lake, and over 30 m from the river's edge and from each pool's shore.
+  then always one or the other. A moved sign's middle is on the sheet, within 150 m of the site, on
+  dry ground, and over 30 m from any water. The houses that are drawn can still overhang the water.
 - **Only tested:** that ground is found whenever some will do, that it's the nearest, and the
   drawing. The search is compared with a fine grid on random shapes, and with a scan round each
   flooded place in every tenth year of two valleys. No sign in valleys 0 to 99 has to stay faded, so
@@ -124,6 +132,7 @@ Only the sign moves. The place's fields, country, bank, scrap and story are stil
 
 A bridge is over the river if the river covers the middle of any of its three arches. Otherwise it's
 over a lake if a pool, as it's drawn, lies under the line through them. Otherwise it's dry.
+A lake's or a bridge's story is told in spells, each a run of years of river, lake or dry ground.
 
 - **Proved:** a year's new lakes are just the loops that were cut off in it, at least partly on the
   sheet. Each year from the one before the cutoff is in exactly one spell of a lake's story, which
@@ -159,15 +168,16 @@ when its story has it stranded.
 The ground on the wrong bank is cut into four-sided patches, and those that share a side are joined.
 An opening of under 5 micrometers is taken for rounding, and joins nothing.
 
-- **Proved:** joining the patches loses no ground, adds none and gives none to two scraps, and all
-  of a scrap's patches are one country's. A point that isn't stranded is given no scrap to show.
-  The places found in a scrap are just those that it holds, each once. The spot that an entry pins
-  is in one of its scrap's patches.
+- **Proved:** joining the patches loses no ground, adds none and counts none twice, and all of a
+  scrap's patches are one country's. A point that isn't stranded is given no scrap to show.
+  The places found in a scrap are just those that it holds, each once. Choosing a scrap from the
+  year's list only pins a spot in that scrap.
 - **Checked on every call:** a stranded point is given a scrap of its own country that holds it.
-- **Only tested:** that the patches cover just the ground on the wrong bank, which of them are
-  joined, the outline, an entry's name, and that its spot is dry if any is. Tests try every place of
-  two valleys in every year, and random spots in three. They also compare four valleys' scraps with
-  a scan of the map along lines 25 cm apart.
+- **Only tested:** that the patches cover just the ground on the wrong bank and never overlap, so
+  that no ground is in two scraps; which of them are joined; the outline; a scrap's name in
+  the list; and that its pinned spot is dry if any is. Tests try every place of two valleys in every
+  year, and random spots in three. They also compare four valleys' scraps with a scan of the map
+  along lines 25 cm apart.
 
 ### Every area is that of the ground that the map shows, to the hectare
 
@@ -181,10 +191,11 @@ first. The tally is the net change over the sheet since 1700. Areas are rounded 
 
 ### The rest
 
-No list of stranded places, lakes or bridges names anything twice, which is proved. The controls and
-the address are only tested. The hills, woods and fields were only looked at. It's tested that a
-lake's name is on the sheet and clear of the countries' names, and that dry bridges' notes don't run
-together. A lake's name can still fall under a road, or under the river if that comes back.
+It's proved that no place, lake or bridge is in one of the year's lists twice. That no two share a
+name is only tested, as are the controls and the address. The hills, woods and fields were only
+looked at. It's tested that a lake's name is on the sheet and clear of the countries' names, and
+that dry bridges' notes don't run together. A lake's name can still fall under a road, or under the
+river if that comes back.
 
 ### Two rules that the owner has settled
 

@@ -1,6 +1,8 @@
 // A flooded place's sign stands on dry ground, and ripples mark its site.
 import test_tabs { BrowserTab, css, wait }
-import ./reading { Spot, drawn_at, mark, open_atlas, read_sites, site_of }
+import ./reading {
+  Spot, drawn_at, drawn_lines, is_filled, mark, north_of, open_atlas, read_sites, site_of,
+}
 import ./rules/atlas { Atlas }
 
 with test_tabs
@@ -9,7 +11,9 @@ table Compass     | degrees: F64 {
   north           | 0.0
   northeast       | 45.0
   east            | 90.0
+  east_southeast  | 112.5
   southwest       | 225.0
+  west_southwest  | 247.5
   north_northwest | 337.5
 }
 
@@ -17,7 +21,7 @@ table Compass     | degrees: F64 {
 fn is_moved(site: Spot, sign: Spot, meters: F64, toward: Compass) -> Bool {
   (east, north) = (5.0 * (sign.0 - site.0), 5.0 * (site.1 - sign.1))
   turn = east.atan2(north) - toward.degrees.to_radians()
-  leeway: F64 = if toward == :north_northwest { 11.25 } else { 22.5 }
+  leeway: F64 = if toward.degrees % 45.0 == 0.0 { 22.5 } else { 11.25 }
   east.hypot(north).is_near(meters, 10.0) and turn.cos() >= leeway.to_radians().cos()
 }
 
@@ -88,6 +92,49 @@ test "Fern Garth's ring goes with its sign, and the sign and the ripples both op
     wait(1s)
     expect tab.texts(css(".story h2")) == ["Fern Garth"] and tab.count(css(".map .pin")) == 0
   }
+}
+
+test "a sign passes over nearer ground that's in the other country, or on the other bank" {
+  set_time_limit(5m)
+  (valley, year, name, standing, meters, toward) = each(
+    (2, 1951, "Corte Gazza", "Serrava, on the south bank", 71.0, Compass.southwest),
+    (25, 1939, "Corte Fonda", "Aldermark, on the north bank", 85.0, Compass.north),
+    (
+      18,
+      1866,
+      "Cascina Nera",
+      "Aldermark, stranded on the south bank",
+      128.0,
+      Compass.east_southeast,
+    ),
+  )
+
+  tab = open_atlas("/?valley={valley}&year={year}&story={name}")
+  expect tab.texts(css(".now")) == ["{year}: {standing} (under water)"]
+
+  sign = drawn_at(tab, name)
+  expect is_filled(drawn_lines(tab, "#aldermark"), sign) == standing.starts_with("Aldermark")
+  expect is_filled([north_of(drawn_lines(tab, "#river")[0])], sign) == standing.contains("north")
+  expect is_moved(site_of(tab, name), sign, meters, toward)
+}
+
+test "a sign with no ground of its own in reach stays on its site, faded, and can be tapped" {
+  set_time_limit(3m)
+  tab = open_atlas("/?valley=3&year=1770&story=Ca’ Bianca")
+  (farm, site) = (mark("Ca’ Bianca"), site_of(tab, "Ca’ Bianca"))
+  expect is_moved(site, drawn_at(tab, "Ca’ Bianca"), 57.0, :northeast)
+
+  tab.type("Year", "1774")
+  expect drawn_at(tab, "Ca’ Bianca") == site
+  expect tab.count(css("{farm}.awash")) == 1 and tab.count(css("{farm} .ripples")) == 0
+  tab.click("Close the story")
+  tab.click(css("{farm} .houses"))
+  expect tab.texts(css(".story h2")) == ["Ca’ Bianca"]
+
+  tab.type("Year", "1777")
+  expect tab.texts(css(".now"))[0].starts_with("1777: Serrava")
+  expect is_moved(site, drawn_at(tab, "Ca’ Bianca"), 81.0, :west_southwest)
+  expect tab.count(css("{farm}.awash")) == 0
 }
 
 test "ripples add no control and no stop for the keyboard" {

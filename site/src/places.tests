@@ -64,6 +64,13 @@ fn expect_shapes_as_told(tab: BrowserTab, places: [Told], year: Int) {
     is_as_told = is_filled(aldermark, at) == title.starts_with("Aldermark")
       and is_filled(hatched, at) == title.contains("stranded")
     expect is_as_told or hatched.any(ring => distance_to(ring + [ring[0]], at) < rounding)
+
+    // The ground under a sign that has moved is as the story says too, however near the border.
+    if not place.is_flooded(year) { continue }
+    sign = drawn_at(tab, place.name)
+    expect is_filled(aldermark, sign) == title.starts_with("Aldermark")
+    expect is_filled(north, sign) == title.ends_with("north bank")
+    expect is_filled(hatched, sign) == title.contains("stranded")
   }
 }
 

@@ -104,6 +104,13 @@ pub fn Atlas.stranded(self, year: Year) -> List<Size> {
 
 // Where each place's sign stands.
 pub fn Atlas.footings(self, year: Year) -> List<Footing> {
+  // That's in the country and on the bank that its story gives.
+  claim every index, place in @places {
+    @survey(year).standing_at(result[index].sign_at(place.at)) == place.story.standing_in(year)
+  } by {
+    places.reads_as_mapped(place, @surveys, year)
+  }
+
   signs.footings(@places.map(place => place.at), @survey(year), @lakes, year)
 }
 

@@ -43,6 +43,11 @@ pub fn footings(sites: [Point], survey: Survey, lakes: [Lake], year: Year) -> Li
     if result[i] is :ashore(at) { is_well_ashore(at, site, survey, lakes, year) }
   }
 
+  // Wherever a sign stands, it's in its site's country and on its site's bank.
+  claim every i, site in sites {
+    survey.standing_at(result[i].sign_at(site)) == survey.standing_at(site)
+  }
+
   // Nobody is moved out of one flood and into another.
   claim every found in result {
     if found is :ashore(at) { not floods.is_under_water(at, survey, lakes, year) }

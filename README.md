@@ -80,12 +80,10 @@ off.
 
 ### A farm's written history matches the map, year for year
 
-The history is that of the farm's site. In a flood, that's where the ripples are, and the sign may
-stand in the other country.
-
 - **Proved:** in each year of each chapter, the chapter's country and bank are those that the year's
-  border and river give for the place's site. The places counted as stranded in a year are just
-  those that its border and river strand. Each chapter has one passage of text.
+  border and river give for the place's site, and for the ground under the middle of its sign. The
+  places counted as stranded in a year are just those that its border and river strand. Each chapter
+  has one passage of text.
 - **Proved:** each passage after the first is given just the causes that its first year shows:
   midstream creeping across the site, a change from one named country to the other, and a jump for
   each lake that was cut off round the site.
@@ -111,22 +109,23 @@ In just those years, the line under the place's name ends with "(under water)".
 The river is painted in short straight pieces, on the same course that the stories and the signs
 go by. The page tests allow only 10 cm between them, since a path's numbers are rounded.
 
-### A sign only leaves its site in a flood, and then stands on dry ground within 150 m
+### A sign only leaves its site in a flood, for dry ground in its own country and on its own bank
 
 While a farm or a village is under water, its sign, name and ring move to the nearest ground that
-will do, give or take 10 m, and ripples mark its site. Ground will do if it's on the sheet, at least
-30 m from the river and from any lake's open water, and at most 150 m from the site. Where none will
-do, the sign stays on its site, faded. A sign's position depends only on the valley and the year.
+will do, give or take 10 m, and ripples mark its site. Ground will do if it's on the sheet, in the
+place's country and on its bank that year, at least 30 m from the river and from any lake's open
+water, and at most 150 m from the site. Where none will do, the sign stays on its site, faded. A
+sign's position depends only on the valley and the year.
 
 Only the sign moves. The place's fields, country, bank, scrap and story are still those of its site.
 
 - **Proved:** a sign is only moved or faded in a year in which the river covers its site, and is
   then always one or the other. A moved sign's middle is on the sheet, within 150 m of the site, on
-  dry ground, and over 30 m from any water. The houses that are drawn can still overhang the water.
+  dry ground, over 30 m from any water, and in the country and on the bank that its story gives.
+  The houses that are drawn can still overhang the water or the border.
 - **Only tested:** that ground is found whenever some will do, that it's the nearest, and the
   drawing. The search is compared with a fine grid on random shapes, and with a scan round each
-  flooded place in every tenth year of two valleys. No sign in valleys 0 to 99 has to stay faded, so
-  that's only tested on a made-up river, and not on the page.
+  flooded place in every tenth year of three valleys, and in one year in which a sign stays faded.
 
 ### A lake's story and a bridge's match the map, year for year
 
@@ -223,8 +222,8 @@ river if that comes back.
   story lists the other places in its scrap by name.
 - A lake's name that would be beyond the sheet or under a country's name goes elsewhere on its
   shore, or level beside it. Notes change sides of the road down a row of close bridges.
-- A moved sign's 30 m is measured from the water's edge. The sign takes no notice of roads, bridges
-  or the border, and keeps its site's color wherever it lands. Its name goes above it if it would
+- A moved sign's 30 m is measured from the water's edge. The sign takes no notice of roads or
+  bridges, and its middle can be as near as 10 cm to the border. Its name goes above it if it would
   hide the ripples, except while it's ringed. A village's ripples are wider, to show round its houses.
 - A farm that the river crosses is rebuilt on the same spot. The anecdotes are invented.
 - The river follows Howard and Knutson's model, tuned for looks. Farms and roads are sited with

@@ -9,8 +9,7 @@ import ./tappable { Caption, Tappable }
 
 const half_name_height = 6.0
 
-// A place takes its color from the year's survey, and not from its own story. That's the color of
-// its site, even if its sign has gone ashore in the other country.
+// A place takes its color from the year's survey, and not from its own story.
 pub view PlaceMark(place: Place, index: Size, survey: Survey, footing: Footing) {
   live standing = survey.standing_at(place.at)
   live ring_radius = 0.6 * place.kind.room

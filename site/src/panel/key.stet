@@ -57,7 +57,7 @@ pub view Key() {
         <g transform="translate(5 -8)"><PlaceSign kind={:farm} ripples_at={Point(-10.0, 16.0)}/></g>
       </g>
     </Entry>
-    <Entry meaning="A bridge, a ferry, and a flooded farm with no dry ground near">
+    <Entry meaning="A bridge, a ferry, and a flooded farm with no dry ground of its own near">
       <Stream/>
       <g transform="translate(-19) rotate(90) scale(0.85)"><BridgeSign/></g>
       <FerrySign/>

@@ -59,31 +59,34 @@ pub fn footings(sites: [Point], survey: Survey, lakes: [Lake], year: Year) -> Li
 
 fn find_footing(site: Point, survey: Survey, shores: [List<Point>]) -> Footing {
   claim (result == :dry_site) == not survey.is_in_river(site)
-  claim if result is :ashore(at) { will_do(at, site, survey.river(), shores) }
+  claim if result is :ashore(at) { will_do(at, site, survey, shores) }
 
   if not survey.is_in_river(site) { return :dry_site }
-  at = verges.ways_out(site, reach, verges_near(site, survey.river(), shores))
-      .first_where(at => will_do(at, site, survey.river(), shores))
+  at = verges.ways_out(site, reach, verges_near(site, survey, shores))
+      .first_where(at => will_do(at, site, survey, shores))
     else return :awash
   :ashore(at)
 }
 
-fn will_do(at: Point, site: Point, river: [Point], shores: [List<Point>]) -> Bool {
-  claim if result { not meander.covers(river, at) }
+fn will_do(at: Point, site: Point, survey: Survey, shores: [List<Point>]) -> Bool {
+  claim if result { not survey.is_in_river(at) }
 
   sheet.holds(at)
     and site.distance(at) <= reach
-    and not geometry.is_within(at, river_width / 2.0 + clearance, river)
+    and survey.standing_at(at) == survey.standing_at(site)
+    and not geometry.is_within(at, river_width / 2.0 + clearance, survey.river())
     and shores.all(shore => {
       not geometry.meets([at], shore) and not geometry.is_within(at, clearance, closed(shore))
     })
 }
 
-fn verges_near(site: Point, river: [Point], shores: [List<Point>]) -> List<verges.Verge> {
+// Ground that will do ends at these. It needs no line between the banks, which is in the river.
+fn verges_near(site: Point, survey: Survey, shores: [List<Point>]) -> List<verges.Verge> {
   (east, south) = (sheet.width, sheet.height)
   corners = [Point(0.0, 0.0), Point(east, 0.0), Point(east, south), Point(0.0, south)]
-  verges.along(river, river_width / 2.0 + clearance + rounding, site, reach)
+  verges.along(survey.river(), river_width / 2.0 + clearance + rounding, site, reach)
     + shores.flat_map(shore => verges.along(closed(shore), clearance + rounding, site, reach))
+    + survey.border.flat_map(ring => verges.along(closed(ring), rounding, site, reach))
     + verges.along(closed(corners), rounding, site, reach)
 }
 

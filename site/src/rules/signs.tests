@@ -29,13 +29,24 @@ test "a sign goes to the nearer bank, but only from a site that's in the river" 
 
 test "a sign keeps away from a lake's open water, but not from its dry bed" {
   (site, river) = (Point(500.0, 105.0), rivers.straight(100.0))
-  lakes = [lake_along(each(117.0, 130.0))]
-  expect stands_at(footing(site, river, lakes, 1800), 500.0, 83.0)
-  expect stands_at(footing(site, river, lakes, each(1799, 2000)), 500.0, 117.0)
+  expect stands_at(footing(site, river, [lake_along(117.0)], 1800), 500.0, 134.0)
+  expect stands_at(footing(site, river, [lake_along(117.0)], each(1799, 2000)), 500.0, 117.0)
+}
+
+test "a sign never crosses the river, even if its own bank has no room" {
+  expect footing(Point(500.0, 105.0), rivers.straight(100.0), [lake_along(130.0)], 1800) == :awash
+}
+
+test "a sign keeps to its own country, where its bank has two" {
+  // Aldermark has the ground in this loop, on the south bank. Its west side slants to the east.
+  survey = rivers.without_loops([rivers.course([(400, 100), (600, 300), (700, 300), (700, 100)])])
+  expect stands_at(footing(Point(420.0, 105.0), survey, [], 1800), 420.0, 117.0)
+  expect stands_at(footing(Point(410.0, 105.0), survey, [], 1800), 417.05, 117.02)
+  expect stands_at(footing(Point(404.0, 105.0), survey, [], 1800), 404.0, 117.0)
 }
 
 test "a sign stays on the sheet" {
-  expect stands_at(footing(Point(500.0, 8.0), rivers.straight(10.0), [], 1800), 500.0, 27.0)
+  expect footing(Point(500.0, 8.0), rivers.straight(10.0), [], 1800) == :awash
 
   // Straight across the river is off the sheet, so the nearest ground is along the edge.
   slanting = river_through([(0, -375), (1000, 375)])
@@ -43,13 +54,9 @@ test "a sign stays on the sheet" {
 }
 
 test "a sign goes up to 150 m, and is awash if that's not far enough" {
-  hairpin = river_through([(0, 100), (900, 100), (900, 130), (0, 130)])
-  lakes = [lake_along(80.0)]
-  expect stands_at(footing(Point(500.0, 119.0), hairpin, lakes, 1800), 500.0, 147.0)
-
-  narrower = river_through([(0, 100), (900, 100), (900, 120), (0, 120)])
-  expect stands_at(footing(Point(500.0, 107.1), narrower, lakes, 1800), 500.0, 137.0)
-  expect footing(Point(500.0, 106.9), narrower, lakes, 1800) == :awash
+  (river, lakes) = (rivers.straight(100.0), [lake_along(118.0)])
+  expect stands_at(footing(Point(500.0, 105.1), river, lakes, 1800), 500.0, 135.0)
+  expect footing(Point(500.0, 104.9), river, lakes, 1800) == :awash
 }
 
 // The model works in meters from the ticket's words, and tries the ground point by point.
@@ -73,39 +80,57 @@ fn meters_from_water(at: Point, river: [Point], pools: [List<Point>]) -> F64 {
   least
 }
 
-fn expect_nearest_ground(site: Point, sign: Point, river: [Point], pools: [List<Point>]) {
-  meters = 5.0 * site.distance(sign)
-  expect meters <= 150.0 and meters_from_water(sign, river, pools) >= 30.0
+fn expect_no_ground_within(meters: F64, site: Point, survey: Survey, pools: [List<Point>]) {
+  standing = survey.standing_at(site)
 
   // A point that's short of room rules out the ground round it, by as much as it's short.
   for degrees in 0..360 by 4 {
     heading = Point(F64(degrees).to_radians().cos(), F64(degrees).to_radians().sin())
     var out = 0.0
     while out < meters - 1.0 {
-      short = 30.0 - meters_from_water(site + heading * (out / 5.0), river, pools)
-      expect short > -0.2
+      at = site + heading * (out / 5.0)
+      short = 30.0 - meters_from_water(at, survey.river(), pools)
+      expect short > -0.2 or survey.standing_at(at) != standing
       out += max(short, 1.0)
     }
   }
 }
 
-test "each flooded place's sign is on the nearest ground that will do" {
-  set_time_limit(10m)
-  atlas = Atlas(each(1, 23))
-  var moved = 0
-  for year in 1700..=2000 by 10 {
-    (survey, pools) = (atlas.survey(year), atlas.lakes.flat_map(lake => lake.shores(year)))
-    for index, found in atlas.footings(year) {
-      place = atlas.places[index]
-      expect (found is :ashore(_)) == (meters_to(survey.river(), place.at) <= 55.0)
-      :ashore(sign) = found else continue
-      near = pools.filter(pool => meters_to(pool, place.at) < 300.0)
-      expect_nearest_ground(place.at, sign, survey.river(), near)
-      moved += 1
+// Returns the footings of the places that are under water.
+fn expect_nearest_ground(atlas: Atlas, year: Year) -> List<Footing> {
+  (survey, pools) = (atlas.survey(year), atlas.lakes.flat_map(lake => lake.shores(year)))
+  found = atlas.footings(year)
+  for index, place in atlas.places {
+    expect (found[index] != :dry_site) == (meters_to(survey.river(), place.at) <= 55.0)
+    if found[index] == :dry_site { continue }
+    near = pools.filter(pool => meters_to(pool, place.at) < 300.0)
+    if found[index] is :ashore(sign) {
+      meters = 5.0 * place.at.distance(sign)
+      expect meters <= 150.0 and meters_from_water(sign, survey.river(), near) >= 30.0
+      expect survey.standing_at(sign) == place.story.standing_in(year)
+      expect_no_ground_within(meters, place.at, survey, near)
+    } else {
+      expect_no_ground_within(150.0, place.at, survey, near)
     }
   }
 
+  found.filter(one => one != :dry_site)
+}
+
+test "each flooded place's sign is on the nearest ground that will do" {
+  set_time_limit(10m)
+  atlas = Atlas(each(1, 2, 23))
+  var moved = 0
+  for year in 1700..=2000 by 10 {
+    moved += expect_nearest_ground(atlas, year).count(found => found is :ashore(_))
+  }
+
   expect moved > 300
+}
+
+test "a real farm's sign is only left awash when no ground will do" {
+  set_time_limit(3m)
+  expect expect_nearest_ground(Atlas(3), 1774).has(:awash)
 }
 
 test "a lake turns a real farm's sign aside" {

@@ -45,10 +45,10 @@ fn between(a: Spot, b: Spot, share: F64) -> Spot {
   (a.0 + (b.0 - a.0) * share, a.1 + (b.1 - a.1) * share)
 }
 
-// How far the spot is from the line, or 30 if it's farther than that.
-pub fn distance_to(line: [Spot], at: Spot) -> F64 {
+// How far the spot is from the line, or `most` if it's farther than that.
+pub fn distance_to(line: [Spot], at: Spot, most: F64 = 30.0) -> F64 {
   (x, y) = at
-  var least = 30.0
+  var least = most
   for i in 1..line.size {
     ((ax, ay), (bx, by)) = (line[i - 1], line[i])
     if ax < x - least and bx < x - least or ax > x + least and bx > x + least { continue }
@@ -60,6 +60,28 @@ pub fn distance_to(line: [Spot], at: Spot) -> F64 {
   }
 
   least
+}
+
+// How far the spot is from the nearest of these outlines, or 50 if it's farther than that.
+pub fn distance_to_rings(rings: [List<Spot>], at: Spot) -> F64 {
+  rings.map(ring => distance_to(ring + [ring[0]], at, most: 50.0)).min() else 50.0
+}
+
+pub fn length_of(line: [Spot]) -> F64 {
+  List.filled_by(line.size - 1, i => gap(line[i], line[i + 1])).sum()
+}
+
+pub fn gap(a: Spot, b: Spot) -> F64 { (b.0 - a.0).hypot(b.1 - a.1) }
+
+// The spot that's this far along a line from its middle.
+pub fn from_middle(line: [Spot], distance: F64) -> Spot {
+  var left = length_of(line) / 2.0 + distance, end = 1
+  while end < line.size - 1 and left > gap(line[end - 1], line[end]) {
+    left -= gap(line[end - 1], line[end])
+    end += 1
+  }
+
+  between(line[end - 1], line[end], left / gap(line[end - 1], line[end]))
 }
 
 // The outline of all that's north of a river.

@@ -10,12 +10,22 @@ fn line_of(tab: BrowserTab, name: Str) -> List<Spot> {
   drawn_lines(tab, id)[0]
 }
 
-fn expect_by_own_water(tab: BrowserTab, name: Str) {
-  middle = from_middle(line_of(tab, name), 0.0)
-  own = distance_to_rings(drawn_lines(tab, "{mark(name)} .pool"), middle)
-  expect 5.0 * own <= 200.0
-  for other in tab.texts(css("section.lakes li")) {
-    expect distance_to_rings(drawn_lines(tab, "{mark(other)} .pool"), middle) >= own
+// A lake that has open water, and the line of its name.
+data Lake { name: Text, pools: List<List<Spot>>, line: List<Spot> }
+
+// Each of the year's lakes has to be named.
+fn read_lakes(tab: BrowserTab) -> List<Lake> {
+  tab.texts(css("section.lakes li")).map(name => {
+    Lake { name, pools: drawn_lines(tab, "{mark(name)} .pool"), line: line_of(tab, name) }
+  })
+}
+
+fn expect_by_own_water(lakes: [Lake]) {
+  for lake in lakes {
+    middle = from_middle(lake.line, 0.0)
+    own = distance_to_rings(lake.pools, middle)
+    expect 5.0 * own <= 200.0
+    expect lakes.all(other => distance_to_rings(other.pools, middle) >= own)
   }
 }
 
@@ -29,10 +39,31 @@ test "a name follows its lake's last water, to the same position however the rea
   while tab.value("Year") < "{year}" { tab.press(".") }
 
   expect tab.value("Year") == "{year}"
-  expect_by_own_water(tab, name)
+  expect_by_own_water(read_lakes(tab))
   played = line_of(tab, name)
   wait(1s)
   tab.reload()
   wait(1s)
   expect line_of(tab, name) == played
+}
+
+test "in every year, each name is by its own water, and none moves twice in a second of playing" {
+  set_time_limit(20m)
+  tab = open_atlas("/?valley=3")
+  var stays = Map<Text, (List<Spot>, Int)>()
+  for year in 1700..=2000 {
+    tab.type("Year", "{year}")
+    lakes = read_lakes(tab)
+    expect_by_own_water(lakes)
+    for lake in lakes {
+      if stays.get(lake.name) is some((line, since)) {
+        if line == lake.line { continue }
+        expect year - since >= 12
+      }
+
+      stays[lake.name] = (lake.line, year)
+    }
+  }
+
+  expect stays.size > 20
 }

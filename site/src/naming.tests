@@ -1,6 +1,9 @@
 // A lake's name is whole, and by its own water.
-import test_tabs { BrowserTab, css, wait }
-import ./reading { Spot, distance_to_rings, drawn_lines, from_middle, mark, open_atlas }
+import test_tabs { BoundingBox, BrowserTab, css, wait }
+import ./reading {
+  Spot, distance_to, distance_to_rings, drawn_lines, from_middle, gap, is_filled, length_of, mark,
+  open_atlas,
+}
 
 with test_tabs
 
@@ -10,14 +13,64 @@ fn line_of(tab: BrowserTab, name: Str) -> List<Spot> {
   drawn_lines(tab, id)[0]
 }
 
-// A lake that has open water, and the line of its name.
-data Lake { name: Text, pools: List<List<Spot>>, line: List<Spot> }
+// A lake that has open water, and the line and the width of its name.
+data Lake { name: Text, pools: List<List<Spot>>, line: List<Spot>, width: F64 }
 
 // Each of the year's lakes has to be named.
 fn read_lakes(tab: BrowserTab) -> List<Lake> {
   tab.texts(css("section.lakes li")).map(name => {
-    Lake { name, pools: drawn_lines(tab, "{mark(name)} .pool"), line: line_of(tab, name) }
+    width = tab.attribute(css(".lake-name", text: name), "textLength")?.to_float()
+      else (6.7 * F64(name.char_count()))
+    Lake { name, pools: drawn_lines(tab, "{mark(name)} .pool"), line: line_of(tab, name), width }
   })
+}
+
+// Spots along the top, the middle and the bottom of the name's letters.
+fn Lake.letters(self) -> List<Spot> {
+  List.filled_by(21, i => @width * (F64(i) / 20.0 - 0.5)).flat_map(along => {
+    ((x, y), ahead) = (from_middle(@line, along), from_middle(@line, along + 0.1))
+    [-80.0, 0.0, 80.0].map(out => (x - out * (ahead.1 - y), y + out * (ahead.0 - x)))
+  })
+}
+
+// The boxes of all that a selector finds on the map, in units of the sheet.
+fn boxes_of(tab: BrowserTab, selector: Str) -> List<BoundingBox> {
+  map = tab.bounding_box(css(".map"))
+  unit = map.width / 4200.0
+  tab.bounding_boxes(css(".map :is({selector})")).map(box => BoundingBox {
+    x: (box.x - map.x) / unit,
+    y: (box.y - map.y) / unit,
+    width: box.width / unit,
+    height: box.height / unit,
+  })
+}
+
+// Where a spot is in a box, from -1 to 1 each way.
+fn within(box: BoundingBox, at: Spot) -> Spot {
+  (2.0 * (at.0 - box.x) / box.width - 1.0, 2.0 * (at.1 - box.y) / box.height - 1.0)
+}
+
+fn expect_legible(tab: BrowserTab, lakes: [Lake]) {
+  river = drawn_lines(tab, "#river")[0]
+  (words, rounds) =
+    (boxes_of(tab, ".place > text, .country-name"), boxes_of(tab, ".halo, .ripples"))
+  expect words.size > 120 and rounds.size >= 120
+
+  var written = List<Spot>()
+  for lake in lakes {
+    expect length_of(lake.line) >= lake.width
+    letters = lake.letters()
+    for at in letters {
+      expect 0.0 <= at.0 <= 4200.0 and 0.0 <= at.1 <= 1200.0
+      expect distance_to(river, at) > 11.0
+      expect not lakes.any(other => is_filled(other.pools, at))
+      expect not words.any(box => within(box, at) is (x, y) and x.abs() < 1.0 and y.abs() < 1.0)
+      expect not rounds.any(box => gap(within(box, at), (0.0, 0.0)) < 1.0)
+      expect not written.any(other => (other.0 - at.0).abs() < 2.0 and gap(other, at) < 2.0)
+    }
+
+    written += letters
+  }
 }
 
 fn expect_by_own_water(lakes: [Lake]) {
@@ -45,6 +98,23 @@ test "a name follows its lake's last water, to the same position however the rea
   tab.reload()
   wait(1s)
   expect line_of(tab, name) == played
+}
+
+test "names that were cut short, or were hidden by a name or the river, can be read" {
+  set_time_limit(10m)
+  (valley, year, name) = each(
+    (500, 1980, "Halfmoon Lake"),
+    (61, 1710, "Horseshoe Lake"),
+    (10, 1980, "Bittern Mere"),
+    (8, 1750, "Teal Water"),
+    (2, 1860, "Sickle Mere"),
+  )
+
+  tab = open_atlas("/?valley={valley}&year={year}")
+  lakes = read_lakes(tab)
+  expect lakes.any(lake => lake.name == name)
+  expect_legible(tab, lakes)
+  expect_by_own_water(lakes)
 }
 
 test "in every year, each name is by its own water, and none moves twice in a second of playing" {

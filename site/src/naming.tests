@@ -117,17 +117,20 @@ test "names that were cut short, or were hidden by a name or the river, can be r
   expect_by_own_water(lakes)
 }
 
-test "in every year, each name is by its own water, and none moves twice in a second of playing" {
+test "in every year, each name is whole, clear and by its own water, and doesn't jitter" {
   set_time_limit(20m)
   tab = open_atlas("/?valley=3")
   var stays = Map<Text, (List<Spot>, Int)>()
   for year in 1700..=2000 {
     tab.type("Year", "{year}")
     lakes = read_lakes(tab)
+    expect_legible(tab, lakes)
     expect_by_own_water(lakes)
     for lake in lakes {
       if stays.get(lake.name) is some((line, since)) {
         if line == lake.line { continue }
+
+        // That's a second of playing.
         expect year - since >= 12
       }
 

@@ -79,6 +79,15 @@ pub fn crossing(a: Point, b: Point, c: Point, d: Point) -> Point? {
   a.toward(b, side_of_a / (side_of_a - side_of_b))
 }
 
+// Whether the segment from a to b comes within `reach` of the one from c to d.
+pub fn are_within(reach: F64, a: Point, b: Point, c: Point, d: Point) -> Bool {
+  is_near_segment(c, reach, a, b)
+    or is_near_segment(d, reach, a, b)
+    or is_near_segment(a, reach, c, d)
+    or is_near_segment(b, reach, c, d)
+    or crossing(a, b, c, d) is not none
+}
+
 // This is 1 if the segment passes due south of the point going east, -1 if it does so going west,
 // and otherwise 0. Its sum over a ring is how many times the ring winds counterclockwise round it.
 pub fn passes(point: Point, from: Point, to: Point) -> Int {

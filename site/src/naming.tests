@@ -1,7 +1,7 @@
 // A lake's name is whole, and by its own water.
 import test_tabs { BoundingBox, BrowserTab, css, wait }
 import ./reading {
-  Spot, distance_to, distance_to_rings, drawn_lines, from_middle, gap, is_filled, length_of, mark,
+  Spot, boxes_of, distance_to, distance_to_rings, drawn_lines, from_middle, gap, is_filled, length_of, mark,
   open_atlas,
 }
 
@@ -30,18 +30,6 @@ fn Lake.letters(self) -> List<Spot> {
   List.filled_by(21, i => @width * (F64(i) / 20.0 - 0.5)).flat_map(along => {
     ((x, y), ahead) = (from_middle(@line, along), from_middle(@line, along + 0.1))
     [-80.0, 0.0, 80.0].map(out => (x - out * (ahead.1 - y), y + out * (ahead.0 - x)))
-  })
-}
-
-// The boxes of all that a selector finds on the map, in units of the sheet.
-fn boxes_of(tab: BrowserTab, selector: Str) -> List<BoundingBox> {
-  map = tab.bounding_box(css(".map"))
-  unit = map.width / 4200.0
-  tab.bounding_boxes(css(".map :is({selector})")).map(box => BoundingBox {
-    x: (box.x - map.x) / unit,
-    y: (box.y - map.y) / unit,
-    width: box.width / unit,
-    height: box.height / unit,
   })
 }
 

@@ -1,5 +1,5 @@
 // Helpers that read the drawing back, without using the code that drew it.
-import test_tabs { BrowserTab, css, open_tab, wait }
+import test_tabs { BoundingBox, BrowserTab, css, open_tab, wait }
 
 // Opens the page, and waits for the valley.
 pub fn open_atlas(address: Str = "/") -> BrowserTab {
@@ -166,6 +166,18 @@ pub fn title_in(story: [Period], year: Int) -> Text? {
   current = story.filter(period => period.from <= year <= period.until)
   expect current.size == if year < story[0].from { 0 } else { 1 }
   current.first()?.title
+}
+
+// The boxes of all that a selector finds on the map, in units of the sheet.
+pub fn boxes_of(tab: BrowserTab, selector: Str) -> List<BoundingBox> {
+  map = tab.bounding_box(css(".map"))
+  unit = map.width / 4200.0
+  tab.bounding_boxes(css(".map :is({selector})")).map(box => BoundingBox {
+    x: (box.x - map.x) / unit,
+    y: (box.y - map.y) / unit,
+    width: box.width / unit,
+    height: box.height / unit,
+  })
 }
 
 pub fn is_in_view(tab: BrowserTab, name: Str) -> Bool {

@@ -9,7 +9,7 @@ import ./verges
 
 // A sign that has moved is this far from any water, and no farther than `reach` from its site.
 const clearance = 30.0 / meters_per_unit
-const reach = 150.0 / meters_per_unit
+pub const reach = 150.0 / meters_per_unit
 
 // The search leaves this much to spare, since the map's numbers are rounded when it's drawn.
 const rounding = 0.02
@@ -19,6 +19,11 @@ pub type Footing = dry_site | ashore(Point) | awash
 
 pub fn Footing.sign_at(self, site: Point) -> Point {
   if self is :ashore(at) { at } else { site }
+}
+
+// The step from a sign that has moved to the ripples on its site.
+pub fn Footing.ripples_from_sign(self, site: Point) -> Point? {
+  if self is :ashore(at) { site - at } else { none }
 }
 
 // On the sheet, within 150 m of the site, and over 30 m from the river and from each pool's shore.

@@ -1,0 +1,49 @@
+// A lake's name in one position.
+import ../rules/geometry { Point }
+import ../rules/lakes
+import ./ink { Ink }
+
+pub const half_height = 9.0
+
+// The ink's round ends cover this much of the first and last letters.
+pub const rounded_end = 4.0
+
+// A line goes on this far past each end of its name.
+pub const overrun = 2.0
+
+// The name is centered on the line, and drawn to this width.
+pub type Label {
+  pub readonly line: List<Point>,
+  pub readonly width: F64,
+  pub readonly outline: Outline,
+}
+  // The name is whole. A browser drops any letter that runs off the end of its line.
+  claim geometry.length(@line) >= @width + overrun
+
+// Where a name would be. It has to be by its own water even if its middle is `doubt` away.
+pub data Outline { ink: Ink, middle: Point, doubt: F64 }
+
+// This is none if the line is too short for the name, or too bent.
+pub fn Label.along(take line: List<Point>, width: F64, doubt: F64) -> Label? {
+  length = geometry.length(line)
+  if not (length >= width + overrun and lakes.straightness(line) > 0.85) { return none }
+  (halfway, half) = (length / 2.0, width / 2.0 - rounded_end)
+  ink = Ink(part_of(line, halfway - half, halfway + half), half_height)
+  middle = part_of(line, halfway, halfway)[0]
+  Label { line, width, outline: Outline { ink, middle, doubt } }
+}
+
+// The part of a line that's between two distances along it.
+fn part_of(line: [Point], from: F64, to: F64) -> List<Point> {
+  var part = List<Point>(), passed = 0.0
+  for i in 1..line.size {
+    (a, b) = (line[i - 1], line[i])
+    step = a.distance(b)
+    if part.is_empty() and from <= passed + step { part.push(a.toward(b, (from - passed) / step)) }
+    if to <= passed + step { return part + [a.toward(b, (to - passed) / step)] }
+    if not part.is_empty() { part.push(b) }
+    passed += step
+  }
+
+  panic("the line is long enough")
+}

@@ -1,0 +1,140 @@
+// One year's water, and the rules for writing lakes' names beside it.
+import ../rules/geometry { Point }
+import ../rules/lakes { Lake }
+import ../rules/meander { river_width }
+import ../rules/sheet { Year, meters_per_unit }
+import ../rules/signs { Footing }
+import ../rules/survey { Survey }
+import ./ink { Ink }
+import ./labels { Label, Outline }
+import ./lettering
+
+pub const farthest = 200.0 / meters_per_unit
+
+// Water that's farther than this makes no difference to a name.
+const horizon = 1.25 * farthest
+
+// This much is left to spare, since the map's numbers are rounded when it's drawn.
+const rounding = 0.02
+
+// These are the widths of the lines that are drawn round the water, outside it.
+const bank_ink = 0.8
+const shore_ink = 0.4
+
+// The river is taken this many segments at a time, so that most of it can be passed over quickly.
+const piece_length = 16
+
+const country_names = lettering.country_names()
+
+// `shores` and `labels` have an entry for each lake.
+pub type Scene {
+  pub readonly shores: List<List<Ink>>,
+  river: List<Ink>,
+  pub readonly labels: List<Label?>,
+}
+  claim @labels.size == @shores.size
+  // The middle of a name is within 200 m of its lake's water, and no nearer to any other lake's.
+  claim every lake, written in @labels {
+    if written is some(label) { is_by_own_water(label.outline.middle, lake, @shores) }
+  }
+  // A name is on the sheet, and clear of all the water and of the countries' names.
+  claim every written in @labels {
+    if written is some(label) { is_in_the_open(label.outline, @river, @shores) }
+  }
+  // No name is printed over another lake's.
+  claim every lake, written in @labels {
+    every other, rival in @labels {
+      if lake != other and written is some(a) and rival is some(b) {
+        not (a.outline.ink.touches(b.outline.ink) and b.outline.ink.touches(a.outline.ink))
+      }
+    }
+  }
+
+spec fn is_by_own_water(middle: Point, lake: Int, shores: [List<Ink>]) -> Bool {
+  own = distance(shores[lake], middle, only_on_sheet: true)
+  own <= 200.0 / meters_per_unit
+    and every other, water in shores { other == lake or distance(water, middle) >= own }
+}
+
+pub fn Scene.new(course: [Point], lakes: [Lake], year: Year) -> Scene {
+  river = List.filled_by((course.size - 1).ceil_div(piece_length), i => {
+    piece = course[i * piece_length..min((i + 1) * piece_length + 1, course.size)]
+    Ink(piece, river_width / 2.0 + bank_ink)
+  })
+
+  shores = lakes.map(lake => lake.shores(year).map(ring => Ink(ring + ring[..1], shore_ink)))
+  Scene { shores, river, labels: List.filled(shores.size, none) }
+}
+
+// Writes a lake's name, unless it has no room there.
+pub fn Scene.write(edit self, lake: Size, label: Label) -> Bool {
+  require lake < @labels.size and 0.0 <= label.outline.doubt <= farthest
+  claim result == old @has_room(lake, label.outline)
+  claim if result { identical(@labels[lake], some(label)) }
+
+  if not @has_room(lake, label.outline) { return false }
+  @labels[lake] = label
+  true
+}
+
+pub fn Scene.has_room(self, lake: Size, name: Outline) -> Bool {
+  is_in_the_open(name, @river, @shores)
+    and not @labels.any(written => written is some(other) and name.ink.touches(other.outline.ink))
+    and @is_by_water_of(lake, name)
+}
+
+fn Scene.is_by_water_of(self, lake: Size, name: Outline) -> Bool {
+  claim if result and 0.0 <= name.doubt <= farthest { is_by_own_water(name.middle, lake, @shores) }
+
+  // Water that's beyond the sheet can't be seen, so a name has to be near some that isn't.
+  own = distance(@shores[lake], name.middle, only_on_sheet: true)
+  spare = name.doubt + rounding
+  if not (own + spare <= farthest) { return false }
+  for other, water in @shores {
+    if other == lake { continue }
+    if not (distance(water, name.middle) >= own + 2.0 * spare) { return false }
+  }
+
+  true
+}
+
+// Where a site's sign stands. Most sites are nowhere near the river, and most pools nowhere near
+// them.
+pub fn Scene.footing(self, site: Point, survey: Survey) -> Footing {
+  dot = Ink([site, site], 0.0)
+  if not @river.any(piece => dot.touches(piece)) { return :dry_site }
+  near = @shores.flat_map(water => water.filter(shore => shore.box_meets(site, site, horizon)))
+  signs.find_footing(site, survey, near.map(shore => shore.line))
+}
+
+fn is_in_the_open(name: Outline, river: [Ink], shores: [List<Ink>]) -> Bool {
+  sheet.holds(name.ink.northwest)
+    and sheet.holds(name.ink.southeast)
+    and not river.any(piece => name.ink.touches(piece))
+    and not shores.any(water => water.any(shore => is_wet_by(shore, name)))
+    and not country_names.any(country => name.ink.touches(country))
+}
+
+// A pool is just wide enough to hold a name that doesn't touch its shore.
+fn is_wet_by(shore: Ink, name: Outline) -> Bool {
+  name.ink.touches(shore)
+    or shore.box_meets(name.middle, name.middle, 0.0) and geometry.encloses(shore.line, name.middle)
+}
+
+// How far it is to the nearest of these shores, or else to the horizon.
+pub fn distance(shores: [Ink], point: Point, only_on_sheet: Bool = false) -> F64 {
+  claim 0.0 <= result <= horizon
+
+  var least = horizon
+  for shore in shores {
+    if not shore.box_meets(point, point, least) { continue }
+    for i in 1..shore.line.size {
+      (from, to) = (shore.line[i - 1], shore.line[i])
+      if not geometry.is_near_segment(point, least, from, to) { continue }
+      nearest = geometry.nearest_on_segment(point, from, to)
+      if sheet.holds(nearest) or not only_on_sheet { least = min(least, point.distance(nearest)) }
+    }
+  }
+
+  least
+}

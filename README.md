@@ -145,6 +145,32 @@ A lake's or a bridge's story is told in spells, each a run of years of river, la
   never fills again, that a bridge is built over the river, its years of use, and that its story
   only says that the river has jumped in the year of the cutoff.
 
+### A lake's name is whole, and by its own water
+
+In every year, the middle of a lake's name is within 200 m of that lake's open water on the sheet,
+and no nearer to any other lake's. Every letter is on the sheet, and clear of the river, the lakes'
+water, the signs with their ripples, and all other names. A road, a bridge and its note, the border,
+a scrap's outline, a pin, or a chosen place's ring and name may still cross it.
+
+A name follows its lake's shore if it can, and is otherwise straight, at any slant. It stays put
+until its position will no longer do, and then takes one that will last. Its position depends only
+on the valley and the year.
+
+**Where no position will do, the name is left off for that year.** The lake can still be tapped,
+and stays in the lists. That's rare, and mostly befalls a sliver at the sheet's edge, such as
+Widow’s Elbow in the usual valley in 1931–1937. A gap may be missed if it has under 10 m to spare
+round the name, or if only a name that's bent some other way would fit it. Older lakes choose first,
+and the room that's kept for other names allows for a font nearly a fifth wider than Times.
+
+- **Proved, of each name that's written:** its line is longer than the width that it's drawn to. Its
+  middle is within 200 m of its lake's shore on the sheet, and no nearer to another lake's. The room
+  that it takes up is on the sheet, and clear of the river, the pools, the countries' names and the
+  other lakes' names.
+- **Only tested:** that it's clear of the places' signs and names, that it's only left off for want
+  of room, that it doesn't jitter, and that the letters are drawn in the room that's kept for them.
+  Tests check every other year of eight valleys, and search for room wherever a name is left off.
+  They also read the page back in all 301 years of valley 3, but only in Liberation Serif.
+
 ### A spot has a story too, by a farm's rules
 
 A spot is any point of the sheet, edges included, in whole meters from its northwest corner. It
@@ -192,9 +218,7 @@ first. The tally is the net change over the sheet since 1700. Areas are rounded 
 
 It's proved that no place, lake or bridge is in one of the year's lists twice. That no two share a
 name is only tested, as are the controls and the address. The hills, woods and fields were only
-looked at. It's tested that a lake's name is on the sheet and clear of the countries' names, and
-that dry bridges' notes don't run together. A lake's name can still fall under a road, or under the
-river if that comes back.
+looked at. It's tested that dry bridges' notes don't run together.
 
 ### Two rules that the owner has settled
 
@@ -220,8 +244,7 @@ river if that comes back.
   pins the spot, just as it opens a farm.
 - An entry's spot is far from its scrap's edges, and its dry ground is looked for meter by meter. A
   story lists the other places in its scrap by name.
-- A lake's name that would be beyond the sheet or under a country's name goes elsewhere on its
-  shore, or level beside it. Notes change sides of the road down a row of close bridges.
+- Notes change sides of the road down a row of close bridges.
 - A moved sign's 30 m is measured from the water's edge. The sign takes no notice of roads or
   bridges, and its middle can be as near as 10 cm to the border. Its name goes above it if it would
   hide the ripples, except while it's ringed. A village's ripples are wider, to show round its houses.
@@ -235,7 +258,7 @@ river if that comes back.
 |-|-|
 | rules/ | The river, the treaty and the histories, with no vars or views. Start at frontier.stet and story.stet. treaty.stet states the border's rules, land.stet leads to the scraps, and signs.stet brings flooded signs ashore |
 | state/ | The open valley, the year, the camera, the open story and its scrap |
-| map/ | The layers of the map |
+| map/ | The layers of the map. scenes.stet states the rules for the lakes' names, and lake_names.stet finds their positions |
 | panel/ | The stories, the lists, the key and the index |
 
 It uses Stet's look, extra/zoomable, extra/data_table, icons, and the dialog, tabs and shortcuts

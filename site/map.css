@@ -81,6 +81,7 @@
 /* Where the river runs over an old lake's bed, a tap is on the river. */
 .map .river, #river { pointer-events: stroke }
 
+.name-target { fill: none; stroke: transparent; stroke-linecap: round }
 .target { fill: transparent }
 [role=button]:hover > .target { fill: #fffaf080 }
 .map [aria-pressed=true] > .target {

@@ -1,8 +1,8 @@
 // A lake's name is whole, and by its own water.
 import test_tabs { BoundingBox, BrowserTab, css, wait }
 import ./reading {
-  Spot, boxes_of, distance_to, distance_to_rings, drawn_lines, from_middle, gap, is_filled, length_of, mark,
-  open_atlas,
+  Spot, boxes_of, click_sheet, distance_to, distance_to_rings, drawn_lines, from_middle, gap,
+  is_filled, length_of, mark, open_atlas,
 }
 
 with test_tabs
@@ -20,7 +20,7 @@ data Lake { name: Text, pools: List<List<Spot>>, line: List<Spot>, width: F64 }
 fn read_lakes(tab: BrowserTab) -> List<Lake> {
   tab.texts(css("section.lakes li")).map(name => {
     width = tab.attribute(css(".lake-name", text: name), "textLength")?.to_float()
-      else (6.7 * F64(name.char_count()))
+      else panic("it's drawn to a width")
     Lake { name, pools: drawn_lines(tab, "{mark(name)} .pool"), line: line_of(tab, name), width }
   })
 }
@@ -127,4 +127,36 @@ test "in every year, each name is whole, clear and by its own water, and doesn't
   }
 
   expect stays.size > 20
+}
+
+// Widow’s Elbow ends as a sliver between the river and the sheet's edge.
+test "a name with no room is left off, and its lake is still listed and can be tapped" {
+  set_time_limit(3m)
+  tab = open_atlas("/?year=1927")
+  expect tab.texts(css(".lake-name")).has("Widow’s Elbow")
+  tab.type("Year", "1933")
+  expect tab.texts(css("section.lakes li"))
+      .filter(name => not tab.texts(css(".lake-name")).has(name))
+    == ["Widow’s Elbow"]
+
+  tab.click("Show all")
+  wait(1s)
+  bed = drawn_lines(tab, "{mark("Widow’s Elbow")} .bed")[0]
+  pools = drawn_lines(tab, "{mark("Widow’s Elbow")} .pool")
+  click_sheet(
+    tab,
+    bed.first_where(at => at.0 > 0.0 and is_filled(pools, at)) else panic("it shows"),
+  )
+  expect tab.texts(css(".story h2")) == ["Widow’s Elbow"]
+}
+
+test "a name is drawn over every lake's bed, and a tap on it opens its lake" {
+  set_time_limit(3m)
+  tab = open_atlas("/?year=1940&story=Dead Arm")
+  expect tab.count(css(".lake ~ .lake-name")) == tab.count(css(".pool"))
+  expect tab.count(css(".lake-name ~ .lake")) == 0
+
+  tab.click("Close the story")
+  click_sheet(tab, from_middle(line_of(tab, "Dead Arm"), 25.0))
+  expect tab.texts(css(".story h2")) == ["Dead Arm"]
 }

@@ -41,7 +41,7 @@ fn painted_by(steps: Str) -> List<Spot> {
   line
 }
 
-fn between(a: Spot, b: Spot, share: F64) -> Spot {
+pub fn between(a: Spot, b: Spot, share: F64) -> Spot {
   (a.0 + (b.0 - a.0) * share, a.1 + (b.1 - a.1) * share)
 }
 
@@ -166,6 +166,20 @@ pub fn title_in(story: [Period], year: Int) -> Text? {
   current = story.filter(period => period.from <= year <= period.until)
   expect current.size == if year < story[0].from { 0 } else { 1 }
   current.first()?.title
+}
+
+// Where a point of the sheet is drawn, in pixels from the plate's corner.
+pub fn pixel_of(tab: BrowserTab, at: Spot) -> (F64, F64) {
+  (map, plate) = (tab.bounding_box(css(".map")), tab.bounding_box(css(".plate")))
+  (map.x + at.0 / 4200.0 * map.width - plate.x, map.y + at.1 / 1200.0 * map.height - plate.y)
+}
+
+pub fn click_sheet(tab: BrowserTab, at: Spot) {
+  (x, y) = pixel_of(tab, at)
+  tab.point_at(css(".plate"), x, y)
+  tab.pointer_down()
+  tab.pointer_up()
+  wait(1s)
 }
 
 // The boxes of all that a selector finds on the map, in units of the sheet.

@@ -1,5 +1,5 @@
 import test_tabs { BrowserTab, css, open_blank_tab, wait }
-import ./reading { drawn_lines, mark, open_atlas }
+import ./reading { click_sheet, drawn_lines, mark, open_atlas, pixel_of }
 
 with test_tabs
 
@@ -67,20 +67,6 @@ test "a known story in the address comes before a spot, and an unknown one doesn
   tab = open_atlas("/?spot=1600,3800&story={story}")
   expect tab.texts(css(".story h2")) == [heading]
   expect (pinned_at(tab) is none) == (story == "Eelsby")
-}
-
-// Where a point of the sheet is drawn, in pixels from the plate's corner.
-fn pixel_of(tab: BrowserTab, at: reading.Spot) -> (F64, F64) {
-  (map, plate) = (tab.bounding_box(css(".map")), tab.bounding_box(css(".plate")))
-  (map.x + at.0 / 4200.0 * map.width - plate.x, map.y + at.1 / 1200.0 * map.height - plate.y)
-}
-
-fn click_sheet(tab: BrowserTab, at: reading.Spot) {
-  (x, y) = pixel_of(tab, at)
-  tab.point_at(css(".plate"), x, y)
-  tab.pointer_down()
-  tab.pointer_up()
-  wait(1s)
 }
 
 // Whether the pin's point is drawn within a pixel and a half of this pixel of the plate.

@@ -23,12 +23,13 @@ pub type Label {
 // Where a name would be. It has to be by its own water even if its middle is `doubt` away.
 pub data Outline { ink: Ink, middle: Point, doubt: F64 }
 
-// This is none if the line is too short for the name, or too bent.
+// This is none if the line is too short for the name, or too bent where the name would be.
 pub fn Label.along(take line: List<Point>, width: F64, doubt: F64) -> Label? {
   length = geometry.length(line)
-  if not (length >= width + overrun and lakes.straightness(line) > 0.85) { return none }
+  if not (length >= width + overrun) { return none }
   (halfway, half) = (length / 2.0, width / 2.0 - rounded_end)
   ink = Ink(part_of(line, halfway - half, halfway + half), half_height)
+  if lakes.straightness(ink.line) <= 0.85 { return none }
   middle = part_of(line, halfway, halfway)[0]
   Label { line, width, outline: Outline { ink, middle, doubt } }
 }

@@ -1,103 +1,182 @@
-// Where the lakes' names are written.
+// Where the lakes' names are written in each year. The whole of the three centuries is planned at
+// once, with hindsight, so that a name stays put for as long as it can.
 import ../rules/atlas { Atlas }
 import ../rules/geometry { Point }
 import ../rules/lakes { Lake }
-import ../rules/meander { plain_reach }
-import ../rules/sheet
-import ../rules/survey { Country }
-import ./engraving
+import ../rules/sheet { Year, first_year, last_year }
+import ./cells { Cell }
+import ./ink { Ink }
+import ./labels { Label, Outline }
+import ./lettering
+import ./scenes { Scene }
 
-// These allow for the widest of the page's fonts.
-const letter_width = 8.0
-const half_height = 11.0
-const country_name_reach = Point(145.0, 16.0)
+// A position that lasts this long is good enough. One that's brief is worth a closer search.
+const settled_years = 36
+const brief_years = 12
 
-// The line for each lake. A name keeps the room that the farms left for it, unless it can't be read
-// there.
-pub fn lines(atlas: Atlas) -> List<List<Point>> {
-  var chosen = atlas.lakes.map(lake => lake.name_line())
-  for index, lake in atlas.lakes {
-    if is_legible(letters(lake.name, chosen[index])) { continue }
-    var taken = List<Point>()
-    for i, other in atlas.lakes {
-      if i != index { taken += letters(other.name, chosen[i]) }
+// The middle of a curved name is a matter of opinion, by about this much.
+const curve_doubt = 6.0
+
+// A name would rather go this much farther from the deep water than cross a road.
+const road_detour = 60.0
+
+// Straight positions are first tried on this grid, at these slants, and then on finer ones.
+const grid = 4.0
+const slants = [0.0, -15.0, 15.0, -30.0, 30.0, -45.0, 45.0, -60.0, 60.0, -75.0, 75.0, -90.0]
+const refinements = 3
+
+// For each year, the label of each lake. That's none if it has no water, or its name has no room.
+pub fn plan(atlas: Atlas) -> List<List<Label?>> {
+  var planner = Planner {
+    atlas,
+    scenes: List.filled_by(
+      sheet.year_count,
+      age => Scene(atlas.surveys[age].river(), atlas.lakes, first_year + age),
+    ),
+    ranges: atlas.places.map(lettering.place_range),
+  }
+
+  // The oldest lakes choose first, since they have the least water to be by.
+  for index in 0..atlas.lakes.size { planner.name_lake(index) }
+
+  planner.scenes.map(scene => scene.labels)
+}
+
+type Planner {
+  atlas: read Atlas,
+  scenes: List<Scene>,
+  ranges: List<Point>,  // These say how far from its site each place can be drawn.
+  // Finding every flooded sign in every year would be slow, so this only has those that mattered.
+  place_inks: Map<(Size, Year), List<Ink>> = Map(),
+}
+
+// A search for a lake's next position, in the years before it has `dried`. The best so far has room
+// in each year from `from` to just before `until`.
+data Search { lake: Size, from: Int, until: Int, dried: Int, best: Label? = none }
+
+fn Search.lasts(self, years: Int) -> Bool { @until >= min(@from + years, @dried) }
+
+fn Planner.name_lake(edit self, index: Size) {
+  lake = @atlas.lakes[index]
+  width = lettering.lake_name_width(lake.name)
+  curved = shore_labels(lake, width, @atlas)
+  var year: Int = lake.formed, dried: Int = lake.formed
+  while dried <= last_year and not @scenes[dried - first_year].shores[index].is_empty() {
+    dried += 1
+  }
+
+  while year < dried {
+    var search = Search { lake: index, from: year, until: year, dried }
+    for label in curved {
+      if not search.lasts(settled_years) { @consider(edit search, label) }
     }
 
-    chosen[index] = best_other_line(lake, taken, atlas)
+    if not search.lasts(settled_years) { @search_straight(edit search, width) }
+    if search.best is some(label) {
+      while year < dried
+          and @is_clear_of_places(label.outline.ink, year)
+          and @scenes[year - first_year].write(index, label) {
+        year += 1
+      }
+    } else {
+      year += 1
+    }
+  }
+}
+
+// The positions along a lake's shores, best first. The best is the one that the farms left room
+// for.
+fn shore_labels(lake: Lake, width: F64, atlas: Atlas) -> List<Label> {
+  deepest = lake.deepest_shown()
+  others = lake.lines_beside().filter_map(line => Label.along(line, width, curve_doubt))
+  [lake.name_line()].filter_map(line => Label.along(line, width, curve_doubt))
+    + others.sorted_by(label => {
+      Outline { ink, middle, .. } = label.outline
+      is_on_road = atlas.roads.any(road => ink.line.any(at => road.is_near(at, ink.reach)))
+      deepest.distance(middle) + if is_on_road { road_detour } else { 0.0 }
+    })
+}
+
+// Tries level positions first, and then steeper ones. If none lasts, it splits each cell that may
+// yet hold a better one.
+fn Planner.search_straight(edit self, edit search: Search, width: F64) {
+  middles = @middles_with_room(search)
+  var untried = slants.flat_map(degrees => {
+    middles.map(middle => Cell { middle, side: grid, degrees, spread: 180.0 / F64(slants.size) })
+  })
+
+  for round in 0..=refinements {
+    var hopeful = List<Cell>()
+    for cell in untried {
+      if search.lasts(if round == 0 { settled_years } else { brief_years }) { return }
+      if not @has_room(search.lake, cell.core(width), search.until) { continue }
+      @consider(edit search, cell.label(width))
+      hopeful.push(cell)
+    }
+
+    if search.lasts(brief_years) or round == refinements { return }
+    untried = hopeful
+      .filter(cell => @room_until(search, cell.core(width)) > search.until)
+      .flat_map(cell => cell.eighths())
+  }
+}
+
+// The squares of the grid that could hold the middle of the name, nearest to the water first.
+fn Planner.middles_with_room(edit self, search: Search) -> List<Point> {
+  shores = copy @scenes[search.from - first_year].shores[search.lake]
+  area = Ink(shores.flat_map(shore => shore.line), scenes.farthest)
+  var found = List<Point>()
+  for y in grid_lines(area.northwest.y, area.southeast.y, sheet.height) {
+    for x in grid_lines(area.northwest.x, area.southeast.x, sheet.width) {
+      hub = cells.hub(Point(x, y), grid)
+      if [search.until, search.from].all(year => @has_room(search.lake, hub, year)) {
+        found.push(hub.middle)
+      }
+    }
   }
 
-  chosen
+  found.sorted_by(middle => scenes.distance(shores, middle))
 }
 
-fn best_other_line(lake: Lake, taken: [Point], atlas: Atlas) -> List<Point> {
-  water = lake.deepest_shown()
-  along_shore = lake.lines_beside()
-    .filter(line => has_room(lake.name, line) and is_legible(letters(lake.name, line)))
-  (along_shore + level_lines(lake.name, water)).min_by(line => {
-    middles = letters(lake.name, line)
-    water.distance(middles[middles.size / 2]) + clutter(middles, lake, taken, atlas)
-  }) else panic("there are always level lines")
+// The lines of the grid that span the part of a range that's between 0 and the sheet's far edge.
+fn grid_lines(from: F64, to: F64, edge: F64) -> List<F64> {
+  var lines: List<F64> = [max(from, 0.0)]
+  while lines[lines.size - 1] < min(to, edge) { lines.push(lines[lines.size - 1] + grid) }
+
+  lines
 }
 
-// Whether the letters are all on the sheet, and clear of the countries' names.
-fn is_legible(middles: [Point]) -> Bool {
-  reach = country_name_reach + Point(half_height, half_height)
-  country_names = Country.all.flat_map(engraving.name_spots)
-  middles.all(at => {
-    sheet.holds(at, margin: half_height)
-      and country_names.all(
-        name => (name.x - at.x).abs() > reach.x or (name.y - at.y).abs() > reach.y
-      )
-  })
+fn Planner.consider(edit self, edit search: Search, label: Label) {
+  // Most positions fail in the year that the best one does, so that's tried first.
+  if not @has_room(search.lake, label.outline, search.until) { return }
+  until = @room_until(search, label.outline)
+  if until > search.until { search = Search { ..search, until, best: label } }
 }
 
-fn width_of(name: Str) -> F64 { letter_width * F64(name.char_count()) }
-
-fn has_room(name: Str, line: [Point]) -> Bool {
-  geometry.length(line) >= width_of(name) and lakes.straightness(line) > 0.85
-}
-
-// The middle of each letter, when the name is centered on the line.
-fn letters(name: Str, line: [Point]) -> List<Point> {
-  start = (geometry.length(line) - width_of(name)) / 2.0
-  List.filled_by(name.char_count(), i => point_along(line, start + letter_width * (F64(i) + 0.5)))
-}
-
-fn point_along(line: [Point], distance: F64) -> Point {
-  var left = distance, end = 1
-  while end < line.size - 1 and left > line[end - 1].distance(line[end]) {
-    left -= line[end - 1].distance(line[end])
-    end += 1
+// The first year in which the name has no room, looking no further than the search cares.
+fn Planner.room_until(edit self, search: Search, name: Outline) -> Int {
+  end = min(search.from + settled_years, search.dried)
+  for year in search.from..end {
+    if not @has_room(search.lake, name, year) { return year }
   }
 
-  line[end - 1].toward(line[end], left / line[end - 1].distance(line[end]))
+  end
 }
 
-// Lines above and below the water, for a lake that has too little shore on the sheet. They're drawn
-// in from its edges, and from the countries' names at the edges of the plain.
-fn level_lines(name: Str, water: Point) -> List<List<Point>> {
-  half = width_of(name) / 2.0 + half_height
-  x = water.x.clamp(half, sheet.width - half)
-  reach = plain_reach - country_name_reach.y - 2.0 * half_height
-  [-24.0, 24.0, -48.0, 48.0].map(drop => {
-    y = (water.y + drop).clamp(sheet.middle - reach, sheet.middle + reach)
-    line: List<Point> = [Point(x - half, y), Point(x + half, y)]
-    line
-  })
+fn Planner.has_room(edit self, lake: Size, name: Outline, year: Year) -> Bool {
+  @scenes[year - first_year].has_room(lake, name) and @is_clear_of_places(name.ink, year)
 }
 
-// How much farther from its water a name would go, to be clear of what these letters run into.
-fn clutter(middles: [Point], lake: Lake, taken: [Point], atlas: Atlas) -> F64 {
-  on_words = middles.count(at => {
-    taken.any(letter => letter.is_near(at, 16.0))
-      or atlas.places.any(place => place.at.is_near(at, place.kind.room))
-  })
+fn Planner.is_clear_of_places(edit self, name: Ink, year: Year) -> Bool {
+  for index, place in @atlas.places {
+    if not name.box_meets(place.at - @ranges[index], place.at + @ranges[index], 0.0) { continue }
+    if not @place_inks.has((index, year)) {
+      footing = @scenes[year - first_year].footing(place.at, @atlas.survey(year))
+      @place_inks[(index, year)] = lettering.place_inks(place, footing)
+    }
 
-  on_ways = middles.count(at => {
-    atlas.roads.any(road => road.is_near(at, 8.0))
-      or geometry.is_within(at, 16.0, lake.bed)
-      or geometry.is_within(at, 20.0, atlas.survey(lake.formed).river())
-  })
+    if @place_inks[(index, year)].any(part => name.touches(part)) { return false }
+  }
 
-  40.0 * F64(on_words) + 20.0 * F64(on_ways)
+  true
 }

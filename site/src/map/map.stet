@@ -11,12 +11,13 @@ import ./lake_names
 import ./pin { Pin }
 import ./scenery { CountryNames, Scenery }
 import ./settlements { PlaceMark }
-import ./water { OldCourses, Oxbow, River }
+import ./water { LakeName, OldCourses, Oxbow, River }
 
 pub view ValleyMap(atlas: Atlas, year: Year) {
   // A click's position is cut down to whole pixels, which can be 40 m wide, but a press's isn't.
   var pressed: Point? = none
-  live name_lines = lake_names.lines(atlas)
+  live planned_labels = lake_names.plan(atlas)
+  live labels = @planned_labels[year - sheet.first_year]
   live footings = atlas.footings(year)
 
   <Scenery atlas={atlas}/>
@@ -30,7 +31,12 @@ pub view ValleyMap(atlas: Atlas, year: Year) {
     <Countries survey={atlas.survey(year)}/>
     <OldCourses atlas={atlas} year={year}/>
     for index, lake in atlas.lakes if lake.formed <= year {
-      <Oxbow lake={lake} name_line={@name_lines[index]} index={index} year={year}/>
+      <Oxbow lake={lake} label={@labels[index]} index={index} year={year}/>
+    }
+    for index, lake in atlas.lakes {
+      if @labels[index] is some(label) {
+        <LakeName name={lake.name} label={label} index={index}/>
+      }
     }
     <Roads across={atlas.roads}/>
     <CountryNames/>

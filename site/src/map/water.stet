@@ -1,10 +1,10 @@
 // The river, and the marks that it leaves.
 import ../rules/atlas { Atlas }
-import ../rules/geometry { Point }
 import ../rules/lakes { Lake }
 import ../rules/meander { river_width }
 import ../rules/sheet { Year }
 import ../rules/survey { Survey }
+import ./labels { Label }
 import ./paths
 import ./tappable { Tappable }
 
@@ -30,22 +30,24 @@ pub view OldCourses(atlas: Atlas, year: Year) {
 
 view OldCourse(atlas: Atlas, year: Year) { <path d={paths.line(atlas.survey(year).river())}/> }
 
-pub view Oxbow(lake: Lake, name_line: [Point], index: Size, year: Year) {
+pub view Oxbow(lake: Lake, label: Label?, index: Size, year: Year) {
   live shores = lake.shores(year)
   live bed = paths.curve(lake.bed)
 
   <Tappable subject={:lake(index)} name={lake.name} class="lake">
     <path class="bed" d={@bed} stroke-width={river_width}/>
-    if not @shores.is_empty() {
-      <path class="pool" d={paths.rings(@shores)}/>
-      <LakeName lake={lake} line={name_line} index={index}/>
+    if not @shores.is_empty() { <path class="pool" d={paths.rings(@shores)}/> }
+    if label?.outline.ink is some(name) {
+      <path class="name-target" d={paths.line(name.line)} stroke-width={2.0 * name.reach}/>
     }
   </Tappable>
 }
 
-view LakeName(lake: Lake, line: [Point], index: Int) {
-  <path id="lake-name-{index}" fill="none" d={paths.curve(line)}/>
-  <text class="lake-name">
-    <textPath href="#lake-name-{index}" startOffset="50%">{lake.name}</textPath>
+// This is drawn after all of the lakes, so that no later lake's bed can hide it. Browsers differ in
+// which of the two elements they take the length from.
+pub view LakeName(name: Str, label: Label, index: Size) {
+  <path id="lake-name-{index}" fill="none" d={paths.curve(label.line)}/>
+  <text class="lake-name" aria-hidden="true" textLength={label.width}>
+    <textPath href="#lake-name-{index}" startOffset="50%" textLength={label.width}>{name}</textPath>
   </text>
 }

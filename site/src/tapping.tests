@@ -1,6 +1,8 @@
-// A tap on a bridge's deck opens that bridge.
-import test_tabs { BrowserTab, css }
-import ./reading { Spot, click_sheet, drawn_at, mark, offset_of, open_atlas }
+// A tap on a bridge's deck opens that bridge, unless a sign or ripples are drawn there.
+import test_tabs { BoundingBox, BrowserTab, css }
+import ./reading {
+  Spot, boxes_of, click_sheet, drawn_at, mark, names_of, offset_of, open_atlas, pixel_of,
+}
 
 with test_tabs
 
@@ -25,4 +27,61 @@ test "a bridge beside a flooded place's sign can be tapped, and so can the place
   (sign, ripples) = (drawn_at(tab, place), offset_of(tab, "{mark(place)} .ripples"))
   expect opened_by(tab, sign) == place
   expect opened_by(tab, (sign.0 + ripples.0, sign.1 + ripples.1)) == place
+}
+
+// The spots that are so far along a bridge's deck from its middle, and so far across it.
+fn on_deck(tab: BrowserTab, bridge: Str, steps: [Spot]) -> List<Spot> {
+  (x, y) = drawn_at(tab, bridge)
+  turn = tab.attribute(css("{mark(bridge)} > g"), "transform") else panic("it's turned")
+  degrees = turn.replace("rotate(", "").replace(")", "").to_float() else panic("by a number")
+  (cos, sin) = (degrees.to_radians().cos(), degrees.to_radians().sin())
+  steps.map(((along, across)) => (x + along * cos - across * sin, y + along * sin + across * cos))
+}
+
+fn is_by(box: BoundingBox, at: Spot) -> Bool {
+  box.overlaps(BoundingBox { x: at.0 - 1.0, y: at.1 - 1.0, width: 2.0, height: 2.0 })
+}
+
+// The name of what a tap at this spot would go to.
+fn pointed_at(tab: BrowserTab, at: Spot) -> Text? {
+  (x, y) = pixel_of(tab, at)
+  tab.point_at(css(".plate"), x, y)
+  if tab.count(css(".map > [role=button]:hover")) == 0 { return none }
+  tab.attribute(css(".map > [role=button]:hover"), "aria-label")
+}
+
+// Opens a bridge's story from the year's lists, which brings it to the middle of the view.
+fn go_to(tab: BrowserTab, bridge: Str) {
+  tab.click(css(".names button", text: bridge))
+  tab.click("Close the story")
+}
+
+test "every deck answers for its bridge, from corner to corner, except under a sign or ripples" {
+  set_time_limit(10m)
+  tab = open_atlas(each("/?valley=405&year=1875", "/?valley=10&year=1965"))
+  tab.set_reduced_motion(true)
+  signs = boxes_of(tab, ".houses, .stranded > .halo, .ripples")
+  steps = [-15.0, -7.0, 0.0, 7.0, 15.0].flat_map(along => [(along, -3.0), (along, 3.0)])
+  var tried = 0
+  for bridge in names_of(tab, ".bridge") {
+    go_to(tab, bridge)
+    for at in on_deck(tab, bridge, steps) {
+      if signs.any(sign => is_by(sign, at)) { continue }
+      expect pointed_at(tab, at) == bridge
+      tried += 1
+    }
+  }
+
+  expect tried > 80
+}
+
+test "off a deck, a place answers for all of its name and the ground round its sign" {
+  set_time_limit(3m)
+  tab = open_atlas("/?valley=405&year=1875&story=Treaty Bridge")
+  tab.click("Close the story")
+  (x, y) = drawn_at(tab, "Wendham")
+  round_deck = on_deck(tab, "Treaty Bridge", [(0.0, 6.0), (24.0, 0.0)])
+  for at in round_deck + [(x, y - 35.0), (x - 30.0, y + 29.0)] {
+    expect pointed_at(tab, at) == "Wendham"
+  }
 }

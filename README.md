@@ -20,7 +20,8 @@ These need Node 22.15 or later, and the tests need Chromium.
 - **Slide or play** the years. `P` plays, and `,` and `.` step by a year.
 - **Tap** a farm, a village, a lake or a bridge for its story, and tap a chapter to go to its year.
   A chosen place is ringed, and its name steps down clear of the ring, as does a dry bridge's note.
-  A flooded place's sign stands ashore, and the ripples on its site open the same story.
+  A flooded place's sign stands ashore, and the ripples on its site open the same story. A tap on a
+  bridge's deck opens the bridge, even where a name crosses it, unless a sign or ripples are there.
 - **Tap anywhere else,** the river included, to pin that spot and read its story. `S` pins the middle
   of the view, which the arrow keys move while the map has the focus.
 - **This year** gives the tally since 1700, and each country's scraps on the wrong bank. Choosing a
@@ -217,7 +218,7 @@ first. The tally is the net change over the sheet since 1700. Areas are rounded 
 ### The rest
 
 It's proved that no place, lake or bridge is in one of the year's lists twice. That no two share a
-name is only tested, as are the controls and the address. The hills, woods and fields were only
+name is only tested, as are the controls, what a tap opens, and the address. The hills, woods and fields were only
 looked at. It's tested that dry bridges' notes don't run together.
 
 ### Two rules that the owner has settled

@@ -78,6 +78,10 @@
 .map [role=button] { outline: none; cursor: pointer }
 .map [role=button] * { pointer-events: visiblePainted }
 
+/* Near a bridge, only a place's sign and ripples take their own taps. See OffDecks. */
+.map .by-deck > :is(.target, text), .map .by-deck:not(.stranded) > .halo { pointer-events: none }
+.map .off-decks * { visibility: hidden; pointer-events: fill }
+
 /* Where the river runs over an old lake's bed, a tap is on the river. */
 .map .river, #river { pointer-events: stroke }
 

@@ -1,12 +1,14 @@
 // Roads, bridges and ferries.
 import ../rules/atlas { Atlas }
 import ../rules/bridges { Bridge }
+import ../rules/geometry { Point }
 import ../rules/roads { Road }
 import ../rules/sheet { Year }
 import ./paths
 import ./tappable { Caption, Tappable }
 
 const ring_radius = 25.0
+const deck_reach = Point(16.0, 4.0)
 
 // Notes on the same side of the road run together if their bridges are nearer than this.
 const note_length = 76.0
@@ -28,8 +30,25 @@ pub view Ferries(atlas: Atlas, year: Year) {
 pub view FerrySign() { <path class="ferry" d="M-7 1h14l-3 4h-8ZM-1 1V-8l6 7h-6"/> }
 
 pub view BridgeSign() {
-  <rect class="deck" x="-16" y="-4" width="32" height="8"/>
+  <rect
+    class="deck"
+    x={-deck_reach.x}
+    y={-deck_reach.y}
+    width={2.0 * deck_reach.x}
+    height={2.0 * deck_reach.y}
+  />
   <path class="parapets" d="M-20 -8l4 4h32l4 -4M-20 8l4 -4h32l4 4M-6 -4v-3M6 -4v-3M-6 4v3M6 4v3"/>
+}
+
+// The corners of each deck that's on the map in a year. No two decks overlap, since a bridge is
+// never built within 250 m of another.
+pub fn decks(bridges: [Bridge], year: Year) -> List<List<Point>> {
+  bridges.filter(bridge => bridge.built <= year).map(bridge => {
+    along = bridge.heading * (deck_reach.x / bridge.heading.length())
+    across = bridge.heading.rightward() * deck_reach.y
+    corners: List<Point> = [along + across, along - across, -along - across, across - along]
+    corners.map(corner => bridge.at + corner)
+  })
 }
 
 // Notes go to the east of the road, but change sides down a row of bridges that are close together.

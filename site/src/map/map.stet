@@ -19,6 +19,7 @@ pub view ValleyMap(atlas: Atlas, year: Year) {
   live planned_labels = lake_names.plan(atlas)
   live labels = @planned_labels[year - sheet.first_year]
   live footings = atlas.footings(year)
+  live decks = crossings.decks(atlas.bridges, year)
 
   <Scenery atlas={atlas}/>
   <svg
@@ -53,6 +54,7 @@ pub view ValleyMap(atlas: Atlas, year: Year) {
         index={index}
         survey={atlas.survey(year)}
         footing={@footings[index]}
+        decks={@decks}
       />
     }
     if selection.subject is some(:spot(spot)) { <Pin spot={spot}/> }

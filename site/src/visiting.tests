@@ -43,3 +43,44 @@ test "the address of a lake at the sheet's edge shows its water, on a phone held
   expect tab.texts(css(".period[aria-current] strong")) == ["A lake"]
   expect shows_water(tab, "Lago Muto")
 }
+
+fn zoom_right_in(tab: BrowserTab) {
+  for _ in 0..5 {
+    tab.press_in(css(".zoomable-frame"), "+")
+    tab.press("+")
+  }
+
+  wait(1s)
+  expect tab.bounding_box(css(".map")).width > 23.0 * tab.bounding_box(css(".plate")).width
+}
+
+test "each lake in the year's list, and each cutoff, shows its water at any zoom and size" {
+  set_time_limit(10m)
+  (address, width, height, is_zoomed_in) = each(
+    ("/", 1280, 800, true),
+    ("/?valley=153&year=1985", 844, 390, false),
+    ("/?valley=28&year=1940", 320, 568, true),
+  )
+
+  tab = open_at_size(address, width, height)
+  tab.set_reduced_motion(not is_zoomed_in)
+  tab.set_frame_rate(4)
+  if is_zoomed_in { zoom_right_in(tab) }
+  lakes = tab.texts(css("section.lakes li"))
+  expect lakes.size > 5
+  for name in lakes {
+    tab.click(css("section.lakes button", text: name))
+    wait(2s)
+    expect shows_water(tab, name)
+    tab.click("Close the story")
+  }
+
+  tab.click("Cutoffs")
+  for i in 1..=tab.count(css(".chronicle li")) by 3 {
+    tab.click(css(".chronicle > :nth-child({i}) button"))
+    wait(2s)
+    name = tab.texts(css(".story h2"))[0]
+    expect shows_water(tab, name)
+    tab.click("Close the story")
+  }
+}

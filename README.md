@@ -22,6 +22,8 @@ These need Node 22.15 or later, and the tests need Chromium.
   A chosen place is ringed, and its name steps down clear of the ring, as does a dry bridge's note.
   A flooded place's sign stands ashore, and the ripples on its site open the same story. A tap on a
   bridge's deck opens the bridge, even where a name crosses it, unless a sign or ripples are there.
+- **Choosing a lake** from a list, a link or the address brings some of that year's open water into
+  view. A lake with no water is shown by the middle of its loop.
 - **Tap anywhere else,** the river included, to pin that spot and read its story. `S` pins the middle
   of the view, which the arrow keys move while the map has the focus.
 - **This year** gives the tally since 1700, and each country's scraps on the wrong bank. Choosing a
@@ -142,6 +144,8 @@ A lake's or a bridge's story is told in spells, each a run of years of river, la
 - **Proved:** each year from a bridge's building is in exactly one spell of its story, which names
   what that year's river and lakes put under it. The bridges listed as dry are just those that are,
   and the rest of those that have been built are listed as over water.
+- **Proved:** the point that the map is sent to for a lake with water is on the sheet, and in one of
+  that year's pools. That it then shows, clear of the river and the controls, is only tested.
 - **Only tested:** how a lake silts up, that no pool outlasts the river's return, that a closed lake
   never fills again, that a bridge is built over the river, its years of use, and that its story
   only says that the river has jumped in the year of the cutoff.
@@ -221,12 +225,13 @@ It's proved that no place, lake or bridge is in one of the year's lists twice. T
 name is only tested, as are the controls, what a tap opens, and the address. The hills, woods and fields were only
 looked at. It's tested that dry bridges' notes don't run together.
 
-### Two rules that the owner has settled
+### Three rules that the owner has settled
 
 - A pocket of one country that's all under water is washed away, even by a stretch of river that
   isn't the border.
 - "Stranded" only means on the wrong bank. A place on its own bank isn't stranded, even if the other
   country lies all round it.
+- The map isn't fitted again when the window changes shape.
 
 ## Where the brief was silent
 

@@ -187,6 +187,33 @@ pub fn Lake.center(self) -> Point {
   Point(shown.sum(node => node.x), shown.sum(node => node.y)) * (1.0 / F64(shown.size))
 }
 
+// Where to look for the lake in a year. That's where the most of its water can be seen, and as near
+// to the middle of the loop as that allows.
+pub fn Lake.viewpoint(self, survey: Survey, year: Year) -> Point {
+  // While the lake has water, it's a point of the sheet that's in the middle of a pool.
+  claim if @has_water(year) { @is_water_shown(result, year) }
+
+  center = @center()
+  (best, _) = @water_shown(year).max_by(((node, width)) => {
+    (not survey.is_in_river(node), sheet.holds(node, margin: width), width, -node.distance(center))
+  }) else return center
+
+  best
+}
+
+fn Lake.water_shown(self, year: Year) -> List<(Point, F64)> {
+  claim result.is_empty() == not @has_water(year)
+  claim every found in result { @is_water_shown(found.0, year) }
+
+  @pools(year).flat_map(pool => pool.filter(((node, _)) => sheet.holds(node)))
+}
+
+spec fn Lake.is_water_shown(self, point: Point, year: Year) -> Bool {
+  sheet.holds(point) and any pool in @pools(year) {
+    any water in pool { identical(water.0, point) }
+  }
+}
+
 // The node on the sheet that's nearest to the middle of the bed, where the water lasts longest.
 pub fn Lake.deepest_shown(self) -> Point {
   shown = List.filled_by(@bed.size, i => i).filter(i => sheet.holds(@bed[i]))

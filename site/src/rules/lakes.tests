@@ -59,3 +59,23 @@ test "no lake has open water under the river, or fills again once it has closed"
     }
   }
 }
+
+test "a lake is looked for in water that the river doesn't cover, or else in the middle of its loop" {
+  set_time_limit(5m)
+  atlas = Atlas(each(1, 153))
+  for lake in atlas.lakes {
+    for year in lake.formed - 1..=last_year {
+      at = lake.viewpoint(atlas.survey(year), year)
+      if lake.has_water(year) {
+        // A pool's first and last nodes are on its shore.
+        expect lake.shores(year).any(outline => {
+          geometry.encloses(outline, at) or geometry.is_within(at, 0.01, outline + outline[..1])
+        })
+
+        expect not atlas.survey(year).is_in_river(at)
+      } else {
+        expect at == lake.center()
+      }
+    }
+  }
+}

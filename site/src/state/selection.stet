@@ -27,7 +27,7 @@ pub fn reset() {
 // Opens a story from somewhere other than the map, and brings its subject into view.
 pub fn visit(atlas: Atlas, chosen: Subject) {
   open(chosen)
-  camera.fly_to(atlas.location(chosen))
+  camera.fly_to(atlas.viewpoint(chosen, calendar.year))
 }
 
 pub fn visit_scrap(atlas: Atlas, scrap: Scrap) {

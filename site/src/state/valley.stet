@@ -34,7 +34,7 @@ task open_valley {
   calendar.turn_to(number_in_address("year") else calendar.opening_year)
   if subject_in_address(opened) is some(subject) {
     selection.open(subject)
-    camera.jump_to(opened.location(subject))
+    camera.jump_to(opened.viewpoint(subject, calendar.year))
   } else {
     camera.jump_to(opened.liveliest_spot(calendar.year))
   }

@@ -40,8 +40,8 @@ The proofs are about the values that the page is drawn from, and cover every val
 four things, which are only tested:
 
 - **The geometry:** which side of a line a point is on, where lines cross, how far apart things are,
-  and whether water or a scrap covers a point. The claims share it with the code. It's tested
-  against models in whole numbers, and against the drawn shapes.
+  whether two touch, and whether water or a scrap covers a point. The claims share it with the code.
+  It's tested against models in whole numbers, and against the drawn shapes.
 - **The wiring:** that the page hands the proved rules the right year, place, river and lakes.
 - **The words** that a story's chapters, causes, floods and spells are put into.
 - **The drawing.** Page tests read the stories and the paths back, with geometry of their own, in
@@ -158,8 +158,8 @@ water, the signs with their ripples, and all other names. A road, a bridge and i
 a scrap's outline, a pin, or a chosen place's ring and name may still cross it.
 
 A name follows its lake's shore if it can, and is otherwise straight, at any slant. It stays put
-until its position will no longer do, and then takes one that will last. Its position depends only
-on the valley and the year.
+until its position will no longer do, and then takes one that will last, so it only moves again
+soon if its last gap is closing. Its position depends only on the valley and the year.
 
 **Where no position will do, the name is left off for that year.** The lake can still be tapped,
 and stays in the lists. That's rare, and mostly befalls a sliver at the sheet's edge, such as

@@ -39,7 +39,7 @@ pub type Scene {
   }
   // A name is on the sheet, and clear of all the water and of the countries' names.
   claim every written in @labels {
-    if written is some(label) { is_in_the_open(label.outline, @river, @shores) }
+    if written is some(label) { is_clear(label.outline, @river, @shores) }
   }
   // No name is printed over another lake's.
   claim every lake, written in @labels {
@@ -54,6 +54,16 @@ spec fn is_by_own_water(middle: Point, lake: Int, shores: [List<Ink>]) -> Bool {
   own = distance(shores[lake], middle, only_on_sheet: true)
   own <= 200.0 / meters_per_unit
     and every other, water in shores { other == lake or distance(water, middle) >= own }
+}
+
+spec fn is_clear(name: Outline, river: [Ink], shores: [List<Ink>]) -> Bool {
+  sheet.holds(name.ink.northwest)
+    and sheet.holds(name.ink.southeast)
+    and every piece in river { not name.ink.touches(piece) }
+    and every country in country_names { not name.ink.touches(country) }
+    and every water in shores {
+      every shore in water { not is_wet_by(shore, name) }
+    }
 }
 
 pub fn Scene.new(course: [Point], lakes: [Lake], year: Year) -> Scene {

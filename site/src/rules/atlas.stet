@@ -80,7 +80,11 @@ pub fn Atlas.location(self, subject: Subject) -> Point {
 
 // What the map is centered on when a subject is chosen.
 pub fn Atlas.viewpoint(self, subject: Subject, year: Year) -> Point {
-  if subject is :lake(index) { @lakes[index].viewpoint(@survey(year), year) } else { @location(subject) }
+  if subject is :lake(index) {
+    @lakes[index].viewpoint(@survey(year), year)
+  } else {
+    @location(subject)
+  }
 }
 
 pub fn Atlas.locality(self, spot: Spot) -> Locality {

@@ -18,8 +18,8 @@ test "the year's lists name just what's on the map" {
   for year in ["1700", "1850", "2000"] {
     tab.type("Year", year)
     for (list, drawn) in [
-      ("section.aldermark", ".map .stranded.aldermark text"),
-      ("section.serrava", ".map .stranded.serrava text"),
+      ("section.aldermark", ".map .stranded.aldermark > text"),
+      ("section.serrava", ".map .stranded.serrava > text"),
       ("section.lakes", ".map .lake-name"),
     ] {
       expect tab.texts(css("{list} li")) == tab.texts(css(drawn))

@@ -162,10 +162,11 @@ until its position will no longer do, and then takes one that will last, so it o
 soon if its last gap is closing. Its position depends only on the valley and the year.
 
 **Where no position will do, the name is left off for that year.** The lake can still be tapped,
-and stays in the lists. That's rare, and mostly befalls a sliver at the sheet's edge, such as
-Widow’s Elbow in the usual valley in 1931–1937. A gap may be missed if it has under 10 m to spare
-round the name, or if only a name that's bent some other way would fit it. Older lakes choose first,
-and the room that's kept for other names allows for a font nearly a fifth wider than Times.
+and stays in the lists. That befalls a lake in about one valley in twenty. In the usual valley it's
+Widow’s Elbow, a sliver at the sheet's edge, in 1931–1937. A gap may be missed if it has under 10 m
+to spare round the name, or if only a name that's bent some other way would fit it. Older lakes
+choose first, and the room that's kept for other names allows for a font nearly a fifth wider than
+Times.
 
 - **Proved, of each name that's written:** its line is longer than the width that it's drawn to. Its
   middle is within 200 m of its lake's shore on the sheet, and no nearer to another lake's. The room
@@ -222,8 +223,8 @@ first. The tally is the net change over the sheet since 1700. Areas are rounded 
 ### The rest
 
 It's proved that no place, lake or bridge is in one of the year's lists twice. That no two share a
-name is only tested, as are the controls, what a tap opens, and the address. The hills, woods and fields were only
-looked at. It's tested that dry bridges' notes don't run together.
+name is only tested, as are the controls, what a tap opens, and the address. The hills, woods and
+fields were only looked at. It's tested that dry bridges' notes don't run together.
 
 ### Three rules that the owner has settled
 

@@ -9,8 +9,8 @@ import ./ink { Ink }
 
 data Typeface { size: F64, spacing: F64 = 0.0, stretch: F64 }
 
-// A lake's name is drawn to the width that's worked out here, whatever the font. The others are
-// stretched to allow for the widest of the page's fonts.
+// A lake's name is drawn to the width that's worked out here, whatever the font. The others
+// aren't, so their `stretch` allows for the widest of the page's fonts.
 const lake_type = Typeface { size: 14.5, spacing: 0.6, stretch: 1.0 }
 const farm_type = Typeface { size: 14.0, stretch: 1.18 }
 const village_type = Typeface { size: 18.0, spacing: 0.6, stretch: 1.32 }

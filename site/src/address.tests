@@ -39,6 +39,14 @@ test "another valley closes the story, even in midflight, and Back returns to it
   expect tab.texts(css(".story")) == story and tab.attribute(css("#river"), "d") == river
 }
 
+test "the valley after the last is the first" {
+  set_time_limit(3m)
+  tab = open_atlas("/?valley=4294967295")
+  tab.click("Another valley")
+  wait(1s)
+  expect tab.address() == "/?valley=0&year=1900"
+}
+
 test "an address that makes no sense opens the usual valley" {
   set_time_limit(3m)
   tab = open_atlas("/?valley=-5&year=9999&story=Atlantis")

@@ -124,3 +124,16 @@ test "nothing that a restless reader does breaks the page" {
   tab.set_frame_rate(4)
   tab.run_random_steps(30)
 }
+
+test "the map has the year's ferries, and an old course for every tenth year before it" {
+  set_time_limit(3m)
+  tab = open_atlas()
+  for (year, ferries, old_courses) in [(1700, 4, 0), (1900, 3, 20), (2000, 6, 30)] {
+    tab.type("Year", "{year}")
+    expect tab.count(css(".map .ferry")) == ferries
+    expect tab.count(css(".map .old-courses path")) == old_courses
+  }
+
+  tab.type("Year", "1901")
+  expect tab.count(css(".map .old-courses path")) == 21
+}

@@ -149,3 +149,52 @@ test "whatever can be tapped on the map has a button in the panel's lists or the
     expect tab.texts(css("td button")).has(name)
   }
 }
+
+test "each cutoff is listed with the places that it jumps past, and marked if it's still to come" {
+  set_time_limit(3m)
+  tab = open_atlas("/?valley=1&year=1900")
+  tab.click("Cutoffs")
+  titles = tab.texts(css(".chronicle strong"))
+  expect titles.size == 22 and titles[13] == "1923 Widow’s Elbow"
+  expect tab.texts(css(".chronicle .to-come strong")) == titles[13..]
+
+  for (title, words) in [
+    ("1741 Lago Morto", "The river jumps past Eelsby, Bramble Garth, Ash Croft and Birch Farm."),
+    ("1944 Yoke Lake", "The river jumps past Vetch Farm."),
+  ] {
+    expect cutoff_entry(tab, title) == [title, words]
+  }
+
+  expect cutoff_entry(tab, "1741 Monk’s Pool") == ["1741 Monk’s Pool"]
+}
+
+fn cutoff_entry(tab: BrowserTab, title: Text) -> List<Text> {
+  index = tab.texts(css(".chronicle strong")).find(title) else panic("it's listed")
+  tab.texts(css(".chronicle > :nth-child({index + 1}) button > *"))
+}
+
+test "the index opens in order of name, can be sorted, and takes a straight apostrophe" {
+  set_time_limit(3m)
+  tab = open_atlas("/?valley=1&year=2000")
+  tab.click(role(:button, "Index"))
+  names = css("td button.link")
+  expect tab.texts(names)[..3] == ["Alder Holm", "Ash Croft", "Ash Garth"]
+
+  for _ in 0..2 { tab.click(css("th button", text: "Years stranded")) }
+
+  expect tab.texts(names)[..5] == ["Eelsby", "Bramble Garth", "Ash Croft", "Birch Farm", "Ca’ Oca"]
+  expect tab.texts(css("tbody td:last-child"))[..5] == ["260", "260", "260", "260", "209"]
+
+  tab.type("Find a place", "Ca' Alta")
+  wait(1s)
+  expect tab.texts(names) == ["Ca’ Alta"]
+}
+
+test "the opening page's first two stories are Ca’ Alta in 1910, and Casa Lenta in 1932" {
+  set_time_limit(3m)
+  tab = open_atlas()
+  tab.click("Find a story")
+  expect tab.texts(css(".story h2")) == ["Ca’ Alta"] and tab.value("Year") == "1910"
+  tab.click("Find another story")
+  expect tab.texts(css(".story h2")) == ["Casa Lenta"] and tab.value("Year") == "1932"
+}

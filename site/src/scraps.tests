@@ -180,3 +180,27 @@ test "choosing an entry pins a dry spot in its scrap, and brings it into view" {
     tab.press("escape")
   }
 }
+
+test "a place that's alone in its scrap is told so" {
+  set_time_limit(3m)
+  tab = open_atlas("/?valley=1&year=1760&story=Ca’ Oca")
+  expect note(tab) == "In a scrap of 32 ha, with no other place in it."
+}
+
+test "a scrap of under a hectare is told and outlined, but isn't listed" {
+  set_time_limit(5m)
+  tab = open_atlas("/?valley=25&year=1959&spot=30,2880")
+  tab.set_reduced_motion(true)
+  expect tab.texts(css(".now"))[0].starts_with("1959: Serrava, stranded")
+  expect note(tab) == "In a scrap of under 1 ha, with no place in it."
+  at = (6.0, 576.0)
+  expect is_filled(drawn_lines(tab, ".map .scrap-outline"), at)
+
+  tab.press("escape")
+  expect entries(tab, "serrava").size == 13
+  for i in 1..=13 {
+    tab.click(css(".of-serrava li:nth-child({i}) button"))
+    expect not is_filled(drawn_lines(tab, ".map .scrap-outline"), at)
+    tab.press("escape")
+  }
+}

@@ -112,3 +112,11 @@ test "a lake whose last water is beyond the edge of the sheet isn't told or list
   tab.press_in(css(mark("Widow’s Elbow")), "enter")
   expect tab.texts(css(".period[aria-current] strong")) == ["A marsh"]
 }
+
+test "a lake's story gives its length and its spells, and says so if nobody lived in its loop" {
+  set_time_limit(3m)
+  tab = open_atlas("/?valley=1&story=Monk’s Pool")
+  expect tab.texts(css(".summary")) == ["A loop of 3.0 km, cut off in 1741."]
+  expect tab.texts(css(".period .years")) == ["1740", "1741–1902", "1903–2000"]
+  expect tab.texts(css(".story"))[0].ends_with("Nobody lived inside this loop.")
+}

@@ -264,8 +264,9 @@ fields were only looked at. It's tested that dry bridges' notes don't run togeth
 | In site/src | |
 |-|-|
 | rules/ | The river, the treaty and the histories, with no vars or views. Start at frontier.stet and story.stet. treaty.stet states the border's rules, land.stet leads to the scraps, and signs.stet brings flooded signs ashore |
+| rules/lake_names/ | Where the lakes' names are written. Start at planner.stet |
 | state/ | The open valley, the year, the camera, the open story and its scrap |
-| map/ | The layers of the map. scenes.stet states the rules for the lakes' names, and lake_names.stet finds their positions |
+| map/ | The layers of the map |
 | panel/ | The stories, the lists, the key and the index |
 
 It uses Stet's look, extra/zoomable, extra/data_table, icons, and the dialog, tabs and shortcuts

@@ -4,7 +4,7 @@ import random { Rng }
 import extra/perlin
 import ../rules/atlas { Atlas }
 import ../rules/geometry { Point }
-import ../rules/meander { plain_reach }
+import ../rules/lake_names/lettering
 import ../rules/roads
 import ../rules/sheet
 import ../rules/survey { Bank, Country }
@@ -71,18 +71,11 @@ pub fn woods(atlas: Atlas) -> Drawing {
 }
 
 fn is_open_ground(at: Point, atlas: Atlas) -> Bool {
-  lettering = Country.all.flat_map(name_spots)
+  names = Country.all.flat_map(lettering.country_name_points)
   not atlas.roads.any(road => road.is_near(at, 10.0))
     and Bank.all.all(side => (roads.highway_at(side, at.x).y - at.y).abs() > 12.0)
     and not atlas.places.any(place => place.at.is_near(at, place.kind.room + 4.0))
-    and not lettering.any(name => (name.x - at.x).abs() < 145.0 and (name.y - at.y).abs() < 22.0)
-}
-
-// Where a country's name is written. That's at the edge of the plain, which the border never
-// passes.
-pub fn name_spots(country: Country) -> List<Point> {
-  y = if country.bank == :north { sheet.middle - plain_reach } else { sheet.middle + plain_reach }
-  [1.0, 3.0, 5.0].map(sixths => Point(sheet.width * sixths / 6.0, y))
+    and not names.any(name => (name.x - at.x).abs() < 145.0 and (name.y - at.y).abs() < 22.0)
 }
 
 // A patchwork of fields round each place, some of which are plowed.

@@ -1,13 +1,13 @@
 // The map of the valley in one year.
 import ../rules/atlas { Atlas }
 import ../rules/geometry { Point }
+import ../rules/lake_names/planner
 import ../rules/sheet { Year }
 import ../state/camera
 import ../state/outlined
 import ../state/selection
 import ./countries { Border, Countries, Outline }
 import ./crossings { BridgeMark, Ferries, Roads }
-import ./lake_names
 import ./pin { Pin }
 import ./scenery { CountryNames, Scenery }
 import ./settlements { PlaceMark }
@@ -16,7 +16,7 @@ import ./water { LakeName, OldCourses, Oxbow, River }
 pub view ValleyMap(atlas: Atlas, year: Year) {
   // A click's position is cut down to whole pixels, which can be 40 m wide, but a press's isn't.
   var pressed: Point? = none
-  live planned_labels = lake_names.plan(atlas)
+  live planned_labels = planner.plan(atlas)
   live labels = @planned_labels[year - sheet.first_year]
   live footings = atlas.footings(year)
   live decks = crossings.decks(atlas.bridges, year)

@@ -1,10 +1,10 @@
 // The signs for farms and villages.
 import ../rules/geometry { Point }
+import ../rules/lake_names/lettering { halo_radius, name_y, ripples_reach }
 import ../rules/places { Place }
 import ../rules/signs { Footing }
 import ../rules/sites { Kind }
 import ../rules/survey { Survey }
-import ./lettering { halo_radius, name_y, ripples_reach }
 import ./paths
 import ./tappable { Caption, Tappable }
 

@@ -1,10 +1,10 @@
 // The river, and the marks that it leaves.
 import ../rules/atlas { Atlas }
+import ../rules/lake_names/labels { Label }
 import ../rules/lakes { Lake }
 import ../rules/meander { river_width }
 import ../rules/sheet { Year }
 import ../rules/survey { Survey }
-import ./labels { Label }
 import ./paths
 import ./tappable { Tappable }
 

@@ -28,6 +28,9 @@ pub fn length(line: [Point]) -> F64 {
   total
 }
 
+// The distance between a line's ends as a share of its length, which is 1 if it's straight.
+pub fn straightness(line: [Point]) -> F64 { line[0].distance(line[line.size - 1]) / length(line) }
+
 // A ring's area, which is negative if it runs clockwise.
 pub fn area(ring: [Point]) -> F64 {
   var total = 0.0

@@ -219,33 +219,3 @@ pub fn Lake.deepest_shown(self) -> Point {
   shown = List.filled_by(@bed.size, i => i).filter(i => sheet.holds(@bed[i]))
   @bed[shown.max_by(i => depth_at(i, @bed.size)) else panic("a lake is partly on the sheet")]
 }
-
-// A name is written beside this many nodes of the bed.
-const name_span = 10
-
-// The line that's kept clear of farms for the name. It's beside the straightest part of the deep
-// water.
-pub fn Lake.name_line(self) -> List<Point> {
-  room = @bed.size - name_span
-  starts = List.filled_by(room / 3, i => room / 3 + i)
-  start =
-    starts.max_by(i => straightness(@bed[i..i + name_span])) else panic("a loop is long enough")
-  is_clockwise = geometry.area(@bed) < 0.0
-  @line_beside(start, if is_clockwise { -river_width } else { river_width })
-}
-
-// Every line on either shore that the name could be written on instead.
-pub fn Lake.lines_beside(self) -> List<List<Point>> {
-  [-river_width, river_width].flat_map(side => {
-    List.filled_by(@bed.size - name_span + 1, start => @line_beside(start, side))
-  })
-}
-
-fn Lake.line_beside(self, start: Int, rightward: F64) -> List<Point> {
-  line = geometry.offset(@bed[start..start + name_span], _ => rightward)
-  if line[0].x < line[name_span - 1].x { line } else { line.reversed() }
-}
-
-pub fn straightness(line: [Point]) -> F64 {
-  line[0].distance(line[line.size - 1]) / geometry.length(line)
-}

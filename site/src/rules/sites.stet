@@ -2,6 +2,7 @@
 // will have something to do with.
 import random
 import ./geometry { Point }
+import ./lake_names/shore_lines
 import ./lakes { Lake }
 import ./meander { plain_reach }
 import ./roads { Road }
@@ -46,7 +47,7 @@ pub fn choose_sites(
 
 // Points of the plain that are dry at the start, and clear of roads, lakes and the lakes' names.
 fn free_plots(first: Survey, lakes: [Lake], across: [Road], edit rng: random.Rng) -> List<Point> {
-  taken = lakes.map(lake => lake.bed) + lakes.map(lake => lake.name_line())
+  taken = lakes.map(lake => lake.bed) + lakes.map(lake => shore_lines.reserved(lake))
   scattered = List.filled_by(1200, _ => {
     Point(rng.float() * sheet.width, sheet.middle + (2.0 * rng.float() - 1.0) * 0.9 * plain_reach)
   })

@@ -1,5 +1,5 @@
 // Straight positions for a name, in bundles that a search can rule out at a stroke.
-import ../rules/geometry { Point }
+import ../geometry { Point }
 import ./ink { Ink }
 import ./labels { Label, Outline, half_height, overrun, rounded_end }
 

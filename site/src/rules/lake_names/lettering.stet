@@ -1,10 +1,11 @@
 // The sizes of the map's signs and names. Those of the type are as map.css has them.
-import ../rules/geometry { Point }
-import ../rules/places { Place }
-import ../rules/signs { Footing }
-import ../rules/sites { Kind }
-import ../rules/survey { Country }
-import ./engraving
+import ../geometry { Point }
+import ../meander { plain_reach }
+import ../places { Place }
+import ../sheet
+import ../signs { Footing }
+import ../sites { Kind }
+import ../survey { Country }
 import ./ink { Ink }
 
 data Typeface { size: F64, spacing: F64 = 0.0, stretch: F64 }
@@ -43,9 +44,16 @@ fn Typeface.ink(self, words: Str, middle: Point) -> Ink {
 
 pub fn lake_name_width(name: Str) -> F64 { lake_type.width(name) }
 
+// Where a country's name is written. That's at the edge of the plain, which the border never
+// passes.
+pub fn country_name_points(country: Country) -> List<Point> {
+  y = if country.bank == :north { sheet.middle - plain_reach } else { sheet.middle + plain_reach }
+  [1.0, 3.0, 5.0].map(sixths => Point(sheet.width * sixths / 6.0, y))
+}
+
 pub fn country_names() -> List<Ink> {
   Country.all.flat_map(country => {
-    engraving.name_spots(country).map(at => country_type.ink(country.title.upper_ascii(), at))
+    country_name_points(country).map(at => country_type.ink(country.title.upper_ascii(), at))
   })
 }
 

@@ -1,5 +1,5 @@
-import ../rules/atlas { Atlas }
-import ../rules/rivers
+import ../atlas { Atlas }
+import ../rivers
 
 // In the year of its cutoff, this lake is 22 wide in the middle, and runs 400 to the east.
 fn lake_from(x: F64, y: F64) -> Lake {

@@ -1,6 +1,6 @@
 import test_tabs { BoundingBox }
-import ../reading { boxes_of, open_atlas }
-import ../rules/atlas { Atlas }
+import ../../reading { boxes_of, open_atlas }
+import ../atlas { Atlas }
 
 fn fills(drawn: BoundingBox, room: Ink, slack: F64) -> Bool {
   gaps = [

@@ -1,14 +1,27 @@
 // Where the lakes' names are written in each year. The whole of the three centuries is planned at
 // once, with hindsight, so that a name stays put for as long as it can.
-import ../rules/atlas { Atlas }
-import ../rules/geometry { Point }
-import ../rules/lakes { Lake }
-import ../rules/sheet { Year, first_year, last_year }
+//
+// This file searches, and the others in its folder say what it can choose from and what's allowed.
+//
+// - A position for a name is a Label, from labels.stet. The curved ones are on the lines in
+//   shore_lines.stet, and are tried first. The straight ones come in bundles, from cells.stet.
+// - A year's Scene, from scenes.stet, has its water and the names that are written so far. It
+//   refuses a label that breaks one of its claims, so those hold whatever the search does.
+// - The farms and villages aren't in a Scene. This file keeps a name clear of the room that
+//   lettering.stet measures for them, and that's only tested.
+// - All of them compare shapes as Inks, from ink.stet.
+//
+// map/water.stet draws the labels that come out.
+import ../atlas { Atlas }
+import ../geometry { Point }
+import ../lakes { Lake }
+import ../sheet { Year, first_year, last_year }
 import ./cells { Cell }
 import ./ink { Ink }
 import ./labels { Label, Outline }
 import ./lettering
 import ./scenes { Scene }
+import ./shore_lines
 
 // A position that lasts this long is good enough. One that's brief is worth a closer search.
 const settled_years = 36
@@ -88,8 +101,8 @@ fn Planner.name_lake(edit self, index: Size) {
 // for.
 fn shore_labels(lake: Lake, width: F64, atlas: Atlas) -> List<Label> {
   deepest = lake.deepest_shown()
-  others = lake.lines_beside().filter_map(line => Label.along(line, width, curve_doubt))
-  [lake.name_line()].filter_map(line => Label.along(line, width, curve_doubt))
+  others = shore_lines.all(lake).filter_map(line => Label.along(line, width, curve_doubt))
+  [shore_lines.reserved(lake)].filter_map(line => Label.along(line, width, curve_doubt))
     + others.sorted_by(label => {
       Outline { ink, middle, .. } = label.outline
       is_on_road = atlas.roads.any(road => ink.line.any(at => road.is_near(at, ink.reach)))

@@ -1,10 +1,10 @@
 // One year's water, and the rules for writing lakes' names beside it.
-import ../rules/geometry { Point }
-import ../rules/lakes { Lake }
-import ../rules/meander { river_width }
-import ../rules/sheet { Year, meters_per_unit }
-import ../rules/signs { Footing }
-import ../rules/survey { Survey }
+import ../geometry { Point }
+import ../lakes { Lake }
+import ../meander { river_width }
+import ../sheet { Year, meters_per_unit }
+import ../signs { Footing }
+import ../survey { Survey }
 import ./ink { Ink }
 import ./labels { Label, Outline }
 import ./lettering

@@ -1,6 +1,5 @@
 // A lake's name in one position.
-import ../rules/geometry { Point }
-import ../rules/lakes
+import ../geometry { Point }
 import ./ink { Ink }
 
 pub const half_height = 9.0
@@ -29,7 +28,7 @@ pub fn Label.along(take line: List<Point>, width: F64, doubt: F64) -> Label? {
   if not (length >= width + overrun) { return none }
   (halfway, half) = (length / 2.0, width / 2.0 - rounded_end)
   ink = Ink(part_of(line, halfway - half, halfway + half), half_height)
-  if lakes.straightness(ink.line) <= 0.85 { return none }
+  if geometry.straightness(ink.line) <= 0.85 { return none }
   middle = part_of(line, halfway, halfway)[0]
   Label { line, width, outline: Outline { ink, middle, doubt } }
 }

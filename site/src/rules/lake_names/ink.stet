@@ -1,5 +1,5 @@
 // The room that things take up on the map, so that a lake's name can be kept clear of them.
-import ../rules/geometry { Point }
+import ../geometry { Point }
 
 // All that's within `reach` of a line. The corners are those of a box round that, by which most
 // pairs are quickly seen to be apart.

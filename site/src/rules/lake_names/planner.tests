@@ -1,5 +1,7 @@
 // The model works from the ticket's words, on spots round the edges of each name's letters.
-import ../reading { Spot, distance_to, distance_to_rings, from_middle, gap, is_filled, length_of }
+import ../../reading {
+  Spot, distance_to, distance_to_rings, from_middle, gap, is_filled, length_of,
+}
 
 fn spots(line: [Point]) -> List<Spot> { line.map(at => (at.x, at.y)) }
 
@@ -125,7 +127,7 @@ test "a name starts in the room that the farms left for it if it can, and seldom
   var at_home = 0, moves = 0
   for index, lake in atlas.lakes {
     lines = years.filter_map(names => names[index]?.line)
-    if lines.first() == lake.name_line() { at_home += 1 }
+    if lines.first() == shore_lines.reserved(lake) { at_home += 1 }
     moved_at = List.filled_by(lines.size, i => i).filter(i => i == 0 or lines[i] != lines[i - 1])
     for i in 1..moved_at.size {
       expect moved_at[i] - moved_at[i - 1] >= 8

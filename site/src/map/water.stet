@@ -37,7 +37,7 @@ pub view Oxbow(lake: Lake, label: Label?, index: Size, year: Year) {
   <Tappable subject={:lake(index)} name={lake.name} class="lake">
     <path class="bed" d={@bed} stroke-width={river_width}/>
     if not @shores.is_empty() { <path class="pool" d={paths.rings(@shores)}/> }
-    if label?.outline.ink is some(name) {
+    if label?.footprint.ink is some(name) {
       <path class="name-target" d={paths.line(name.line)} stroke-width={2.0 * name.reach}/>
     }
   </Tappable>

@@ -1,7 +1,7 @@
 // Straight positions for a name, in bundles that a search can rule out at a stroke.
 import ../geometry { Point }
 import ./ink { Ink }
-import ./labels { Label, Outline, half_height, overrun, rounded_end }
+import ./labels { Label, Footprint, half_height, overrun, rounded_end }
 
 // All the straight positions whose middle is in a square, and whose slant is in a range. `side` and
 // `spread` are the sizes of those, and the others are at their centers.
@@ -21,17 +21,23 @@ pub fn Cell.label(self, width: F64) -> Label {
 }
 
 // What all of the cell's positions have in common. If this has no room, then none of them has.
-pub fn Cell.core(self, width: F64) -> Outline {
+pub fn Cell.core(self, width: F64) -> Footprint {
   // Each point of a long name swings so far that only the part near its middle is shared.
   swing = @spread.to_radians() / 2.0
   half = min(width / 2.0 - rounded_end, (half_height - radius(@side)) / swing)
   ink = Ink(@line(half), half_height - radius(@side) - half * swing)
-  Outline { ink, middle: @middle, doubt: -radius(@side) }
+  shared_by_square(ink, @middle, @side)
 }
 
 // What all of the positions with their middle in a square have in common, at any slant.
-pub fn hub(middle: Point, side: F64) -> Outline {
-  Outline { ink: Ink([middle, middle], half_height - radius(side)), middle, doubt: -radius(side) }
+pub fn hub(middle: Point, side: F64) -> Footprint {
+  shared_by_square(Ink([middle, middle], half_height - radius(side)), middle, side)
+}
+
+// A whole square may only be ruled out if no point of it is by the lake's water. Its best point can
+// be a radius from its center, so the margin is negative, which gives the center that much leeway.
+fn shared_by_square(ink: Ink, middle: Point, side: F64) -> Footprint {
+  Footprint { ink, middle, margin: -radius(side) }
 }
 
 pub fn Cell.eighths(self) -> List<Cell> {

@@ -10,10 +10,10 @@ test "a cell's core and hub are part of each name in it" (width: Width, path: Li
   var cell = first
   for eighth in path[..min(path.size, 8)] { cell = cell.eighths()[eighth] }
 
-  name = cell.label(F64(width)).outline
+  name = cell.label(F64(width)).footprint
   for shared in [first.core(F64(width)), hub(first.middle, first.side)] {
     expect shared.ink.reach > -1e-9 and lies_within(shared.ink, name.ink)
-    expect shared.middle.distance(name.middle) <= -shared.doubt
+    expect shared.middle.distance(name.middle) <= -shared.margin
   }
 }
 

@@ -18,7 +18,7 @@ import ../lakes { Lake }
 import ../sheet { Year, first_year, last_year }
 import ./cells { Cell }
 import ./ink { Ink }
-import ./labels { Label, Outline }
+import ./labels { Label, Footprint }
 import ./lettering
 import ./scenes { Scene }
 import ./shore_lines
@@ -27,8 +27,8 @@ import ./shore_lines
 const settled_years = 36
 const brief_years = 12
 
-// The middle of a curved name is a matter of opinion, by about this much.
-const curve_doubt = 6.0
+// The middle of a curved name is a matter of opinion, so it's given this margin.
+const curve_margin = 6.0
 
 // A name would rather go this much farther from the deep water than cross a road.
 const road_detour = 60.0
@@ -87,7 +87,7 @@ fn Planner.name_lake(edit self, index: Size) {
     if not search.lasts(settled_years) { @search_straight(edit search, width) }
     if search.best is some(label) {
       while year < dried
-          and @is_clear_of_places(label.outline.ink, year)
+          and @is_clear_of_places(label.footprint.ink, year)
           and @scenes[year - first_year].write(index, label) {
         year += 1
       }
@@ -101,10 +101,10 @@ fn Planner.name_lake(edit self, index: Size) {
 // for.
 fn shore_labels(lake: Lake, width: F64, atlas: Atlas) -> List<Label> {
   deepest = lake.deepest_shown()
-  others = shore_lines.all(lake).filter_map(line => Label.along(line, width, curve_doubt))
-  [shore_lines.reserved(lake)].filter_map(line => Label.along(line, width, curve_doubt))
+  others = shore_lines.all(lake).filter_map(line => Label.along(line, width, curve_margin))
+  [shore_lines.reserved(lake)].filter_map(line => Label.along(line, width, curve_margin))
     + others.sorted_by(label => {
-      Outline { ink, middle, .. } = label.outline
+      Footprint { ink, middle, .. } = label.footprint
       is_on_road = atlas.roads.any(road => ink.line.any(at => road.is_near(at, ink.reach)))
       deepest.distance(middle) + if is_on_road { road_detour } else { 0.0 }
     })
@@ -161,13 +161,13 @@ fn grid_lines(from: F64, to: F64, edge: F64) -> List<F64> {
 
 fn Planner.consider(edit self, edit search: Search, label: Label) {
   // Most positions fail in the year that the best one does, so that's tried first.
-  if not @has_room(search.lake, label.outline, search.until) { return }
-  until = @room_until(search, label.outline)
+  if not @has_room(search.lake, label.footprint, search.until) { return }
+  until = @room_until(search, label.footprint)
   if until > search.until { search = Search { ..search, until, best: label } }
 }
 
 // The first year in which the name has no room, looking no further than the search cares.
-fn Planner.room_until(edit self, search: Search, name: Outline) -> Int {
+fn Planner.room_until(edit self, search: Search, name: Footprint) -> Int {
   end = min(search.from + settled_years, search.dried)
   for year in search.from..end {
     if not @has_room(search.lake, name, year) { return year }
@@ -176,8 +176,9 @@ fn Planner.room_until(edit self, search: Search, name: Outline) -> Int {
   end
 }
 
-fn Planner.has_room(edit self, lake: Size, name: Outline, year: Year) -> Bool {
-  @scenes[year - first_year].has_room(lake, name) and @is_clear_of_places(name.ink, year)
+// A name has room where the year's scene allows it, and no farm or village is in the way.
+fn Planner.has_room(edit self, lake: Size, name: Footprint, year: Year) -> Bool {
+  @scenes[year - first_year].allows(lake, name) and @is_clear_of_places(name.ink, year)
 }
 
 fn Planner.is_clear_of_places(edit self, name: Ink, year: Year) -> Bool {

@@ -6,7 +6,7 @@ import ../sheet { Year, meters_per_unit }
 import ../signs { Footing }
 import ../survey { Survey }
 import ./ink { Ink }
-import ./labels { Label, Outline }
+import ./labels { Label, Footprint }
 import ./lettering
 
 pub const farthest = 200.0 / meters_per_unit
@@ -35,17 +35,17 @@ pub type Scene {
   claim @labels.size == @shores.size
   // The middle of a name is within 200 m of its lake's water, and no nearer to any other lake's.
   claim every lake, written in @labels {
-    if written is some(label) { is_by_own_water(label.outline.middle, lake, @shores) }
+    if written is some(label) { is_by_own_water(label.footprint.middle, lake, @shores) }
   }
   // A name is on the sheet, and clear of all the water and of the countries' names.
   claim every written in @labels {
-    if written is some(label) { is_clear(label.outline, @river, @shores) }
+    if written is some(label) { is_clear(label.footprint, @river, @shores) }
   }
   // No name is printed over another lake's.
   claim every lake, written in @labels {
     every other, rival in @labels {
       if lake != other and written is some(a) and rival is some(b) {
-        not (a.outline.ink.touches(b.outline.ink) and b.outline.ink.touches(a.outline.ink))
+        not (a.footprint.ink.touches(b.footprint.ink) and b.footprint.ink.touches(a.footprint.ink))
       }
     }
   }
@@ -56,7 +56,7 @@ spec fn is_by_own_water(middle: Point, lake: Int, shores: [List<Ink>]) -> Bool {
     and every other, water in shores { other == lake or distance(water, middle) >= own }
 }
 
-spec fn is_clear(name: Outline, river: [Ink], shores: [List<Ink>]) -> Bool {
+spec fn is_clear(name: Footprint, river: [Ink], shores: [List<Ink>]) -> Bool {
   sheet.holds(name.ink.northwest)
     and sheet.holds(name.ink.southeast)
     and every piece in river { not name.ink.touches(piece) }
@@ -76,29 +76,30 @@ pub fn Scene.new(course: [Point], lakes: [Lake], year: Year) -> Scene {
   Scene { shores, river, labels: List.filled(shores.size, none) }
 }
 
-// Writes a lake's name, unless it has no room there.
+// Writes a lake's name, unless the scene doesn't allow it there.
 pub fn Scene.write(edit self, lake: Size, label: Label) -> Bool {
-  require lake < @labels.size and 0.0 <= label.outline.doubt <= farthest
-  claim result == old @has_room(lake, label.outline)
+  require lake < @labels.size and 0.0 <= label.footprint.margin <= farthest
+  claim result == old @allows(lake, label.footprint)
   claim if result { identical(@labels[lake], some(label)) }
 
-  if not @has_room(lake, label.outline) { return false }
+  if not @allows(lake, label.footprint) { return false }
   @labels[lake] = label
   true
 }
 
-pub fn Scene.has_room(self, lake: Size, name: Outline) -> Bool {
+// Whether writing the name would keep the scene's claims. This knows nothing of farms or villages.
+pub fn Scene.allows(self, lake: Size, name: Footprint) -> Bool {
   is_in_the_open(name, @river, @shores)
-    and not @labels.any(written => written is some(other) and name.ink.touches(other.outline.ink))
+    and not @labels.any(written => written is some(other) and name.ink.touches(other.footprint.ink))
     and @is_by_water_of(lake, name)
 }
 
-fn Scene.is_by_water_of(self, lake: Size, name: Outline) -> Bool {
-  claim if result and 0.0 <= name.doubt <= farthest { is_by_own_water(name.middle, lake, @shores) }
+fn Scene.is_by_water_of(self, lake: Size, name: Footprint) -> Bool {
+  claim if result and 0.0 <= name.margin <= farthest { is_by_own_water(name.middle, lake, @shores) }
 
   // Water that's beyond the sheet can't be seen, so a name has to be near some that isn't.
   own = distance(@shores[lake], name.middle, only_on_sheet: true)
-  spare = name.doubt + rounding
+  spare = name.margin + rounding
   if not (own + spare <= farthest) { return false }
   for other, water in @shores {
     if other == lake { continue }
@@ -117,7 +118,7 @@ pub fn Scene.footing(self, site: Point, survey: Survey) -> Footing {
   signs.find_footing(site, survey, near.map(shore => shore.line))
 }
 
-fn is_in_the_open(name: Outline, river: [Ink], shores: [List<Ink>]) -> Bool {
+fn is_in_the_open(name: Footprint, river: [Ink], shores: [List<Ink>]) -> Bool {
   sheet.holds(name.ink.northwest)
     and sheet.holds(name.ink.southeast)
     and not river.any(piece => name.ink.touches(piece))
@@ -126,7 +127,7 @@ fn is_in_the_open(name: Outline, river: [Ink], shores: [List<Ink>]) -> Bool {
 }
 
 // A pool is just wide enough to hold a name that doesn't touch its shore.
-fn is_wet_by(shore: Ink, name: Outline) -> Bool {
+fn is_wet_by(shore: Ink, name: Footprint) -> Bool {
   name.ink.touches(shore)
     or shore.box_meets(name.middle, name.middle, 0.0) and geometry.encloses(shore.line, name.middle)
 }

@@ -15,7 +15,7 @@ fn level(x: F64, y: F64) -> Label {
 
 // The whole values of y, from the sheet's top to its bottom, at which the first lake's name can be.
 fn rows_with_room(scene: Scene, x: F64) -> List<Int> {
-  List.filled_by(1201, y => y).filter(y => scene.has_room(0, level(x, F64(y)).outline))
+  List.filled_by(1201, y => y).filter(y => scene.allows(0, level(x, F64(y)).footprint))
 }
 
 fn rows(from: Int, to: Int) -> List<Int> { List.filled_by(to - from + 1, i => from + i) }

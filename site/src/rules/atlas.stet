@@ -123,6 +123,11 @@ pub fn Atlas.footings(self, year: Year) -> List<Footing> {
   signs.footings(@places.map(place => place.at), @survey(year), @lakes, year)
 }
 
+// One of those, without the cost of finding the rest.
+pub fn Atlas.footing(self, index: Size, year: Year) -> Footing {
+  signs.footings([@places[index].at], @survey(year), @lakes, year)[0]
+}
+
 // The middle of the stretch of valley that has the most stranded places.
 pub fn Atlas.liveliest_spot(self, year: Year) -> Point {
   xs = @stranded(year).map(i => @places[i].at.x)

@@ -110,6 +110,7 @@ pub fn Lake.pools(self, year: Year) -> List<List<(Point, F64)>> {
 
   if year < @formed { return [] }
   silt = silt_after(year - @formed, @bed.size)
+  if silt > 1.0 { return [] }
   var pools: List<List<(Point, F64)>> = [[]]
   for i, node in @bed {
     depth = depth_at(i, @bed.size)

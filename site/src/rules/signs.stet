@@ -62,7 +62,7 @@ pub fn footings(sites: [Point], survey: Survey, lakes: [Lake], year: Year) -> Li
   sites.map(site => find_footing(site, survey, shores))
 }
 
-pub fn find_footing(site: Point, survey: Survey, shores: [List<Point>]) -> Footing {
+fn find_footing(site: Point, survey: Survey, shores: [List<Point>]) -> Footing {
   claim (result == :dry_site) == not survey.is_in_river(site)
   claim if result is :ashore(at) { will_do(at, site, survey, shores) }
 

@@ -16,6 +16,7 @@ import ../atlas { Atlas }
 import ../geometry { Point }
 import ../lakes { Lake }
 import ../sheet { Year, first_year, last_year }
+import ../signs { Footing }
 import ./cells { Cell }
 import ./ink { Ink }
 import ./labels { Label, Footprint }
@@ -40,14 +41,7 @@ const refinements = 3
 
 // For each year, the label of each lake. That's none if it has no water, or its name has no room.
 pub fn plan(atlas: Atlas) -> List<List<Label?>> {
-  var planner = Planner {
-    atlas,
-    scenes: List.filled_by(
-      sheet.year_count,
-      age => Scene(atlas.surveys[age].river(), atlas.lakes, first_year + age),
-    ),
-    ranges: atlas.places.map(lettering.place_range),
-  }
+  var planner = Planner(atlas)
 
   // The oldest lakes choose first, since they have the least water to be by.
   for index in 0..atlas.lakes.size { planner.name_lake(index) }
@@ -61,6 +55,17 @@ type Planner {
   ranges: List<Point>,  // These say how far from its site each place can be drawn.
   // Finding every flooded sign in every year would be slow, so this only has those that mattered.
   place_inks: Map<(Size, Year), List<Ink>> = Map(),
+}
+
+fn Planner.new(atlas: Atlas) -> Planner {
+  Planner {
+    atlas,
+    scenes: List.filled_by(
+      sheet.year_count,
+      age => Scene(atlas.surveys[age].river(), atlas.lakes, first_year + age),
+    ),
+    ranges: atlas.places.map(lettering.place_range),
+  }
 }
 
 // A search for a lake's next position, in the years before it has `dried`. The best so far has room
@@ -185,12 +190,17 @@ fn Planner.is_clear_of_places(edit self, name: Ink, year: Year) -> Bool {
   for index, place in @atlas.places {
     if not name.box_meets(place.at - @ranges[index], place.at + @ranges[index], 0.0) { continue }
     if not @place_inks.has((index, year)) {
-      footing = @scenes[year - first_year].footing(place.at, @atlas.survey(year))
-      @place_inks[(index, year)] = lettering.place_inks(place, footing)
+      @place_inks[(index, year)] = lettering.place_inks(place, @footing(index, year))
     }
 
     if @place_inks[(index, year)].any(part => name.touches(part)) { return false }
   }
 
   true
+}
+
+// The atlas looks along all of the river, so it's only asked about a site that may be in it.
+fn Planner.footing(self, place: Size, year: Year) -> Footing {
+  may_be_flooded = @scenes[year - first_year].has_river_at(@atlas.places[place].at)
+  if may_be_flooded { @atlas.footing(place, year) } else { :dry_site }
 }

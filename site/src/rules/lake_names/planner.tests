@@ -138,3 +138,13 @@ test "a name starts in the room that the farms left for it if it can, and seldom
 
   expect 2 * at_home > atlas.lakes.size and 0 < moves < atlas.lakes.size
 }
+
+test "the planner keeps room for each sign where the map puts it" {
+  set_time_limit(3m)
+  atlas = Atlas(23)
+  planner = Planner(atlas)
+  for year in 1700..=2000 by 10 {
+    expect List.filled_by(atlas.places.size, index => planner.footing(index, year))
+      == atlas.footings(year)
+  }
+}

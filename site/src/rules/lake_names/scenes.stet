@@ -3,8 +3,6 @@ import ../geometry { Point }
 import ../lakes { Lake }
 import ../meander { river_width }
 import ../sheet { Year, meters_per_unit }
-import ../signs { Footing }
-import ../survey { Survey }
 import ./ink { Ink }
 import ./labels { Label, Footprint }
 import ./lettering
@@ -109,13 +107,10 @@ fn Scene.is_by_water_of(self, lake: Size, name: Footprint) -> Bool {
   true
 }
 
-// Where a site's sign stands. Most sites are nowhere near the river, and most pools nowhere near
-// them.
-pub fn Scene.footing(self, site: Point, survey: Survey) -> Footing {
-  dot = Ink([site, site], 0.0)
-  if not @river.any(piece => dot.touches(piece)) { return :dry_site }
-  near = @shores.flat_map(water => water.filter(shore => shore.box_meets(site, site, horizon)))
-  signs.find_footing(site, survey, near.map(shore => shore.line))
+// This counts the lines of the banks too.
+pub fn Scene.has_river_at(self, point: Point) -> Bool {
+  dot = Ink([point, point], 0.0)
+  @river.any(piece => dot.touches(piece))
 }
 
 fn is_in_the_open(name: Footprint, river: [Ink], shores: [List<Ink>]) -> Bool {

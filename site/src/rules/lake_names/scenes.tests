@@ -1,4 +1,3 @@
-import ../atlas { Atlas }
 import ../rivers
 
 // In the year of its cutoff, this lake is 22 wide in the middle, and runs 400 to the east.
@@ -44,13 +43,4 @@ test "a name that's written leaves no room for another" {
   expect scene.write(1, level(500.0, 545.0))
   expect rows_with_room(scene, 500.0) == rows(450, 479) + rows(521, 526)
   expect not scene.write(0, level(500.0, 530.0)) and scene.labels[0] is none
-}
-
-test "a scene puts each sign where the map does" {
-  set_time_limit(3m)
-  atlas = Atlas(23)
-  for year in 1700..=2000 by 10 {
-    (scene, survey) = (Scene(atlas.survey(year).river(), atlas.lakes, year), atlas.survey(year))
-    expect atlas.places.map(place => scene.footing(place.at, survey)) == atlas.footings(year)
-  }
 }

@@ -1,5 +1,6 @@
 import test_tabs { BrowserTab, css, wait }
-import ./reading { is_in_view, mark, open_atlas }
+import ./tests/helpers/driving { open_atlas, open_story }
+import ./tests/helpers/reading { is_in_view }
 
 with test_tabs
 
@@ -59,7 +60,7 @@ test "a story that's opened while the years are playing survives a reload" {
   tab = open_atlas()
   tab.set_frame_rate(4)
   tab.click("Watch from 1700")
-  tab.press_in(css(mark("Eelsby")), "enter")
+  open_story(tab, "Eelsby")
   wait(3s)
   tab.reload()
   wait(1s)
@@ -73,7 +74,7 @@ fn expect_address_to_follow(tab: BrowserTab, step: Step) {
   match step {
     :play_or_pause => tab.press("p")
     :next_year => tab.press(".")
-    :open_story => tab.press_in(css(mark("Eelsby")), "enter")
+    :open_story => open_story(tab, "Eelsby")
     :close_story => tab.press("escape")
   }
 

@@ -1,5 +1,7 @@
-import test_tabs { css, open_blank_tab, wait }
-import ./reading { Spot, drawn_lines, is_filled, mark, open_atlas, passes_through }
+import test_tabs { css, wait }
+import ./tests/helpers/driving { mark, open_at_size, open_atlas }
+import ./tests/helpers/plane { SheetPoint, is_filled, passes_through }
+import ./tests/helpers/reading { drawn_lines }
 
 with test_tabs
 
@@ -38,7 +40,7 @@ test "each country's color is given to its own shape, by the even-odd rule" {
   }
 }
 
-fn pieces(lines: [List<Spot>]) -> List<Text> {
+fn pieces(lines: [List<SheetPoint>]) -> List<Text> {
   lines.flat_map(line => List.filled_by(line.size - 1, i => "{line[i]} to {line[i + 1]}"))
 }
 
@@ -100,12 +102,8 @@ test "the keys step, play and close, except in a text field" {
 
 test "on a phone, a tap opens a story beneath the map" {
   set_time_limit(3m)
-  tab = open_blank_tab()
-  tab.add_touch_screen()
-  tab.resize(360, 740)
+  tab = open_at_size("/", 360, 740, is_touch: true)
   tab.set_reduced_motion(true)
-  tab.visit("/")
-  wait(1s)
   tab.tap("Find a story")
   name = tab.texts(css(".story h2"))[0]
   tab.tap("Close the story")

@@ -1,9 +1,9 @@
 // A flooded place's sign stands on dry ground, and ripples mark its site.
 import test_tabs { BrowserTab, css, wait }
-import ./reading {
-  Spot, drawn_at, drawn_lines, is_filled, mark, north_of, open_atlas, read_sites, site_of,
-}
 import ./rules/atlas { Atlas }
+import ./tests/helpers/driving { mark, open_atlas }
+import ./tests/helpers/plane { SheetPoint, is_filled, north_of }
+import ./tests/helpers/reading { drawn_at, drawn_lines, read_sites, site_of }
 
 with test_tabs
 
@@ -18,7 +18,7 @@ table Compass     | degrees: F64 {
 }
 
 // Whether the sign is that far from the site, give or take 10 m, and nearest to that compass point.
-fn is_moved(site: Spot, sign: Spot, meters: F64, toward: Compass) -> Bool {
+fn is_moved(site: SheetPoint, sign: SheetPoint, meters: F64, toward: Compass) -> Bool {
   (east, north) = (5.0 * (sign.0 - site.0), 5.0 * (site.1 - sign.1))
   turn = east.atan2(north) - toward.degrees.to_radians()
   leeway: F64 = if toward.degrees % 45.0 == 0.0 { 22.5 } else { 11.25 }
@@ -151,7 +151,7 @@ test "ripples add no control and no stop for the keyboard" {
   expect tab.value("Year") == "1786" and tab.is_focused(css(mark("Saltney")))
 }
 
-fn signs(tab: BrowserTab) -> List<(Text, Spot)> {
+fn signs(tab: BrowserTab) -> List<(Text, SheetPoint)> {
   rippled(tab).map(name => (name, drawn_at(tab, name)))
 }
 

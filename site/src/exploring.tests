@@ -1,5 +1,6 @@
 import test_tabs { BrowserTab, css, role, wait }
-import ./reading { is_in_view, mark, names_of, open_atlas }
+import ./tests/helpers/driving { mark, open_atlas }
+import ./tests/helpers/reading { is_in_view, names_of }
 
 with test_tabs
 

@@ -1,12 +1,9 @@
 import test_tabs { BrowserTab, css }
-import ./reading { distance_to, drawn_lines, mark, open_atlas, site_of }
+import ./tests/helpers/driving { open_atlas, open_story }
+import ./tests/helpers/plane { distance_to }
+import ./tests/helpers/reading { drawn_lines, site_of }
 
 with test_tabs
-
-fn open_story(tab: BrowserTab, name: Str) {
-  tab.press_in(css(mark(name)), "enter")
-  expect tab.texts(css(".story h2")) == [name]
-}
 
 fn passage(tab: BrowserTab, years: Text) -> Text {
   index = tab.texts(css(".period .years")).find(years) else panic("there's such a chapter")

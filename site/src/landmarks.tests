@@ -1,25 +1,20 @@
 // Holds every lake's and bridge's story against the shapes that the page draws, in every year.
-import math { pi }
 import test_tabs { BrowserTab, css }
-import ./reading {
-  Period, Spot, distance_to, drawn_at, drawn_lines, is_filled, mark, names_of, open_atlas,
-  read_story, title_in,
+import ./tests/helpers/driving { mark, open_atlas }
+import ./tests/helpers/plane { SheetPoint, distance_to, is_filled, is_on_sheet }
+import ./tests/helpers/reading {
+  Period, angle_of, drawn_at, drawn_lines, names_of, read_sites, read_story, rounding, title_in,
 }
 
 with test_tabs
 
-// A path's numbers are rounded to hundredths, so water that's this near an arch may be either side.
-const rounding = 0.02
-
-data Lake { name: Text, story: List<Period>, bed: List<Spot> }
-data Bridge { name: Text, story: List<Period>, at: Spot, angle: F64 }
+data Lake { name: Text, story: List<Period>, bed: List<SheetPoint> }
+data Bridge { name: Text, story: List<Period>, at: SheetPoint, angle: F64 }
 
 // The outlines of a lake's pools in one year.
-data Water { lake: Lake, shores: List<List<Spot>> }
+data Water { lake: Lake, shores: List<List<SheetPoint>> }
 
-fn is_on_sheet(at: Spot) -> Bool { 0.0 <= at.0 <= 4200.0 and 0.0 <= at.1 <= 1200.0 }
-
-fn read_lake(tab: BrowserTab, name: Str, places: [(Text, Spot)]) -> Lake {
+fn read_lake(tab: BrowserTab, name: Str, places: [(Text, SheetPoint)]) -> Lake {
   (story, bed) = (read_story(tab, name), drawn_lines(tab, "{mark(name)} .bed")[0])
   expect tab.has_text(css(".summary"), "cut off in {story[1].from}.")
   expect tab.texts(css(".story .names li"))
@@ -37,24 +32,21 @@ fn read_bridge(tab: BrowserTab, name: Str) -> Bridge {
   expect story[0].text.starts_with("It’s opened")
     and story.count(spell => spell.text.contains("opened")) == 1
 
-  turn =
-    tab.attribute(css("{mark(name)} > g"), "transform") else panic("it's turned along its road")
-  degrees = turn.replace("rotate(", "").replace(")", "").to_float() else panic("by a number")
-  Bridge { name, story, at: drawn_at(tab, name), angle: degrees * pi / 180.0 }
+  Bridge { name, story, at: drawn_at(tab, name), angle: angle_of(tab, name) }
 }
 
-// The spot that's this far along the deck from its middle.
-fn Bridge.along(self, distance: F64) -> Spot {
+// The point that's this far along the deck from its middle.
+fn Bridge.along(self, distance: F64) -> SheetPoint {
   (@at.0 + distance * @angle.cos(), @at.1 + distance * @angle.sin())
 }
 
 fn Bridge.is_over(self, water: Water, slack: F64) -> Bool {
   if distance_to(water.lake.bed, @at) >= 30.0 { return false }
-  spots = List.filled_by(113, i => @along((F64(i) / 56.0 - 1.0) * (14.0 + slack)))
-  water.shores.any(shore => spots.any(spot => is_filled([shore], spot)))
+  points = List.filled_by(113, i => @along((F64(i) / 56.0 - 1.0) * (14.0 + slack)))
+  water.shores.any(shore => points.any(point => is_filled([shore], point)))
 }
 
-fn Bridge.title_by_map(self, river: [Spot], waters: [Water], slack: F64) -> Text {
+fn Bridge.title_by_map(self, river: [SheetPoint], waters: [Water], slack: F64) -> Text {
   if [-14.0, 0.0, 14.0].any(arch => distance_to(river, @along(arch)) <= 11.0 + slack) {
     return "Over the river"
   }
@@ -62,7 +54,7 @@ fn Bridge.title_by_map(self, river: [Spot], waters: [Water], slack: F64) -> Text
   if waters.any(water => @is_over(water, slack)) { "Over a lake" } else { "A dry bridge" }
 }
 
-fn expect_bridge_as_told(bridge: Bridge, river: [Spot], waters: [Water], year: Int) {
+fn expect_bridge_as_told(bridge: Bridge, river: [SheetPoint], waters: [Water], year: Int) {
   title = title_in(bridge.story, year) else return
   expect [-rounding, rounding].any(slack => bridge.title_by_map(river, waters, slack) == title)
 
@@ -75,7 +67,7 @@ fn expect_bridge_as_told(bridge: Bridge, river: [Spot], waters: [Water], year: I
 
 fn expect_valley_as_told(number: Int) -> List<Period> {
   tab = open_atlas("/?valley={number}&year=2000")
-  places = reading.read_sites(tab)
+  places = read_sites(tab)
   lakes = names_of(tab, ".lake").map(name => read_lake(tab, name, places))
   bridges = names_of(tab, ".bridge").map(name => read_bridge(tab, name))
   expect lakes.size > 10 and bridges.size > 10
@@ -95,7 +87,7 @@ fn expect_valley_as_told(number: Int) -> List<Period> {
     for lake in lakes {
       expect (title_in(lake.story, year) == "Still the river") == (year + 1 == lake.story[1].from)
       if year == lake.story[0].from {
-        expect lake.bed.all(spot => distance_to(river, spot) <= 11.0)
+        expect lake.bed.all(point => distance_to(river, point) <= 11.0)
       }
 
       if year == lake.story[1].from {

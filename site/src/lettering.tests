@@ -1,7 +1,8 @@
 // The words on the map can be read.
 import test_tabs { BoundingBox, BrowserTab, css, wait }
-import ./reading { mark, open_atlas }
 import ./rules/geometry { Point }
+import ./tests/helpers/driving { mark, open_atlas, open_story }
+import ./tests/helpers/reading { pixels_per_unit }
 
 with test_tabs
 
@@ -10,10 +11,10 @@ fn middle(box: BoundingBox) -> Point { Point(box.x + box.width / 2.0, box.y + bo
 // Chooses something, and measures from the outside of its ring to its words, in units of the sheet.
 // Words that are set at a slant are thinner than their box, so give their `thickness`.
 fn room_beyond_ring(tab: BrowserTab, name: Str, thickness: F64? = none) -> F64 {
-  tab.press_in(css(mark(name)), "enter")
+  open_story(tab, name)
   ring = tab.bounding_box(css("{mark(name)}[aria-pressed=true] .target"))
   words = tab.bounding_box(css("{mark(name)} text"))
-  unit = tab.bounding_box(css(".map")).width / 4200.0
+  unit = pixels_per_unit(tab)
   dots = 2.5
   (middle(words) - middle(ring)).length() / unit
     - (ring.width / unit + dots + (thickness else (words.height / unit))) / 2.0
@@ -75,7 +76,7 @@ test "each lake's name is on the sheet, and clear of the countries' names" {
 test "dry bridges' notes are well apart along the road, or else on opposite sides of it" {
   set_time_limit(5m)
   tab = open_atlas(each("/?valley=25&year=1959", "/?valley=1&year=2000"))
-  unit = tab.bounding_box(css(".map")).width / 4200.0
+  unit = pixels_per_unit(tab)
   notes = tab.texts(css(".dry-bridges li")).map(name => {
     note = middle(tab.bounding_box(css("{mark(name)} .note"))) * (1.0 / unit)
     deck = middle(tab.bounding_box(css("{mark(name)} .deck"))) * (1.0 / unit)
@@ -93,7 +94,7 @@ test "dry bridges' notes are well apart along the road, or else on opposite side
 test "a flooded place's name stays by its sign, and off its ripples" {
   set_time_limit(5m)
   tab = open_atlas("/?year={each(1785, 1940)}")
-  unit = tab.bounding_box(css(".map")).width / 4200.0
+  unit = pixels_per_unit(tab)
   var above = 0
   for name in tab.texts(css(".map .ripples ~ text")) {
     [words, sign, ripples] = ["text", ".halo", ".ripples"].map(

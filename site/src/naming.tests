@@ -1,20 +1,21 @@
 // A lake's name is whole, and by its own water.
 import test_tabs { BoundingBox, BrowserTab, css, wait }
-import ./reading {
-  Spot, boxes_of, click_sheet, distance_to, distance_to_rings, drawn_lines, from_middle, gap,
-  is_filled, length_of, mark, open_atlas,
+import ./tests/helpers/driving { click_sheet, mark, open_atlas }
+import ./tests/helpers/plane {
+  SheetPoint, distance_to, distance_to_rings, from_middle, gap, is_filled, is_on_sheet, length_of,
 }
+import ./tests/helpers/reading { boxes_of, drawn_lines }
 
 with test_tabs
 
 // The line that a lake's name is centered on.
-fn line_of(tab: BrowserTab, name: Str) -> List<Spot> {
+fn line_of(tab: BrowserTab, name: Str) -> List<SheetPoint> {
   id = tab.attribute(css(".lake-name > *", text: name), "href") else panic("it's on a line")
   drawn_lines(tab, id)[0]
 }
 
 // A lake that has open water, and the line and the width of its name.
-data Lake { name: Text, pools: List<List<Spot>>, line: List<Spot>, width: F64 }
+data Lake { name: Text, pools: List<List<SheetPoint>>, line: List<SheetPoint>, width: F64 }
 
 // Each of the year's lakes has to be named.
 fn read_lakes(tab: BrowserTab) -> List<Lake> {
@@ -25,16 +26,16 @@ fn read_lakes(tab: BrowserTab) -> List<Lake> {
   })
 }
 
-// Spots along the top, the middle and the bottom of the name's letters.
-fn Lake.letters(self) -> List<Spot> {
+// Points along the top, the middle and the bottom of the name's letters.
+fn Lake.letters(self) -> List<SheetPoint> {
   List.filled_by(21, i => @width * (F64(i) / 20.0 - 0.5)).flat_map(along => {
     ((x, y), ahead) = (from_middle(@line, along), from_middle(@line, along + 0.1))
     [-80.0, 0.0, 80.0].map(out => (x - out * (ahead.1 - y), y + out * (ahead.0 - x)))
   })
 }
 
-// Where a spot is in a box, from -1 to 1 each way.
-fn within(box: BoundingBox, at: Spot) -> Spot {
+// Where a point is in a box, from -1 to 1 each way.
+fn within(box: BoundingBox, at: SheetPoint) -> (F64, F64) {
   (2.0 * (at.0 - box.x) / box.width - 1.0, 2.0 * (at.1 - box.y) / box.height - 1.0)
 }
 
@@ -44,12 +45,12 @@ fn expect_legible(tab: BrowserTab, lakes: [Lake]) {
     (boxes_of(tab, ".place > text, .country-name"), boxes_of(tab, ".halo, .ripples"))
   expect words.size > 120 and rounds.size >= 120
 
-  var written = List<Spot>()
+  var written = List<SheetPoint>()
   for lake in lakes {
     expect length_of(lake.line) >= lake.width
     letters = lake.letters()
     for at in letters {
-      expect 0.0 <= at.0 <= 4200.0 and 0.0 <= at.1 <= 1200.0
+      expect is_on_sheet(at)
       expect distance_to(river, at) > 11.0
       expect not lakes.any(other => is_filled(other.pools, at))
       expect not words.any(box => within(box, at) is (x, y) and x.abs() < 1.0 and y.abs() < 1.0)
@@ -108,7 +109,7 @@ test "names that were cut short, or were hidden by a name or the river, can be r
 test "in every year, each name is whole, clear and by its own water, and doesn't jitter" {
   set_time_limit(20m)
   tab = open_atlas("/?valley=3")
-  var stays = Map<Text, (List<Spot>, Int)>()
+  var stays = Map<Text, (List<SheetPoint>, Int)>()
   for year in 1700..=2000 {
     tab.type("Year", "{year}")
     lakes = read_lakes(tab)

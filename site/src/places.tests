@@ -1,16 +1,14 @@
 // Holds every farm's and village's story against the shapes that the page draws, in every year.
 import test_tabs { BrowserTab, css }
-import ./reading {
-  Period, Spot, distance_to, drawn_at, drawn_lines, is_filled, north_of, open_atlas, read_story,
-  title_in, years_in,
+import ./tests/helpers/driving { mark, open_atlas, open_story }
+import ./tests/helpers/plane { SheetPoint, distance_to, is_filled, north_of }
+import ./tests/helpers/reading {
+  Period, drawn_at, drawn_lines, offset_of, read_sites, read_story, rounding, title_in, years_in,
 }
 
 with test_tabs
 
-// A path's numbers are rounded to hundredths, so a spot that's this near a line has no side.
-const rounding = 0.02
-
-data Told { name: Text, at: Spot, story: List<Period>, floods: List<(Int, Int)> }
+data Told { name: Text, at: SheetPoint, story: List<Period>, floods: List<(Int, Int)> }
 
 fn Told.is_flooded(self, year: Int) -> Bool {
   @floods.any(((from, until)) => from <= year <= until)
@@ -25,7 +23,7 @@ fn floods_in(text: Str) -> List<(Int, Int)> {
 }
 
 // Reads a place's story, and checks that its summary and its ribbon add up to the same.
-fn read_place(tab: BrowserTab, name: Str, at: Spot) -> Told {
+fn read_place(tab: BrowserTab, name: Str, at: SheetPoint) -> Told {
   story = read_story(tab, name)
   titles = List.filled_by(301, age => title_in(story, 1700 + age) else panic("it starts in 1700"))
   countries = titles.map(title => "{title.cut(',').0}")
@@ -98,7 +96,7 @@ fn expect_signs_on_dry_ground(tab: BrowserTab, places: [Told], year: Int) {
       continue
     }
 
-    (east, south) = reading.offset_of(tab, "{reading.mark(place.name)} .ripples")
+    (east, south) = offset_of(tab, "{mark(place.name)} .ripples")
     expect (sign.0 + east - place.at.0).hypot(sign.1 + south - place.at.1) < rounding
     expect 5.0 * east.hypot(south) <= 150.0 and 5.0 * distance_to(river, sign) >= 55.0 + 30.0
   }
@@ -106,7 +104,7 @@ fn expect_signs_on_dry_ground(tab: BrowserTab, places: [Told], year: Int) {
 
 fn expect_valley_as_told(number: Int) {
   tab = open_atlas("/?valley={number}")
-  places = reading.read_sites(tab).map(((name, at)) => read_place(tab, name, at))
+  places = read_sites(tab).map(((name, at)) => read_place(tab, name, at))
   expect places.size > 100 and places.sum(place => place.floods.size) > 100
 
   for year in 1700..=2000 {
@@ -118,7 +116,7 @@ fn expect_valley_as_told(number: Int) {
     // The year's line is read where it's likeliest to be wrong, as a flood begins or ends.
     place = places.first_where(place => place.is_flooded(year) != place.is_flooded(year - 1))
       else continue
-    tab.press_in(css(reading.mark(place.name)), "enter")
+    open_story(tab, place.name)
     water = if place.is_flooded(year) { " (under water)" } else { "" }
     expect tab.texts(css(".now")) == ["{year}: {title_in(place.story, year) else ""}{water}"]
   }

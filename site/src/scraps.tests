@@ -1,5 +1,7 @@
 import test_tabs { BrowserTab, css, wait }
-import ./reading { Spot, distance_to, drawn_lines, is_filled, open_atlas }
+import ./tests/helpers/driving { mark, open_atlas, open_story }
+import ./tests/helpers/plane { SheetPoint, distance_to, is_filled, north_of }
+import ./tests/helpers/reading { drawn_lines, names_of, read_sites }
 
 with test_tabs
 
@@ -39,7 +41,7 @@ test "the year's page gives the tally, each country's total on the wrong bank, a
 fn note(tab: BrowserTab) -> Text { tab.texts(css(".scrap-note p"))[0] }
 
 // The area that's drawn inside these rings, by the even-odd rule, from lines a meter apart.
-fn hectares_within(rings: [List<Spot>]) -> F64 {
+fn hectares_within(rings: [List<SheetPoint>]) -> F64 {
   var lines = List.filled(6000, List<F64>())
   for ring in rings {
     for i, (ax, ay) in ring {
@@ -82,7 +84,7 @@ test "a stranded place's story outlines its scrap, gives its area and links to i
   expect tab.texts(css(".scrap-note li")) == ["Ash Croft", "Bramble Garth", "Eelsby"]
   expect drawn_lines(tab, ".map .scrap-outline") == outline
 
-  tab.press_in(css(reading.mark("Lago Morto")), "enter")
+  open_story(tab, "Lago Morto")
   expect tab.count(css(".map .scrap-outline")) == 0
 }
 
@@ -90,21 +92,21 @@ test "a spot's water and its scrap are as the map draws them, year for year" {
   set_time_limit(20m)
   tab = open_atlas("/?year=2000&spot=1600,3800")
   at = (320.0, 760.0)
-  places = reading.read_sites(tab)
-  lakes = reading.names_of(tab, ".lake").filter(name => {
-    distance_to(drawn_lines(tab, "{reading.mark(name)} .bed")[0], at) < 30.0
+  places = read_sites(tab)
+  lakes = names_of(tab, ".lake").filter(name => {
+    distance_to(drawn_lines(tab, "{mark(name)} .bed")[0], at) < 30.0
   })
 
   var stranded_years = List<Int>()
   for year in 1700..=2000 {
     tab.type("Year", "{year}")
     (line, river) = (tab.texts(css(".now"))[0], drawn_lines(tab, "#river")[0])
-    pools = lakes.map(name => "{reading.mark(name)} .pool").filter(pool => tab.count(css(pool)) > 0)
+    pools = lakes.map(name => "{mark(name)} .pool").filter(pool => tab.count(css(pool)) > 0)
     expect line.ends_with("(under water)")
       == (distance_to(river, at) <= 11.0
         or pools.any(pool => is_filled(drawn_lines(tab, pool), at)))
     expect line.contains("Aldermark") == is_filled(drawn_lines(tab, "#aldermark"), at)
-    expect line.contains("north bank") == is_filled([reading.north_of(river)], at)
+    expect line.contains("north bank") == is_filled([north_of(river)], at)
     expect line.contains("stranded") == (tab.count(css(".map .scrap-outline")) == 1)
     if not line.contains("stranded") { continue }
 
@@ -126,7 +128,7 @@ test "the tally and the totals are those of the painted ground" {
   for year in 1725..=2000 by 25 {
     tab.type("Year", "{year}")
     aldermark = drawn_lines(tab, "#aldermark")
-    north_bank = [reading.north_of(drawn_lines(tab, "#river")[0])]
+    north_bank = [north_of(drawn_lines(tab, "#river")[0])]
     (gain, tally) = (hectares_within(aldermark) - at_treaty, tab.texts(css(".tally"))[0])
     expect tally.starts_with(if gain > 0.0 { "Aldermark has" } else { "Serrava has" })
     expect gives_area(tally, gain.abs())

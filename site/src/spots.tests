@@ -1,5 +1,6 @@
-import test_tabs { BrowserTab, css, open_blank_tab, wait }
-import ./reading { click_sheet, drawn_lines, mark, open_atlas, pixel_of }
+import test_tabs { BrowserTab, css, wait }
+import ./tests/helpers/driving { click_sheet, mark, open_at_size, open_atlas, open_story, pixel_of }
+import ./tests/helpers/reading { drawn_lines }
 
 with test_tabs
 
@@ -24,7 +25,7 @@ test "the address opens a spot's story, and another story takes its pin away" {
   wait(1s)
   expect tab.address() == "/?valley=1&year=1761&spot=1200,4050"
 
-  tab.press_in(css(mark("Eelsby")), "enter")
+  open_story(tab, "Eelsby")
   wait(1s)
   expect pinned_at(tab) is none and tab.address() == "/?valley=1&year=1761&story=Eelsby"
 }
@@ -145,11 +146,7 @@ test "a key pins the middle of the view, wherever the arrows have taken it" {
 
 test "on a phone, a tap pins a spot, and a drag or a pinch doesn't" {
   set_time_limit(3m)
-  tab = open_blank_tab()
-  tab.add_touch_screen()
-  tab.resize(360, 740)
-  tab.visit("/?year=1700")
-  wait(1s)
+  tab = open_at_size("/?year=1700", 360, 740, is_touch: true)
   plate = css(".plate")
   tab.finger_down(plate, 150.0, 60.0)
   tab.finger_move(plate, 150.0, 330.0)

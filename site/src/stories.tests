@@ -1,11 +1,13 @@
 import test_tabs { BrowserTab, css }
-import ./reading { Spot, distance_to, drawn_lines, is_filled, mark, north_of, open_atlas }
 import ./rules/atlas { Atlas }
+import ./tests/helpers/driving { mark, open_atlas, open_story }
+import ./tests/helpers/plane { SheetPoint, distance_to, is_filled, north_of }
+import ./tests/helpers/reading { drawn_lines, site_of }
 
 with test_tabs
 
-// What someone would say of a spot, going only by the shapes on the map.
-fn read_from_map(tab: BrowserTab, at: Spot) -> Text {
+// What someone would say of a point, going only by the shapes on the map.
+fn read_from_map(tab: BrowserTab, at: SheetPoint) -> Text {
   river = drawn_lines(tab, "#river")[0]
   is_north = is_filled([north_of(river)], at)
   match (is_filled(drawn_lines(tab, "#aldermark"), at), is_north) {
@@ -29,7 +31,7 @@ test "a farm's story matches the drawn map, year for year" {
   tab.click(css(mark(name)))
   expect tab.texts(css(".story h2")) == [name]
 
-  at = reading.site_of(tab, name)
+  at = site_of(tab, name)
   var northern_years = 0, flooded_years = 0
   for year in 1700..=2000 {
     tab.type("Year", "{year}")
@@ -92,7 +94,7 @@ test "a lake's story leads to the places that its cutoff moved" {
   name = atlas.lakes.max_by(lake => atlas.places_inside(lake).size)?.name else ""
   tab = open_atlas()
   tab.type("Year", "2000")
-  tab.press_in(css(mark(name)), "enter")
+  open_story(tab, name)
   for i, title in tab.texts(css(".period strong")) {
     tab.click(css(".periods > :nth-child({i + 1}) button"))
     expect (tab.count(css("{mark(name)} .pool")) == 1) == (title == "A lake")
@@ -109,7 +111,7 @@ test "a lake whose last water is beyond the edge of the sheet isn't told or list
 
   tab.type("Year", "1960")
   expect not tab.texts(css("section.lakes li")).has("Widow’s Elbow")
-  tab.press_in(css(mark("Widow’s Elbow")), "enter")
+  open_story(tab, "Widow’s Elbow")
   expect tab.texts(css(".period[aria-current] strong")) == ["A marsh"]
 }
 

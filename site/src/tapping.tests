@@ -1,13 +1,13 @@
 // A tap on a bridge's deck opens that bridge, unless a sign or ripples are drawn there.
 import test_tabs { BoundingBox, BrowserTab, css }
-import ./reading {
-  Spot, boxes_of, click_sheet, drawn_at, mark, names_of, offset_of, open_atlas, pixel_of,
-}
+import ./tests/helpers/driving { click_sheet, mark, open_atlas, pixel_of }
+import ./tests/helpers/plane { SheetPoint }
+import ./tests/helpers/reading { angle_of, boxes_of, drawn_at, names_of, offset_of }
 
 with test_tabs
 
 // Taps with no story open, and returns the name of the one that opens.
-fn opened_by(tab: BrowserTab, at: Spot) -> Text {
+fn opened_by(tab: BrowserTab, at: SheetPoint) -> Text {
   if tab.count(css(".story")) > 0 { tab.click("Close the story") }
   click_sheet(tab, at)
   tab.texts(css(".story h2"))[0]
@@ -29,21 +29,20 @@ test "a bridge beside a flooded place's sign can be tapped, and so can the place
   expect opened_by(tab, (sign.0 + ripples.0, sign.1 + ripples.1)) == place
 }
 
-// The spots that are so far along a bridge's deck from its middle, and so far across it.
-fn on_deck(tab: BrowserTab, bridge: Str, steps: [Spot]) -> List<Spot> {
+// The points that are so far along a bridge's deck from its middle, and so far across it.
+fn on_deck(tab: BrowserTab, bridge: Str, steps: [(F64, F64)]) -> List<SheetPoint> {
   (x, y) = drawn_at(tab, bridge)
-  turn = tab.attribute(css("{mark(bridge)} > g"), "transform") else panic("it's turned")
-  degrees = turn.replace("rotate(", "").replace(")", "").to_float() else panic("by a number")
-  (cos, sin) = (degrees.to_radians().cos(), degrees.to_radians().sin())
+  angle = angle_of(tab, bridge)
+  (cos, sin) = (angle.cos(), angle.sin())
   steps.map(((along, across)) => (x + along * cos - across * sin, y + along * sin + across * cos))
 }
 
-fn is_by(box: BoundingBox, at: Spot) -> Bool {
+fn is_by(box: BoundingBox, at: SheetPoint) -> Bool {
   box.overlaps(BoundingBox { x: at.0 - 1.0, y: at.1 - 1.0, width: 2.0, height: 2.0 })
 }
 
-// The name of what a tap at this spot would go to.
-fn pointed_at(tab: BrowserTab, at: Spot) -> Text? {
+// The name of what a tap at this point would go to.
+fn pointed_at(tab: BrowserTab, at: SheetPoint) -> Text? {
   (x, y) = pixel_of(tab, at)
   tab.point_at(css(".plate"), x, y)
   if tab.count(css(".map > [role=button]:hover")) == 0 { return none }

@@ -1,5 +1,6 @@
 import test_tabs { css, wait }
-import ./reading { drawn_lines, open_atlas }
+import ./tests/helpers/driving { open_atlas }
+import ./tests/helpers/reading { drawn_lines }
 
 with test_tabs
 

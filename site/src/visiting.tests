@@ -1,16 +1,10 @@
 // Choosing a lake brings some of its open water into view.
-import test_tabs { BoundingBox, BrowserTab, css, open_blank_tab, wait }
-import ./reading { between, distance_to, drawn_lines, mark }
+import test_tabs { BoundingBox, BrowserTab, css, wait }
+import ./tests/helpers/driving { mark, open_at_size }
+import ./tests/helpers/plane { between, distance_to }
+import ./tests/helpers/reading { drawn_lines }
 
 with test_tabs
-
-fn open_at_size(address: Str, width: Int, height: Int) -> BrowserTab {
-  tab = open_blank_tab()
-  tab.resize(width, height)
-  tab.visit(address)
-  wait(1s)
-  tab
-}
 
 // Whether any of the lake's water is in the frame, and not under the river or the map's controls.
 fn shows_water(tab: BrowserTab, name: Str) -> Bool {

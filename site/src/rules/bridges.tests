@@ -36,8 +36,7 @@ test "a river that runs alongside a bridge isn't under it" {
 }
 
 test "a bridge is over a lake only while the water, as it's drawn, reaches its arches" {
-  bed = List.filled_by(21, i => Point(400.0 + F64(i) * 10.0, 500.0))
-  lake = Lake { name: "Long Water", formed: 1800, bed, buried: List.filled(21, none) }
+  lake = rivers.long_water(Point(400.0, 500.0), 200)
   survey = rivers.straight(100.0)
 
   // In 1855, the pool runs from x = 480 to 520, and reaches 6 from its middle at its widest.

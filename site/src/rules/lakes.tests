@@ -1,10 +1,7 @@
 import ./atlas { Atlas }
 import ./rivers
 
-fn straight_lake() -> Lake {
-  bed = List.filled_by(21, i => Point(F64(i) * 10.0, 100.0))
-  Lake { name: "Long Water", formed: 1800, bed, buried: List.filled(21, none) }
-}
+fn straight_lake() -> Lake { rivers.long_water(Point(0.0, 100.0), 200) }
 
 fn Lake.extents(self, year: Year) -> List<(F64, F64)> {
   @pools(year).map(pool => (pool[0].0.x, pool[pool.size - 1].0.x))

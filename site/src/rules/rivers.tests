@@ -1,6 +1,7 @@
 // Small valleys for tests, whose histories can be worked out by hand.
 import ./frontier { Frontier }
 import ./geometry { Point }
+import ./lakes { Lake }
 import ./meander { Neck }
 import ./sheet
 import ./survey { Survey }
@@ -37,4 +38,11 @@ pub fn jumping() -> List<Survey> {
   before = Survey(frontier)
   frontier.cut_off(Neck { upstream: 1, downstream: bed.size })
   List.filled(100, before) + [Survey(frontier, loops: [bed])] + List.filled(200, Survey(frontier))
+}
+
+// A straight lake that's cut off in 1800, when it's 22 wide in the middle. It runs east from its
+// start, with a node every 10.
+pub fn long_water(start: Point, length: Int) -> Lake {
+  bed = List.filled_by(length / 10 + 1, i => start + Point(F64(i) * 10.0, 0.0))
+  Lake { name: "Long Water", formed: 1800, bed, buried: List.filled(bed.size, none) }
 }

@@ -4,11 +4,7 @@ import ./rivers
 
 fn river_through(corners: [(Int, Int)]) -> Survey { Survey(Frontier(rivers.course(corners))) }
 
-// In the year of its cutoff, this lake is 22 wide in the middle.
-fn lake_along(y: F64) -> Lake {
-  bed = List.filled_by(41, i => Point(300.0 + F64(i) * 10.0, y))
-  Lake { name: "Long Water", formed: 1800, bed, buried: List.filled(41, none) }
-}
+fn lake_along(y: F64) -> Lake { rivers.long_water(Point(300.0, y), 400) }
 
 fn footing(site: Point, survey: Survey, lakes: [Lake], year: Year) -> Footing {
   footings([site], survey, lakes, year)[0]
@@ -59,7 +55,8 @@ test "a sign goes up to 150 m, and is awash if that's not far enough" {
   expect footing(Point(500.0, 104.9), river, lakes, 1800) == :awash
 }
 
-// The model works in meters from the ticket's words, and tries the ground point by point.
+// The model works in meters from README.md's rule for a flooded sign, and tries the ground point by
+// point.
 fn meters_to(line: [Point], at: Point) -> F64 {
   var least = 1000.0
   for i in 1..line.size {

@@ -1,4 +1,4 @@
-import ../reading { is_filled }
+import ../tests/helpers/plane { is_filled }
 import ./atlas { Atlas }
 
 // A place's story and its sign only count the river's floods, so they rely on this.

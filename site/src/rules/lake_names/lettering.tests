@@ -1,5 +1,6 @@
 import test_tabs { BoundingBox }
-import ../../reading { boxes_of, open_atlas }
+import ../../tests/helpers/driving { open_atlas }
+import ../../tests/helpers/reading { boxes_of }
 import ../atlas { Atlas }
 
 fn fills(drawn: BoundingBox, room: Ink, slack: F64) -> Bool {

@@ -1,12 +1,12 @@
-// The model works from the ticket's words, on spots round the edges of each name's letters.
-import ../../reading {
-  Spot, distance_to, distance_to_rings, from_middle, gap, is_filled, length_of,
+// The model works from README.md's rule for a lake's name, on points along each name's letters.
+import ../../tests/helpers/plane {
+  SheetPoint, between, distance_to, distance_to_rings, from_middle, gap, is_filled, length_of,
 }
 
-fn spots(line: [Point]) -> List<Spot> { line.map(at => (at.x, at.y)) }
+fn points(line: [Point]) -> List<SheetPoint> { line.map(at => (at.x, at.y)) }
 
 // What one year's map has on it.
-data Ground { river: List<Spot>, pools: List<List<List<Spot>>>, inks: List<Ink> }
+data Ground { river: List<SheetPoint>, pools: List<List<List<SheetPoint>>>, inks: List<Ink> }
 
 fn Ground.new(atlas: Atlas, year: Year) -> Ground {
   var inks = lettering.country_names()
@@ -14,8 +14,8 @@ fn Ground.new(atlas: Atlas, year: Year) -> Ground {
     inks += lettering.place_inks(atlas.places[index], footing)
   }
 
-  pools = atlas.lakes.map(lake => lake.shores(year).map(shore => spots(shore)))
-  Ground { river: spots(atlas.survey(year).river()), pools, inks }
+  pools = atlas.lakes.map(lake => lake.shores(year).map(shore => points(shore)))
+  Ground { river: points(atlas.survey(year).river()), pools, inks }
 }
 
 // Only what's within 600 m east or west of a name's middle can matter to it.
@@ -32,26 +32,26 @@ fn Ground.near(self, x: F64) -> Ground {
   }
 }
 
-fn Ground.is_clear(self, at: Spot, room: F64) -> Bool {
+fn Ground.is_clear(self, at: SheetPoint, room: F64) -> Bool {
   sheet.holds(Point(at.0, at.1), margin: room)
     and distance_to(@river, at) > 11.0 + room
     and @inks.all(part => {
       at.0 < part.northwest.x - room
         or at.0 > part.southeast.x + room
-        or distance_to(spots(part.line), at) > part.reach + room
+        or distance_to(points(part.line), at) > part.reach + room
     })
     and @pools.all(rings => distance_to_rings(rings, at) > room and not is_filled(rings, at))
 }
 
-// Spots round a ring, about a meter apart.
-fn finely(ring: [Spot]) -> List<Spot> {
-  List.filled_by(ring.size, i => (ring[i], ring[(i + 1) % ring.size])).flat_map(((a, b)) => {
-    List.filled_by(64, k => reading.between(a, b, F64(k) / 64.0))
-  })
+// Points round a ring, about a meter apart.
+fn finely(ring: [SheetPoint]) -> List<SheetPoint> {
+  List
+    .filled_by(ring.size, i => (ring[i], ring[(i + 1) % ring.size]))
+    .flat_map(((a, b)) => { List.filled_by(64, k => between(a, b, F64(k) / 64.0)) })
 }
 
 // Of a lake's own water, only what's on the sheet counts.
-fn Ground.is_by(self, lake: Int, at: Spot, spare: F64) -> Bool {
+fn Ground.is_by(self, lake: Int, at: SheetPoint, spare: F64) -> Bool {
   shown = @pools[lake]
     .flat_map(ring => finely(ring))
     .filter(shore => sheet.holds(Point(shore.0, shore.1)))
@@ -61,19 +61,19 @@ fn Ground.is_by(self, lake: Int, at: Spot, spare: F64) -> Bool {
   })
 }
 
-fn letters(label: Label) -> List<Spot> {
-  line = spots(label.line)
+fn letters(label: Label) -> List<SheetPoint> {
+  line = points(label.line)
   List.filled_by(13, i => from_middle(line, (label.width - 8.0) * (F64(i) / 12.0 - 0.5)))
 }
 
 fn expect_legible(names: [Label?], ground: Ground) {
-  var written = List<Spot>()
+  var written = List<SheetPoint>()
   for lake, name in names {
     label = name else continue
     (near, middles) =
       (ground.near(label.line[0].x / 2.0 + label.line[label.line.size - 1].x / 2.0), letters(label))
-    expect length_of(spots(label.line)) >= label.width
-    expect near.is_by(lake, from_middle(spots(label.line), 0.0), 0.0)
+    expect length_of(points(label.line)) >= label.width
+    expect near.is_by(lake, from_middle(points(label.line), 0.0), 0.0)
     expect middles.all(at => near.is_clear(at, 8.9) and written.all(other => gap(at, other) > 17.9))
     written += middles
   }

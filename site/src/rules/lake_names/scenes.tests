@@ -1,10 +1,6 @@
 import ../rivers
 
-// In the year of its cutoff, this lake is 22 wide in the middle, and runs 400 to the east.
-fn lake_from(x: F64, y: F64) -> Lake {
-  bed = List.filled_by(41, i => Point(x + F64(i) * 10.0, y))
-  Lake { name: "Long Water", formed: 1800, bed, buried: List.filled(41, none) }
-}
+fn lake_from(x: F64, y: F64) -> Lake { rivers.long_water(Point(x, y), 400) }
 
 fn scene_of(lakes: [Lake]) -> Scene { Scene(rivers.course([(0, 700), (4200, 700)]), lakes, 1800) }
 

@@ -265,6 +265,7 @@ fields were only looked at. It's tested that dry bridges' notes don't run togeth
 |-|-|
 | rules/ | The river, the treaty and the histories, with no vars or views. Start at frontier.stet and story.stet. treaty.stet states the border's rules, land.stet leads to the scraps, and signs.stet brings flooded signs ashore |
 | rules/lake_names/ | Where the lakes' names are written. Start at planner.stet |
+| tests/ | The tests that open the page, in a file for each rule |
 | state/ | The open valley, the year, the camera, the open story and its scrap |
 | map/ | The layers of the map |
 | panel/ | The stories, the lists, the key and the index |

@@ -1,8 +1,8 @@
-// A tap on a bridge's deck opens that bridge, unless a sign or ripples are drawn there.
-import test_tabs { BoundingBox, BrowserTab, css }
-import ./tests/helpers/driving { click_sheet, mark, open_atlas, pixel_of }
-import ./tests/helpers/plane { SheetPoint }
-import ./tests/helpers/reading { angle_of, boxes_of, drawn_at, names_of, offset_of }
+// What a tap opens. Taps on open ground and on the river are in spots.tests.
+import test_tabs { BoundingBox, BrowserTab, css, wait }
+import ./helpers/driving { click_sheet, mark, open_at_size, open_atlas, pixel_of }
+import ./helpers/plane { SheetPoint }
+import ./helpers/reading { angle_of, boxes_of, drawn_at, names_of, offset_of }
 
 with test_tabs
 
@@ -83,4 +83,20 @@ test "off a deck, a place answers for all of its name and the ground round its s
   for at in round_deck + [(x, y - 35.0), (x - 30.0, y + 29.0)] {
     expect pointed_at(tab, at) == "Wendham"
   }
+}
+
+test "on a phone, a tap opens a story beneath the map" {
+  set_time_limit(3m)
+  tab = open_at_size("/", 360, 740, is_touch: true)
+  tab.set_reduced_motion(true)
+  tab.tap("Find a story")
+  name = tab.texts(css(".story h2"))[0]
+  tab.tap("Close the story")
+  tab.tap(css(mark(name)))
+  wait(1s)
+  expect tab.texts(css(".story h2")) == [name]
+
+  (plate, title) = (tab.bounding_box(css(".plate")), tab.bounding_box(css(".story h2")))
+  expect plate.height > 300.0 and plate.y + plate.height < title.y < 700.0
+  expect not tab.overflows_horizontally(css("html"))
 }

@@ -1,6 +1,7 @@
+// The address holds the valley, the year and the open story.
 import test_tabs { BrowserTab, css, wait }
-import ./tests/helpers/driving { open_atlas, open_story }
-import ./tests/helpers/reading { is_in_view }
+import ./helpers/driving { open_atlas, open_story }
+import ./helpers/reading { is_in_view }
 
 with test_tabs
 

@@ -1,7 +1,8 @@
+// A story has a place under water in just the years that the map does.
 import test_tabs { BrowserTab, css }
-import ./tests/helpers/driving { open_atlas, open_story }
-import ./tests/helpers/plane { distance_to }
-import ./tests/helpers/reading { drawn_lines, site_of }
+import ./helpers/driving { open_atlas, open_story }
+import ./helpers/plane { distance_to }
+import ./helpers/reading { drawn_lines, site_of }
 
 with test_tabs
 
@@ -94,4 +95,10 @@ test "a farm that's under water at a sharp bend is painted in the river" {
   open_story(tab, "Ca’ Pigra")
   expect line_in(tab, 1764).ends_with(" (under water)")
   expect distance_to(drawn_lines(tab, "#river")[0], site_of(tab, "Ca’ Pigra")) <= 11.0
+}
+
+// The other tests take the water to be all that's within half its width of midstream.
+test "the river's banks go round the outside of each corner" {
+  set_time_limit(3m)
+  expect open_atlas().attribute(css("#river"), "stroke-linejoin") == "round"
 }

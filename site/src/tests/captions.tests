@@ -1,8 +1,8 @@
-// The words on the map can be read.
-import test_tabs { BoundingBox, BrowserTab, css, wait }
-import ./rules/geometry { Point }
-import ./tests/helpers/driving { mark, open_atlas, open_story }
-import ./tests/helpers/reading { pixels_per_unit }
+// Where a place's name and a dry bridge's note are written.
+import test_tabs { BoundingBox, BrowserTab, css }
+import ../rules/geometry { Point }
+import ./helpers/driving { mark, open_atlas, open_story }
+import ./helpers/reading { pixels_per_unit }
 
 with test_tabs
 
@@ -20,11 +20,6 @@ fn room_beyond_ring(tab: BrowserTab, name: Str, thickness: F64? = none) -> F64 {
     - (ring.width / unit + dots + (thickness else (words.height / unit))) / 2.0
 }
 
-test "the ring round a chosen farm doesn't run through its name" {
-  set_time_limit(3m)
-  expect room_beyond_ring(open_atlas(), "Ca’ Alta") > 0.0
-}
-
 test "whatever is ringed has its words just outside the ring" {
   set_time_limit(10m)
   tab = open_atlas()
@@ -36,40 +31,6 @@ test "whatever is ringed has its words just outside the ring" {
   }
 
   for name in places { expect 0.0 < room_beyond_ring(tab, name) < 8.0 }
-}
-
-test "the scale stays on one line and keeps its true length, however small the map is drawn" {
-  set_time_limit(3m)
-  tab = open_atlas()
-  one_line = tab.bounding_box(css(".scale-bar")).height
-  tab.click("Show all")
-  for width in [1400, 2400, 900, 600, 320] {
-    tab.resize(width, 800)
-    wait(1s)
-    (scale, map) = (tab.bounding_box(css(".scale-bar")), tab.bounding_box(css(".map")))
-    expect scale.height == one_line
-    expect scale.width.is_near(map.width * 500.0 / 21_000.0, 1.0)
-
-    (label, plate) = (tab.bounding_box(css(".scale-bar span")), tab.bounding_box(css(".plate")))
-    expect label.x + label.width < plate.x + plate.width
-  }
-}
-
-// In valley 1, Horseshoe Lake lies by Aldermark's name, and Widow's Elbow is mostly off the sheet.
-test "each lake's name is on the sheet, and clear of the countries' names" {
-  set_time_limit(5m)
-  tab = open_atlas("/?valley={each(1, 25)}")
-  tab.click("Show all")
-  wait(1s)
-  (map, countries) = (tab.bounding_box(css(".map")), tab.bounding_boxes(css(".country-name")))
-  tab.click("Cutoffs")
-  for cutoff in tab.texts(css(".chronicle .years")) + ["2000"] {
-    tab.type("Year", cutoff)
-    for name in tab.bounding_boxes(css(".lake-name")) {
-      expect map.x <= name.x and name.x + name.width <= map.x + map.width
-      expect not countries.any(country => country.overlaps(name))
-    }
-  }
 }
 
 // In valley 25, two of them are close together, to the west of Corte Fonda.

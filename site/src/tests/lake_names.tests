@@ -1,10 +1,10 @@
 // A lake's name is whole, and by its own water.
 import test_tabs { BoundingBox, BrowserTab, css, wait }
-import ./tests/helpers/driving { click_sheet, mark, open_atlas }
-import ./tests/helpers/plane {
+import ./helpers/driving { click_sheet, mark, open_atlas }
+import ./helpers/plane {
   SheetPoint, distance_to, distance_to_rings, from_middle, gap, is_filled, is_on_sheet, length_of,
 }
-import ./tests/helpers/reading { boxes_of, drawn_lines }
+import ./helpers/reading { boxes_of, drawn_lines }
 
 with test_tabs
 
@@ -160,4 +160,21 @@ test "a name is drawn over every lake's bed, and a tap on it opens its lake" {
   tab.click("Close the story")
   click_sheet(tab, from_middle(line_of(tab, "Dead Arm"), 25.0))
   expect tab.texts(css(".story h2")) == ["Dead Arm"]
+}
+
+// In valley 1, Horseshoe Lake lies by Aldermark's name, and Widow's Elbow is mostly off the sheet.
+test "each lake's name is on the sheet, and clear of the countries' names" {
+  set_time_limit(5m)
+  tab = open_atlas("/?valley={each(1, 25)}")
+  tab.click("Show all")
+  wait(1s)
+  (map, countries) = (tab.bounding_box(css(".map")), tab.bounding_boxes(css(".country-name")))
+  tab.click("Cutoffs")
+  for cutoff in tab.texts(css(".chronicle .years")) + ["2000"] {
+    tab.type("Year", cutoff)
+    for name in tab.bounding_boxes(css(".lake-name")) {
+      expect map.x <= name.x and name.x + name.width <= map.x + map.width
+      expect not countries.any(country => country.overlaps(name))
+    }
+  }
 }

@@ -1,9 +1,11 @@
-// Holds every farm's and village's story against the shapes that the page draws, in every year.
+// A farm's or a village's story matches the shapes that the page draws, year for year.
 import test_tabs { BrowserTab, css }
-import ./tests/helpers/driving { mark, open_atlas, open_story }
-import ./tests/helpers/plane { SheetPoint, distance_to, is_filled, north_of }
-import ./tests/helpers/reading {
-  Period, drawn_at, drawn_lines, offset_of, read_sites, read_story, rounding, title_in, years_in,
+import ../rules/atlas { Atlas }
+import ./helpers/driving { mark, open_atlas, open_story }
+import ./helpers/plane { SheetPoint, distance_to, is_filled, north_of }
+import ./helpers/reading {
+  Period, drawn_at, drawn_lines, offset_of, read_sites, read_story, rounding, site_of, title_in,
+  years_in,
 }
 
 with test_tabs
@@ -130,4 +132,68 @@ test "every place in the first valley is drawn as its story says, year for year"
 test "so is every place in a valley where a farm's pocket is washed away" {
   set_time_limit(20m)
   expect_valley_as_told(25)
+}
+
+// What someone would say of a point, going only by the shapes on the map.
+fn read_from_map(tab: BrowserTab, at: SheetPoint) -> Text {
+  river = drawn_lines(tab, "#river")[0]
+  is_north = is_filled([north_of(river)], at)
+  match (is_filled(drawn_lines(tab, "#aldermark"), at), is_north) {
+    (true, true) => "Aldermark, on the north bank"
+    (true, false) => "Aldermark, stranded on the south bank"
+    (false, true) => "Serrava, stranded on the north bank"
+    (false, false) => "Serrava, on the south bank"
+  }
+}
+
+// The stranded place with the longest story.
+fn busiest() -> Text {
+  stranded = Atlas(1).places.filter(place => place.story.years_stranded() > 0)
+  stranded.max_by(place => place.story.chapters.size)?.name else panic("there are places")
+}
+
+test "a farm's story matches the drawn map, year for year" {
+  set_time_limit(10m)
+  (tab, name) = (open_atlas(), busiest())
+  tab.click("Show all")
+  tab.click(css(mark(name)))
+  expect tab.texts(css(".story h2")) == [name]
+
+  at = site_of(tab, name)
+  var northern_years = 0, flooded_years = 0
+  for year in 1700..=2000 {
+    tab.type("Year", "{year}")
+    seen = read_from_map(tab, at)
+    expect tab.texts(css(".period[aria-current] strong")) == [seen]
+    expect is_filled(drawn_lines(tab, ".wrong-bank"), at) == seen.contains("stranded")
+
+    sign = tab.attribute(css(mark(name)), "class") else ""
+    expect sign.contains("aldermark") == seen.contains("Aldermark")
+    expect sign.contains("stranded") == seen.contains("stranded")
+    if seen.contains("Aldermark") { northern_years += 1 }
+
+    expect sign.contains("flooded") == (distance_to(drawn_lines(tab, "#river")[0], at) <= 11.0)
+    water = if sign.contains("flooded") { " (under water)" } else { "" }
+    expect tab.texts(css(".now")) == ["{year}: {seen}{water}"]
+    if sign.contains("flooded") { flooded_years += 1 }
+  }
+
+  expect 0 < flooded_years < 301
+  expect tab.texts(css(".ribbon span")).sorted()
+    == ["{northern_years} years in Aldermark", "{301 - northern_years} years in Serrava"].sorted()
+}
+
+test "a chapter takes the map to its first year, and the story can be closed" {
+  set_time_limit(3m)
+  tab = open_atlas()
+  tab.click("Show all")
+  tab.click(css(mark(busiest())))
+  tab.click(css(".periods > :nth-child(2) button"))
+  year = tab.value("Year")
+  expect tab.texts(css(".period .years"))[1].starts_with(year)
+  expect tab.attribute(css(".needle"), "x") == year
+  expect tab.count(css(".band[x=\"{year}\"]")) == 1
+
+  tab.click("Close the story")
+  expect tab.count(css(".story")) == 0
 }

@@ -1,7 +1,8 @@
+// The scraps on the wrong bank, and their areas.
 import test_tabs { BrowserTab, css, wait }
-import ./tests/helpers/driving { mark, open_atlas, open_story }
-import ./tests/helpers/plane { SheetPoint, distance_to, is_filled, north_of }
-import ./tests/helpers/reading { drawn_lines, names_of, read_sites }
+import ./helpers/driving { mark, open_atlas, open_story }
+import ./helpers/plane { SheetPoint, distance_to, is_filled, north_of }
+import ./helpers/reading { drawn_lines, names_of, read_sites }
 
 with test_tabs
 

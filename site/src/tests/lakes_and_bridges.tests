@@ -1,8 +1,9 @@
-// Holds every lake's and bridge's story against the shapes that the page draws, in every year.
+// A lake's or a bridge's story matches the shapes that the page draws, year for year.
 import test_tabs { BrowserTab, css }
-import ./tests/helpers/driving { mark, open_atlas }
-import ./tests/helpers/plane { SheetPoint, distance_to, is_filled, is_on_sheet }
-import ./tests/helpers/reading {
+import ../rules/atlas { Atlas }
+import ./helpers/driving { mark, open_atlas, open_story }
+import ./helpers/plane { SheetPoint, distance_to, is_filled, is_on_sheet }
+import ./helpers/reading {
   Period, angle_of, drawn_at, drawn_lines, names_of, read_sites, read_story, rounding, title_in,
 }
 
@@ -122,4 +123,70 @@ test "so is each one in a valley where the river creeps away, and leaves a bridg
     spell => spell.from == 1909
       and spell.text == "Only the still water of an old loop is left under the arches."
   )
+}
+
+test "a bridge is called dry on the map in just the years that its story says" {
+  set_time_limit(3m)
+  name = Atlas(1).bridges.first_where(bridge => bridge.underneath(1900) == :grass)?.name else ""
+  tab = open_atlas()
+  tab.type("Year", "1900")
+  tab.click("Show all")
+  tab.click(css("{mark(name)} .deck"))
+  expect tab.texts(css(".story h2")) == [name]
+
+  for i, title in tab.texts(css(".period strong")) {
+    tab.click(css(".periods > :nth-child({i + 1}) button"))
+    expect tab.is_visible(css("{mark(name)} .note")) == (title == "A dry bridge")
+  }
+
+  tab.click(css(".periods > :first-child button"))
+  expect tab.has_text(css(".summary"), "Built in {tab.value("Year")},")
+}
+
+test "a lake's story leads to the places that its cutoff moved" {
+  set_time_limit(3m)
+  atlas = Atlas(1)
+  name = atlas.lakes.max_by(lake => atlas.places_inside(lake).size)?.name else ""
+  tab = open_atlas()
+  tab.type("Year", "2000")
+  open_story(tab, name)
+  for i, title in tab.texts(css(".period strong")) {
+    tab.click(css(".periods > :nth-child({i + 1}) button"))
+    expect (tab.count(css("{mark(name)} .pool")) == 1) == (title == "A lake")
+  }
+
+  tab.click(css(".names > :first-child button"))
+  expect tab.has_text(css(".periods"), "the old bed becomes {name}.")
+}
+
+test "a lake whose last water is beyond the edge of the sheet isn't told or listed as a lake" {
+  set_time_limit(3m)
+  tab = open_atlas("/?year=1937")
+  expect tab.texts(css("section.lakes li")).has("Widow’s Elbow")
+
+  tab.type("Year", "1960")
+  expect not tab.texts(css("section.lakes li")).has("Widow’s Elbow")
+  open_story(tab, "Widow’s Elbow")
+  expect tab.texts(css(".period[aria-current] strong")) == ["A marsh"]
+}
+
+test "a lake's story gives its length and its spells, and says so if nobody lived in its loop" {
+  set_time_limit(3m)
+  tab = open_atlas("/?valley=1&story=Monk’s Pool")
+  expect tab.texts(css(".summary")) == ["A loop of 3.0 km, cut off in 1741."]
+  expect tab.texts(css(".period .years")) == ["1740", "1741–1902", "1903–2000"]
+  expect tab.texts(css(".story"))[0].ends_with("Nobody lived inside this loop.")
+}
+
+test "the map has the year's ferries, and an old course for every tenth year before it" {
+  set_time_limit(3m)
+  tab = open_atlas()
+  for (year, ferries, old_courses) in [(1700, 4, 0), (1900, 3, 20), (2000, 6, 30)] {
+    tab.type("Year", "{year}")
+    expect tab.count(css(".map .ferry")) == ferries
+    expect tab.count(css(".map .old-courses path")) == old_courses
+  }
+
+  tab.type("Year", "1901")
+  expect tab.count(css(".map .old-courses path")) == 21
 }

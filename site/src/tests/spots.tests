@@ -1,6 +1,7 @@
+// Any spot can be pinned, and has a story.
 import test_tabs { BrowserTab, css, wait }
-import ./tests/helpers/driving { click_sheet, mark, open_at_size, open_atlas, open_story, pixel_of }
-import ./tests/helpers/reading { drawn_lines }
+import ./helpers/driving { click_sheet, mark, open_at_size, open_atlas, open_story, pixel_of }
+import ./helpers/reading { drawn_lines }
 
 with test_tabs
 

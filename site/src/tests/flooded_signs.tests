@@ -1,9 +1,9 @@
 // A flooded place's sign stands on dry ground, and ripples mark its site.
 import test_tabs { BrowserTab, css, wait }
-import ./rules/atlas { Atlas }
-import ./tests/helpers/driving { mark, open_atlas }
-import ./tests/helpers/plane { SheetPoint, is_filled, north_of }
-import ./tests/helpers/reading { drawn_at, drawn_lines, read_sites, site_of }
+import ../rules/atlas { Atlas }
+import ./helpers/driving { mark, open_atlas }
+import ./helpers/plane { SheetPoint, is_filled, north_of }
+import ./helpers/reading { drawn_at, drawn_lines, read_sites, site_of }
 
 with test_tabs
 

@@ -1,6 +1,7 @@
+// The controls for the year, and the chart under them.
 import test_tabs { css, wait }
-import ./tests/helpers/driving { open_atlas }
-import ./tests/helpers/reading { drawn_lines }
+import ./helpers/driving { open_atlas }
+import ./helpers/reading { drawn_lines }
 
 with test_tabs
 

@@ -3,8 +3,8 @@ import math { pi }
 import random { Rng }
 import extra/perlin
 import ../rules/atlas { Atlas }
+import ../rules/drawing
 import ../rules/geometry { Point }
-import ../rules/lake_names/lettering
 import ../rules/roads
 import ../rules/sheet
 import ../rules/survey { Bank, Country }
@@ -14,6 +14,7 @@ import ./paths { pair }
 pub data Drawing { shapes: Text = "", strokes: Text = "" }
 
 const tree_spacing = 15.0
+const country_names = Country.all.flat_map(drawing.country_name_points)
 
 // Each row of hills is a drawing of its own, so that it can hide the feet of the row behind.
 pub fn hills(atlas: Atlas) -> List<Drawing> {
@@ -71,11 +72,12 @@ pub fn woods(atlas: Atlas) -> Drawing {
 }
 
 fn is_open_ground(at: Point, atlas: Atlas) -> Bool {
-  names = Country.all.flat_map(lettering.country_name_points)
   not atlas.roads.any(road => road.is_near(at, 10.0))
     and Bank.all.all(side => (roads.highway_at(side, at.x).y - at.y).abs() > 12.0)
-    and not atlas.places.any(place => place.at.is_near(at, place.kind.room + 4.0))
-    and not names.any(name => (name.x - at.x).abs() < 145.0 and (name.y - at.y).abs() < 22.0)
+    and not atlas.places.any(place => place.at.is_near(at, place.kind.spacing + 4.0))
+    and not country_names.any(
+      name => (name.x - at.x).abs() < 145.0 and (name.y - at.y).abs() < 22.0
+    )
 }
 
 // A patchwork of fields round each place, some of which are plowed.
@@ -83,8 +85,8 @@ pub fn fields(atlas: Atlas) -> Drawing {
   var rng = random.new(atlas.number), patchwork = Drawing {}
   for place in atlas.places {
     angle = pi * rng.float()
-    along = Point(angle.cos(), angle.sin()) * (0.6 * place.kind.room)
-    across = along.rightward() * (0.38 * place.kind.room)
+    along = Point(angle.cos(), angle.sin()) * (0.6 * place.kind.spacing)
+    across = along.rightward() * (0.38 * place.kind.spacing)
     for i in 0..8 {
       if rng.chance(0.35) { continue }
       corner = place.at + across * F64(i / 2 - 2)

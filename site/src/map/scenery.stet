@@ -1,6 +1,6 @@
 // The parts of the map that never change.
 import ../rules/atlas { Atlas }
-import ../rules/lake_names/lettering
+import ../rules/drawing { country_name_points }
 import ../rules/sheet
 import ../rules/survey { Country }
 import ./engraving { Drawing }
@@ -23,7 +23,7 @@ view Engraved(drawing: Drawing) {
 
 pub view CountryNames() {
   for country in Country.all {
-    for i, at in lettering.country_name_points(country) key i {
+    for i, at in country_name_points(country) key i {
       <text class="country-name {country.name}" x={at.x} y={at.y}>{country.title}</text>
     }
   }

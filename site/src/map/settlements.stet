@@ -1,9 +1,8 @@
 // The signs for farms and villages.
 import ../rules/geometry { Point }
-import ../rules/lake_names/lettering { halo_radius, name_y, ripples_reach }
+import ../rules/kinds { Kind }
 import ../rules/places { Place }
 import ../rules/signs { Footing }
-import ../rules/sites { Kind }
 import ../rules/survey { Survey }
 import ./paths
 import ./tappable { Caption, Tappable }
@@ -20,9 +19,9 @@ pub view PlaceMark(
   decks: [List<Point>],
 ) {
   live standing = survey.standing_at(place.at)
-  live ring_radius = 0.6 * place.kind.room
+  live ring_radius = place.kind.ring_radius()
   live ripples_at = footing.ripples_from_sign(place.at)
-  live words_y = name_y(place.kind, @ripples_at)
+  live words_y = place.kind.name_y(@ripples_at)
   live sign = footing.sign_at(place.at)
   live near_decks = decks
     .filter(deck => deck[0].is_near(@sign, deck_range))
@@ -68,8 +67,8 @@ view OffDecks(index: Size, decks: [List<Point>], children: view()) {
 
 // The ripples go over the halo and under the houses, so that neither mark spoils the other.
 pub view PlaceSign(kind: Kind, ripples_at: Point? = none) {
-  <circle class="halo" r={halo_radius(kind)}/>
-  if ripples_at is some(at) { <Ripples at={at} reach={ripples_reach(kind)}/> }
+  <circle class="halo" r={kind.halo}/>
+  if ripples_at is some(at) { <Ripples at={at} reach={kind.ripples}/> }
   match kind {
     :farm => <path class="houses" d="M-5 5V-1h-1.5L0 -7l6.5 6H5V5H1.4V1h-2.8V5Z"/>
     :village => {

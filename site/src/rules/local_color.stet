@@ -1,7 +1,7 @@
 // The anecdotes in a place's story. They're invented, and say nothing that the map could
 // contradict.
+import ./kinds { Kind }
 import ./places { Place }
-import ./sites { Kind }
 import ./survey { Country }
 
 type Occasion = changed_country | stranded | rejoined

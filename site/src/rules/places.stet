@@ -1,9 +1,10 @@
 // The farms and villages. Each is a single point, its hearth, so the border can never divide one.
 import random
 import ./geometry { Point }
+import ./kinds { Kind }
 import ./names { Deck }
 import ./sheet { Year, first_year }
-import ./sites { Kind, Site }
+import ./sites { Site }
 import ./story { Story, is_true_to }
 import ./survey { Country, Survey }
 

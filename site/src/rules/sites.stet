@@ -2,18 +2,13 @@
 // will have something to do with.
 import random
 import ./geometry { Point }
+import ./kinds { Kind }
 import ./lake_names/shore_lines
 import ./lakes { Lake }
 import ./meander { plain_reach }
 import ./roads { Road }
 import ./sheet
 import ./survey { Bank, Survey }
-
-// `room` is half the width that the sign and its name need on the map.
-pub table Kind | room: F64 {
-  farm         | 46.0
-  village      | 62.0
-}
 
 pub data Site { kind: Kind, at: Point }
 
@@ -83,6 +78,6 @@ fn suits_village(at: Point, lake: Lake, others: [Site]) -> Bool {
 }
 
 fn are_apart(a: Site, b: Site) -> Bool {
-  room = a.kind.room + b.kind.room
-  (a.at.x - b.at.x).abs() > room or (a.at.y - b.at.y).abs() > 0.7 * room
+  spacing = a.kind.spacing + b.kind.spacing
+  (a.at.x - b.at.x).abs() > spacing or (a.at.y - b.at.y).abs() > 0.7 * spacing
 }

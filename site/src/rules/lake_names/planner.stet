@@ -13,6 +13,7 @@
 //
 // map/water.stet draws the labels that come out.
 import ../atlas { Atlas }
+import ../drawing
 import ../geometry { Point }
 import ../lakes { Lake }
 import ../sheet { Year, first_year, last_year }
@@ -76,7 +77,7 @@ fn Search.lasts(self, years: Int) -> Bool { @until >= min(@from + years, @dried)
 
 fn Planner.name_lake(edit self, index: Size) {
   lake = @atlas.lakes[index]
-  width = lettering.lake_name_width(lake.name)
+  width = drawing.lake_type.width(lake.name)
   curved = shore_labels(lake, width, @atlas)
   var year: Int = lake.formed, dried: Int = lake.formed
   while dried <= last_year and not @scenes[dried - first_year].shores[index].is_empty() {

@@ -81,7 +81,7 @@ fn expect_legible(names: [Label?], ground: Ground) {
 
 // A name may only be left off if no straight line has 10 m to spare for it, all round.
 fn expect_no_room(atlas: Atlas, lake: Int, ground: Ground) {
-  half = lettering.lake_name_width(atlas.lakes[lake].name) / 2.0 - 4.0
+  half = drawing.lake_type.width(atlas.lakes[lake].name) / 2.0 - 4.0
   water = ground.pools[lake]
       .flat_map(ring => ring)
       .first_where(at => sheet.holds(Point(at.0, at.1)))

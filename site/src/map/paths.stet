@@ -1,9 +1,10 @@
 // The text of SVG's paths and transforms.
+import ../rules/drawing { steps_per_unit }
 import ../rules/geometry { Point }
 
 pub fn pair(point: Point) -> Text { "{rounded(point.x)} {rounded(point.y)}" }
 
-fn rounded(value: F64) -> F64 { (value * 100.0).round() / 100.0 }
+fn rounded(value: F64) -> F64 { (value * steps_per_unit).round() / steps_per_unit }
 
 pub fn line(points: [Point]) -> Text {
   if points.is_empty() { "" } else { "M" + points.map(pair).join("L") }

@@ -1,5 +1,6 @@
 // The river, and the marks that it leaves.
 import ../rules/atlas { Atlas }
+import ../rules/drawing { river_with_banks }
 import ../rules/lake_names/labels { Label }
 import ../rules/lakes { Lake }
 import ../rules/meander { river_width }
@@ -13,7 +14,7 @@ const years_between_ridges = 10
 // Straight pieces with round joins paint just the ground that the stories have under water.
 pub view River(survey: Survey) {
   <defs><path id="river" d={paths.line(survey.river())} stroke-linejoin="round"/></defs>
-  <use class="river banks" href="#river" stroke-width={river_width + 1.6}/>
+  <use class="river banks" href="#river" stroke-width={river_with_banks}/>
   <use class="river shallows" href="#river" stroke-width={river_width}/>
   <use class="river deeps" href="#river" stroke-width={river_width - 8.0}/>
 }

@@ -4,7 +4,9 @@ import ../commands
 import ../map/crossings { BridgeSign, FerrySign }
 import ../map/pin { PinSign }
 import ../map/settlements { PlaceSign }
+import ../rules/drawing { river_with_banks }
 import ../rules/geometry { Point }
+import ../rules/meander { river_width }
 
 const across = "M-30 0H30"
 const scrap = "M-21 -10H21Q22 12 0 12T-21 -10Z"
@@ -79,6 +81,6 @@ view Land(width: Int) {
 }
 
 view Stream() {
-  <path class="river banks" d={across} stroke-width="23.6"/>
-  <path class="river shallows" d={across} stroke-width="22"/>
+  <path class="river banks" d={across} stroke-width={river_with_banks}/>
+  <path class="river shallows" d={across} stroke-width={river_width}/>
 }

@@ -1,9 +1,21 @@
 // The measures that the map is drawn to, and that the rules have to allow for. Those of the type,
 // the shores and the halos are as map.css has them. A farm's and a village's are in kinds.stet.
 import ./geometry { Point }
-import ./meander { plain_reach }
+import ./meander { plain_reach, river_width }
 import ./sheet
 import ./survey { Country }
+
+// A path's numbers are rounded to this many steps in a unit, by paths.rounded.
+pub const steps_per_unit = 100.0
+
+// That can move both a point and a line by most of a step. So a rule leaves this much to spare, to
+// be true of the drawing too.
+pub const rounding = 2.0 / steps_per_unit
+
+// These are the widths of the lines that are drawn round the water, outside it.
+const bank_line = 0.8
+pub const shore_line = 0.4
+pub const river_with_banks = river_width + 2.0 * bank_line
 
 pub const halo_stroke = 1.4
 

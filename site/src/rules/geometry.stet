@@ -31,6 +31,9 @@ pub fn length(line: [Point]) -> F64 {
 // The distance between a line's ends as a share of its length, which is 1 if it's straight.
 pub fn straightness(line: [Point]) -> F64 { line[0].distance(line[line.size - 1]) / length(line) }
 
+// The line that goes round a ring, and ends where it began.
+pub fn closed(ring: [Point]) -> List<Point> { ring + ring[..1] }
+
 // A ring's area, which is negative if it runs clockwise.
 pub fn area(ring: [Point]) -> F64 {
   var total = 0.0

@@ -6,9 +6,9 @@ import ./geometry { Point }
 // - `halo` is the radius of the disc behind a stranded place's houses.
 // - `ripples` is how far those reach each way. A village's have to show round its houses.
 // - `drop` is how far its name is from its sign.
-pub table Kind | spacing: F64 | halo: F64 | ripples: Point | drop: F64 | typeface: Typeface {
-  farm    | 46.0 | 11.0 | Point(9.0, 6.0)   | 17.0 | farm_type
-  village | 62.0 | 20.0 | Point(15.0, 10.0) | 29.0 | village_type
+pub table Kind | spacing: F64 | halo: F64 | ripples: Point    | drop: F64 | typeface: Typeface {
+  farm         | 46.0         | 11.0      | Point(9.0, 6.0)   | 17.0      | farm_type
+  village      | 62.0         | 20.0      | Point(15.0, 10.0) | 29.0      | village_type
 }
 
 const half_name_height = 6.0

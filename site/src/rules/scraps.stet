@@ -42,7 +42,7 @@ pub fn Scrap.closest(self, points: [Point]) -> Size {
 pub fn Scrap.best_spot(self, is_wet: fn(Point) -> Bool) -> Spot? {
   claim if result is some(spot) { @patches.any(patch => patch.holds(spot.point())) }
 
-  edges = @outline().map(ring => ring + [ring[0]])
+  edges = @outline().map(ring => geometry.closed(ring))
   var best_wet: Spot? = none
 
   // A coarse grid nearly always finds dry ground. The last one has every spot.

@@ -1,6 +1,7 @@
 // Where a farm's or a village's sign stands in a year. The place itself never moves.
+import ./drawing { rounding }
 import ./floods
-import ./geometry { Point }
+import ./geometry { Point, closed }
 import ./lakes { Lake }
 import ./meander { river_width }
 import ./sheet { Year, meters_per_unit }
@@ -10,9 +11,6 @@ import ./verges
 // A sign that has moved is this far from any water, and no farther than `reach` from its site.
 const clearance = 30.0 / meters_per_unit
 pub const reach = 150.0 / meters_per_unit
-
-// The search leaves this much to spare, since the map's numbers are rounded when it's drawn.
-const rounding = 0.02
 
 // A sign that's awash is on its site too, since no ground near it will do.
 pub type Footing = dry_site | ashore(Point) | awash
@@ -94,5 +92,3 @@ fn verges_near(site: Point, survey: Survey, shores: [List<Point>]) -> List<verge
     + survey.border.flat_map(ring => verges.along(closed(ring), rounding, site, reach))
     + verges.along(closed(corners), rounding, site, reach)
 }
-
-fn closed(ring: [Point]) -> List<Point> { ring + ring[..1] }

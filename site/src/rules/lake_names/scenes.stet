@@ -1,7 +1,7 @@
 // One year's water, and the rules for writing lakes' names beside it.
+import ../drawing { river_with_banks, rounding, shore_line }
 import ../geometry { Point }
 import ../lakes { Lake }
-import ../meander { river_width }
 import ../sheet { Year, meters_per_unit }
 import ./ink { Ink }
 import ./labels { Label, Footprint }
@@ -11,13 +11,6 @@ pub const farthest = 200.0 / meters_per_unit
 
 // Water that's farther than this makes no difference to a name.
 const horizon = 1.25 * farthest
-
-// This much is left to spare, since the map's numbers are rounded when it's drawn.
-const rounding = 0.02
-
-// These are the widths of the lines that are drawn round the water, outside it.
-const bank_ink = 0.8
-const shore_ink = 0.4
 
 // The river is taken this many segments at a time, so that most of it can be passed over quickly.
 const piece_length = 16
@@ -67,10 +60,10 @@ spec fn is_clear(name: Footprint, river: [Ink], shores: [List<Ink>]) -> Bool {
 pub fn Scene.new(course: [Point], lakes: [Lake], year: Year) -> Scene {
   river = List.filled_by((course.size - 1).ceil_div(piece_length), i => {
     piece = course[i * piece_length..min((i + 1) * piece_length + 1, course.size)]
-    Ink(piece, river_width / 2.0 + bank_ink)
+    Ink(piece, river_with_banks / 2.0)
   })
 
-  shores = lakes.map(lake => lake.shores(year).map(ring => Ink(ring + ring[..1], shore_ink)))
+  shores = lakes.map(lake => lake.shores(year).map(ring => Ink(geometry.closed(ring), shore_line)))
   Scene { shores, river, labels: List.filled(shores.size, none) }
 }
 

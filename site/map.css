@@ -74,16 +74,7 @@
 .stones { fill: var(--paper); stroke: var(--border-ink); stroke-width: 1.1 }
 .map .note { fill: var(--ink); font-size: 12px; font-style: italic }
 
-.map * { pointer-events: none }
 .map [role=button] { outline: none; cursor: pointer }
-.map [role=button] * { pointer-events: visiblePainted }
-
-/* Near a bridge, only a place's sign and ripples take their own taps. See OffDecks. */
-.map .by-deck > :is(.target, text), .map .by-deck:not(.stranded) > .halo { pointer-events: none }
-.map .off-decks * { visibility: hidden; pointer-events: fill }
-
-/* Where the river runs over an old lake's bed, a tap is on the river. */
-.map .river, #river { pointer-events: stroke }
 
 .name-target { fill: none; stroke: transparent; stroke-linecap: round }
 .target { fill: transparent }
@@ -100,7 +91,7 @@
 .pin circle { fill: var(--bright-paper) }
 
 .houses { fill: var(--country-ink); stroke: var(--paper); stroke-width: 1.6; paint-order: stroke }
-.halo { fill: transparent }
+.halo { fill: none }
 .stranded > .halo { fill: #fffaf0; stroke: var(--country-ink); stroke-width: 1.4 }
 .awash > .houses { fill-opacity: 0.35 }
 .ripples { fill: #d9edf4; fill-opacity: 0.4; stroke: var(--water-ink); stroke-width: 0.8 }

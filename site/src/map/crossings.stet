@@ -4,8 +4,9 @@ import ../rules/bridges { Bridge }
 import ../rules/geometry { Point }
 import ../rules/roads { Road }
 import ../rules/sheet { Year }
+import ./captions { Caption }
 import ./paths
-import ./tappable { Caption, Tappable }
+import ./taps { Tappable }
 
 const ring_radius = 25.0
 const deck_reach = Point(16.0, 4.0)

@@ -1,9 +1,7 @@
-// The map of the valley in one year.
+// The map of the valley in one year. The order of its layers is also the one that taps.stet gives.
 import ../rules/atlas { Atlas }
-import ../rules/geometry { Point }
 import ../rules/lake_names/planner
 import ../rules/sheet { Year }
-import ../state/camera
 import ../state/outlined
 import ../state/selection
 import ./countries { Border, Countries, Outline }
@@ -11,24 +9,17 @@ import ./crossings { BridgeMark, Ferries, Roads }
 import ./pin { Pin }
 import ./scenery { CountryNames, Scenery }
 import ./settlements { PlaceMark }
+import ./taps { TappableSheet }
 import ./water { LakeName, OldCourses, Oxbow, River }
 
 pub view ValleyMap(atlas: Atlas, year: Year) {
-  // A click's position is cut down to whole pixels, which can be 40 m wide, but a press's isn't.
-  var pressed: Point? = none
   live planned_labels = planner.plan(atlas)
   live labels = @planned_labels[year - sheet.first_year]
   live footings = atlas.footings(year)
   live decks = crossings.decks(atlas.bridges, year)
 
   <Scenery atlas={atlas}/>
-  <svg
-    class="map"
-    role="presentation"
-    viewBox="0 0 {sheet.width} {sheet.height}"
-    on.pointerdown={@pressed = camera.point_under(event.client_x, event.client_y)}
-    on.click={selection.pin(@pressed else return)}
-  >
+  <TappableSheet>
     <Countries survey={atlas.survey(year)}/>
     <OldCourses atlas={atlas} year={year}/>
     for index, lake in atlas.lakes if lake.formed <= year {
@@ -58,5 +49,5 @@ pub view ValleyMap(atlas: Atlas, year: Year) {
       />
     }
     if selection.subject is some(:spot(spot)) { <Pin spot={spot}/> }
-  </svg>
+  </TappableSheet>
 }

@@ -5,10 +5,7 @@ import ../rules/places { Place }
 import ../rules/signs { Footing }
 import ../rules/survey { Survey }
 import ./paths
-import ./tappable { Caption, Tappable }
-
-// A deck that has a corner this far from a sign is clear of its ring and its name.
-const deck_range = 120.0
+import ./taps { TappablePlace }
 
 // A place takes its color from the year's survey, and not from its own story.
 pub view PlaceMark(
@@ -19,50 +16,21 @@ pub view PlaceMark(
   decks: [List<Point>],
 ) {
   live standing = survey.standing_at(place.at)
-  live ring_radius = place.kind.ring_radius()
   live ripples_at = footing.ripples_from_sign(place.at)
-  live words_y = place.kind.name_y(@ripples_at)
-  live sign = footing.sign_at(place.at)
-  live near_decks = decks
-    .filter(deck => deck[0].is_near(@sign, deck_range))
-    .map(deck => deck.map(corner => corner - @sign))
 
-  <Tappable
-    subject={:place(index)}
-    name={place.name}
+  <TappablePlace
+    place={place}
+    index={index}
+    at={footing.sign_at(place.at)}
+    name_y={place.kind.name_y(@ripples_at)}
+    decks={decks}
     class="place {place.kind.name} {@standing.country.name}"
     class.stranded={@standing.is_stranded()}
     class.flooded={footing != :dry_site}
     class.awash={footing == :awash}
-    class.by-deck={not @near_decks.is_empty()}
-    transform={paths.moved_to(@sign)}
   >
-    <circle class="target" r={@ring_radius}/>
     <PlaceSign kind={place.kind} ripples_at={@ripples_at}/>
-    <Caption subject={:place(index)} words={place.name} y={@words_y} ring_radius={@ring_radius}/>
-    if not @near_decks.is_empty() {
-      <OffDecks index={index} decks={@near_decks}>
-        <circle r={@ring_radius}/>
-        <Caption
-          subject={:place(index)}
-          words={place.name}
-          y={@words_y}
-          ring_radius={@ring_radius}
-        />
-      </OffDecks>
-    }
-  </Tappable>
-}
-
-// A place's disc and name are drawn over the bridges, but mustn't take a tap from a deck. So near
-// one, their taps go to these unseen copies, which have the decks cut out of them.
-view OffDecks(index: Size, decks: [List<Point>], children: view()) {
-  around = "M-{deck_range} -{deck_range}H{deck_range}V{deck_range}H-{deck_range}Z"
-
-  <clipPath id="off-decks-{index}">
-    <path clip-rule="evenodd" d={around + paths.rings(decks)}/>
-  </clipPath>
-  <g class="off-decks" clip-path="url(#off-decks-{index})">children()</g>
+  </TappablePlace>
 }
 
 // The ripples go over the halo and under the houses, so that neither mark spoils the other.

@@ -7,16 +7,18 @@ import ../rules/meander { river_width }
 import ../rules/sheet { Year }
 import ../rules/survey { Survey }
 import ./paths
-import ./tappable { Tappable }
+import ./taps { Tappable, TappableRiver }
 
 const years_between_ridges = 10
 
 // Straight pieces with round joins paint just the ground that the stories have under water.
 pub view River(survey: Survey) {
   <defs><path id="river" d={paths.line(survey.river())} stroke-linejoin="round"/></defs>
-  <use class="river banks" href="#river" stroke-width={river_with_banks}/>
-  <use class="river shallows" href="#river" stroke-width={river_width}/>
-  <use class="river deeps" href="#river" stroke-width={river_width - 8.0}/>
+  <TappableRiver>
+    <use class="river banks" href="#river" stroke-width={river_with_banks}/>
+    <use class="river shallows" href="#river" stroke-width={river_width}/>
+    <use class="river deeps" href="#river" stroke-width={river_width - 8.0}/>
+  </TappableRiver>
 }
 
 // A faint line for each of the river's earlier courses, like the ridges that it leaves in the

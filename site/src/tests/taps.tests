@@ -85,6 +85,18 @@ test "off a deck, a place answers for all of its name and the ground round its s
   }
 }
 
+test "what takes taps is drawn in order: the lakes, the river, the bridges and then the places" {
+  set_time_limit(3m)
+  tab = open_atlas()
+  layers = [".lake", ":has(> .river)", ".bridge", ".place"]
+  for i, upper in layers {
+    for lower in layers[..i] {
+      expect tab.count(css(".map > {lower} ~ {upper}")) == tab.count(css(".map > {upper}")) > 0
+      expect tab.count(css(".map > {upper} ~ {lower}")) == 0
+    }
+  }
+}
+
 test "on a phone, a tap opens a story beneath the map" {
   set_time_limit(3m)
   tab = open_at_size("/", 360, 740, is_touch: true)

@@ -69,21 +69,13 @@ pub fn Atlas.find(self, name: Str) -> Subject? {
   :bridge(try @bridges.find_where(bridge => bridge.name == name))
 }
 
-pub fn Atlas.location(self, subject: Subject) -> Point {
-  match subject {
-    :place(index) => @places[index].at
-    :lake(index) => @lakes[index].center()
-    :bridge(index) => @bridges[index].at
-    :spot(spot) => spot.point()
-  }
-}
-
 // What the map is centered on when a subject is chosen.
 pub fn Atlas.viewpoint(self, subject: Subject, year: Year) -> Point {
-  if subject is :lake(index) {
-    @lakes[index].viewpoint(@survey(year), year)
-  } else {
-    @location(subject)
+  match subject {
+    :place(index) => @places[index].at
+    :lake(index) => @lakes[index].viewpoint(@survey(year), year)
+    :bridge(index) => @bridges[index].at
+    :spot(spot) => spot.point()
   }
 }
 
@@ -129,7 +121,7 @@ pub fn Atlas.footing(self, index: Size, year: Year) -> Footing {
 }
 
 // The middle of the stretch of valley that has the most stranded places.
-pub fn Atlas.liveliest_spot(self, year: Year) -> Point {
+pub fn Atlas.liveliest_point(self, year: Year) -> Point {
   xs = @stranded(year).map(i => @places[i].at.x)
   crowd = xs.map(west => xs.filter(x => west <= x <= west + 900.0)).max_by(group => group.size)
     else return Point(sheet.width / 2.0, sheet.middle)

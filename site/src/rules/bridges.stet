@@ -20,7 +20,8 @@ const least_service = 18
 
 pub data Bridge { key name: Text, at: Point, heading: Point, built: Year, spells: List<Spell> }
 
-data Site { at: Point, heading: Point, built: Year }
+// Where and when a bridge is to be built.
+data Foundation { at: Point, heading: Point, built: Year }
 
 // Whether the bridge's story has each year since it was built, as that year's map shows it.
 pub spec fn spans_what_is_mapped(bridge: Bridge, surveys: [Survey], lakes: [Lake]) -> Bool {
@@ -78,7 +79,7 @@ pub fn lay_roads(surveys: [Survey], edit rng: random.Rng) -> List<Road> {
       phase: 2.0 * pi * rng.float(),
     })
 
-    lines.max_by(road => min(find_sites(road, surveys).size, 3)) else panic("there are lines")
+    lines.max_by(road => min(find_foundations(road, surveys).size, 3)) else panic("there are lines")
   })
 }
 
@@ -92,8 +93,8 @@ pub fn build_bridges(
 
   var bridges = List<Bridge>(), unused = names.Deck(names.bridges, edit rng)
   for road in roads {
-    for site in find_sites(road, surveys) {
-      bridges.push(build(unused.draw(), site, surveys, lakes))
+    for foundation in find_foundations(road, surveys) {
+      bridges.push(build(unused.draw(), foundation, surveys, lakes))
     }
   }
 
@@ -101,44 +102,52 @@ pub fn build_bridges(
 }
 
 // A road gets a new bridge once the river has left all of its old ones.
-fn find_sites(road: Road, surveys: [Survey]) -> List<Site> {
+fn find_foundations(road: Road, surveys: [Survey]) -> List<Foundation> {
   crossings = surveys.map(survey => road.crossings(survey.river()))
-  var sites = List<Site>()
+  var foundations = List<Foundation>()
   for year in first_year..last_year - least_service {
     coming = crossings[year - first_year..][..least_service]
-    if sites.any(site => has_crossing_near(coming[0], site.at, 2.5 * reach)) { continue }
+    if foundations.any(foundation => has_crossing_near(coming[0], foundation.at, 2.5 * reach)) {
+      continue
+    }
+
     for crossing in coming[0] {
       if crossing.is_square and coming.all(later => has_crossing_near(later, crossing.at, reach)) {
-        sites.push(Site { at: crossing.at, heading: road.heading(crossing.at.y), built: year })
+        foundations.push(Foundation {
+          at: crossing.at,
+          heading: road.heading(crossing.at.y),
+          built: year,
+        })
+
         break
       }
     }
   }
 
-  sites
+  foundations
 }
 
 fn has_crossing_near(crossings: [Crossing], point: Point, distance: F64) -> Bool {
   crossings.any(crossing => crossing.at.is_near(point, distance))
 }
 
-fn build(name: Text, site: Site, surveys: [Survey], lakes: [Lake]) -> Bridge {
+fn build(name: Text, foundation: Foundation, surveys: [Survey], lakes: [Lake]) -> Bridge {
   require surveys.size == sheet.year_count
   claim spans_what_is_mapped(result, surveys, lakes)
 
-  Site { at, heading, built } = site
+  Foundation { at, heading, built } = foundation
   nearby = lakes.filter(lake => lake.is_beside(arches(at, heading)))
   covers = List.filled_by(last_year - built + 1, age => {
-    what_is_under(site, surveys[built + age - first_year], nearby, built + age)
+    what_is_under(foundation, surveys[built + age - first_year], nearby, built + age)
   })
 
   Bridge { name, at, heading, built, spells: spells_of(covers, built) }
 }
 
-fn what_is_under(site: Site, survey: Survey, lakes: [Lake], year: Year) -> Cover {
-  claim is_under(result, arches(site.at, site.heading), survey, lakes, year)
+fn what_is_under(foundation: Foundation, survey: Survey, lakes: [Lake], year: Year) -> Cover {
+  claim is_under(result, arches(foundation.at, foundation.heading), survey, lakes, year)
 
-  span = arches(site.at, site.heading)
+  span = arches(foundation.at, foundation.heading)
   if span.any(arch => survey.is_in_river(arch)) { return :river }
   if lakes.any(lake => lake.lies_under(span, year)) { :lake } else { :grass }
 }

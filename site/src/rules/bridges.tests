@@ -30,9 +30,10 @@ test "a cutoff leaves a bridge over a lake, until that silts up" {
 
 test "a river that runs alongside a bridge isn't under it" {
   survey = rivers.creeping()[0]
-  alongside = Site { at: Point(500.0, 120.0), heading: Point(1.0, 0.0), built: 1700 }
+  alongside = Foundation { at: Point(500.0, 120.0), heading: Point(1.0, 0.0), built: 1700 }
   expect what_is_under(alongside, survey, [], 1700) == :grass
-  expect what_is_under(Site { ..alongside, heading: Point(0.0, 1.0) }, survey, [], 1700) == :river
+  expect what_is_under(Foundation { ..alongside, heading: Point(0.0, 1.0) }, survey, [], 1700)
+    == :river
 }
 
 test "a bridge is over a lake only while the water, as it's drawn, reaches its arches" {
@@ -40,13 +41,14 @@ test "a bridge is over a lake only while the water, as it's drawn, reaches its a
   survey = rivers.straight(100.0)
 
   // In 1855, the pool runs from x = 480 to 520, and reaches 6 from its middle at its widest.
-  beside = Site { at: Point(500.0, 523.0), heading: Point(0.0, 1.0), built: 1700 }
+  beside = Foundation { at: Point(500.0, 523.0), heading: Point(0.0, 1.0), built: 1700 }
   expect [1799, 1800, 1855].map(year => what_is_under(beside, survey, [lake], year))
     == [:grass, :lake, :grass]
 
-  between_arches = Site { ..beside, at: Point(500.0, 507.0) }
+  between_arches = Foundation { ..beside, at: Point(500.0, 507.0) }
   expect what_is_under(between_arches, survey, [lake], 1855) == :lake
-  expect what_is_under(Site { ..beside, at: Point(475.0, 500.0) }, survey, [lake], 1855) == :grass
+  expect what_is_under(Foundation { ..beside, at: Point(475.0, 500.0) }, survey, [lake], 1855)
+    == :grass
 }
 
 test "a bridge is over a new lake only in the year of the cutoff" {

@@ -144,9 +144,12 @@ pub fn winding(point: Point, ring: [Point]) -> Int {
 // Whether the point is inside the ring, by the even-odd rule.
 pub fn encloses(ring: [Point], point: Point) -> Bool { winding(point, ring) % 2 != 0 }
 
+// Whether it's inside by the nonzero rule, which is how the map fills a pool.
+pub fn winds_round(ring: [Point], point: Point) -> Bool { winding(point, ring) != 0 }
+
 // Whether any part of a line is inside the ring.
 pub fn meets(line: [Point], ring: [Point]) -> Bool {
-  if line.any(point => winding(point, ring) != 0) { return true }
+  if line.any(point => winds_round(ring, point)) { return true }
   for i in 1..line.size {
     for j, corner in ring {
       if crossing(line[i - 1], line[i], corner, ring[(j + 1) % ring.size]) is not none {

@@ -75,9 +75,9 @@ fn burials(bed: [Point], formed: Year, surveys: [Survey]) -> List<Year?> {
     if silt > 1.0 { break }
     nearby =
       stretch_between(surveys[year - first_year].river(), west - river_width, east + river_width)
-    for i, spot in bed {
+    for i, node in bed {
       is_open = buried[i] is none and depth_at(i, bed.size) >= silt
-      if is_open and meander.covers(nearby, spot) { buried[i] = year }
+      if is_open and meander.covers(nearby, node) { buried[i] = year }
     }
   }
 
@@ -167,23 +167,27 @@ fn Lake.cover_in(self, year: Year) -> Cover {
 
 pub fn Lake.kilometers(self) -> F64 { geometry.length(@bed) * sheet.meters_per_unit / 1000.0 }
 
-// Whether the bed comes anywhere near the arches of a bridge.
-pub fn Lake.is_beside(self, arches: [Point]) -> Bool {
-  arches.any(arch => geometry.is_within(arch, river_width, @bed))
+// All of the water is near the bed, and this is quicker to find than the pools are.
+fn Lake.is_near(self, point: Point) -> Bool { geometry.is_within(point, river_width, @bed) }
+
+// Whether any open water lies over the point.
+pub fn Lake.covers(self, point: Point, year: Year) -> Bool {
+  @is_near(point) and @shores(year).any(outline => geometry.winds_round(outline, point))
 }
+
+// Whether the bed comes anywhere near the arches of a bridge.
+pub fn Lake.is_beside(self, arches: [Point]) -> Bool { arches.any(arch => @is_near(arch)) }
 
 // Whether any open water lies under the line through those arches.
 pub fn Lake.lies_under(self, arches: [Point], year: Year) -> Bool {
   @is_beside(arches) and @shores(year).any(outline => geometry.meets(arches, outline))
 }
 
-pub fn Lake.covers(self, point: Point, year: Year) -> Bool { @lies_under([point], year) }
-
 // Whether the point is inside the loop, so that the cutoff put it on the other bank.
 pub fn Lake.encloses(self, point: Point) -> Bool { geometry.encloses(@bed, point) }
 
 // The middle of the part of the loop that's on the sheet.
-pub fn Lake.center(self) -> Point {
+fn Lake.center(self) -> Point {
   shown = @bed.filter(node => sheet.holds(node))
   Point(shown.sum(node => node.x), shown.sum(node => node.y)) * (1.0 / F64(shown.size))
 }

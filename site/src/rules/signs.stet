@@ -79,7 +79,7 @@ fn will_do(at: Point, site: Point, survey: Survey, shores: [List<Point>]) -> Boo
     and survey.standing_at(at) == survey.standing_at(site)
     and not geometry.is_within(at, river_width / 2.0 + clearance, survey.river())
     and shores.all(shore => {
-      not geometry.meets([at], shore) and not geometry.is_within(at, clearance, closed(shore))
+      not geometry.winds_round(shore, at) and not geometry.is_within(at, clearance, closed(shore))
     })
 }
 

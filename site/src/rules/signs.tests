@@ -133,7 +133,7 @@ test "a real farm's sign is only left awash when no ground will do" {
 test "a lake turns a real farm's sign aside" {
   set_time_limit(3m)
   atlas = Atlas(23)
-  site = atlas.location(atlas.find("Hazel Farm") else panic("it's in this valley"))
+  site = atlas.places.first_where(place => place.name == "Hazel Farm")?.at else panic("it's there")
   expect footing(site, atlas.survey(1950), atlas.lakes, 1950)
     != footing(site, atlas.survey(1950), [], 1950)
 }

@@ -8,6 +8,11 @@ pub live scrap = find()
 
 fn find() -> Scrap? {
   (atlas, subject) = (try valley.atlas, try selection.subject)
-  if subject is :lake(_) | :bridge(_) { return none }
-  atlas.value.scrap_at(atlas.value.location(subject), calendar.year)
+  point = match subject {
+    :place(index) => atlas.value.places[index].at
+    :spot(spot) => spot.point()
+    :lake(_) | :bridge(_) => return none
+  }
+
+  atlas.value.scrap_at(point, calendar.year)
 }

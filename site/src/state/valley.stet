@@ -36,7 +36,7 @@ task open_valley {
     selection.open(subject)
     camera.jump_to(opened.viewpoint(subject, calendar.year))
   } else {
-    camera.jump_to(opened.liveliest_spot(calendar.year))
+    camera.jump_to(opened.liveliest_point(calendar.year))
   }
 
   @atlas = Frozen.of(opened)

@@ -19,7 +19,7 @@ pub view LakeStory(atlas: Atlas, lake: Lake) {
     <p class="summary">"A loop of {lake.kilometers().to_fixed(1)} km, cut off in {lake.formed}."</p>
     <ol class="periods">
       for spell in @spells key spell.from {
-        (title, text) = lake_words(spell.cover)
+        (title, text) = lake_words(spell.state)
         <li><Period from={spell.from} until={spell.until} title={title} text={text}/></li>
       }
     </ol>
@@ -57,8 +57,8 @@ pub view BridgeStory(atlas: Atlas, bridge: Bridge) {
           <Period
             from={spell.from}
             until={spell.until}
-            title={title_for(spell.cover)}
-            text={text_for(spell.cover, spell.from == bridge.built, is_new_lake)}
+            title={title_for(spell.state)}
+            text={text_for(spell.state, spell.from == bridge.built, is_new_lake)}
           />
         </li>
       }

@@ -39,7 +39,7 @@ view History(atlas: Atlas, locality: Locality) {
   if locality.story().years_stranded() > 0 { <ScrapNote atlas={atlas}/> }
   <ol class="periods">
     for passage in @passages key passage.chapter.from {
-      standing = passage.chapter.standing
+      standing = passage.chapter.state
       <li class="{standing.country.name}" class.stranded={standing.is_stranded()}>
         <Period
           from={passage.chapter.from}
@@ -83,19 +83,19 @@ view ScrapNote(atlas: Atlas) {
 
 // The three centuries as a band in the countries' colors, with a needle at the year.
 view Ribbon(story: Story) {
-  live countries = Set.of(story.chapters.map(chapter => chapter.standing.country))
+  live countries = Set.of(story.chapters.map(chapter => chapter.state.country))
 
   <figure class="ribbon">
     <svg viewBox="{sheet.first_year} 0 {sheet.year_count} 26" aria-hidden="true">
       for chapter in story.chapters key chapter.from {
         <rect
-          class="band {chapter.standing.country.name}"
+          class="band {chapter.state.country.name}"
           x={chapter.from}
           y="4"
           width={chapter.length()}
           height="18"
         />
-        if chapter.standing.is_stranded() {
+        if chapter.state.is_stranded() {
           <rect fill="url(#hatching)" x={chapter.from} y="4" width={chapter.length()} height="18"/>
         }
       }

@@ -5,8 +5,9 @@ import ./geometry { Point }
 import ./lakes { Lake }
 import ./names
 import ./roads { Crossing, Road }
+import ./runs { runs_of, spans }
 import ./sheet { Year, first_year, last_year }
-import ./spells { Cover, Spell, spans, spells_of }
+import ./spells { Cover, Spell }
 import ./survey { Survey }
 
 const road_count = 6
@@ -29,7 +30,7 @@ pub spec fn spans_what_is_mapped(bridge: Bridge, surveys: [Survey], lakes: [Lake
   spans(bridge.spells, bridge.built) and every spell in bridge.spells {
     every year in spell.from..=spell.until {
       surveys.get(year - first_year) is some(survey)
-        and is_under(spell.cover, arches(bridge.at, bridge.heading), survey, lakes, year)
+        and is_under(spell.state, arches(bridge.at, bridge.heading), survey, lakes, year)
     }
   }
 }
@@ -55,15 +56,15 @@ fn arches(at: Point, heading: Point) -> List<Point> {
 pub fn Bridge.underneath(self, year: Year) -> Cover? {
   claim if spans(@spells, @built) {
     (result is none) == (year < @built) and every spell in @spells {
-      if spell.has(year) { result == spell.cover }
+      if spell.covers(year) { result == spell.state }
     }
   }
 
-  @spells.first_where(spell => spell.has(year))?.cover
+  @spells.first_where(spell => spell.covers(year))?.state
 }
 
 pub fn Bridge.years_of_use(self) -> Int {
-  @spells.filter(spell => spell.cover == :river).sum(spell => spell.until - spell.from + 1)
+  @spells.filter(spell => spell.state == :river).sum(spell => spell.length())
 }
 
 // Whether a loop that was cut off in this very year is under the bridge.
@@ -141,7 +142,7 @@ fn build(name: Text, foundation: Foundation, surveys: [Survey], lakes: [Lake]) -
     what_is_under(foundation, surveys[built + age - first_year], nearby, built + age)
   })
 
-  Bridge { name, at, heading, built, spells: spells_of(covers, built) }
+  Bridge { name, at, heading, built, spells: runs_of(covers, built) }
 }
 
 fn what_is_under(foundation: Foundation, survey: Survey, lakes: [Lake], year: Year) -> Cover {

@@ -23,7 +23,7 @@ test "a creeping river leaves a row of dry bridges, with a ferry between each an
 test "a cutoff leaves a bridge over a lake, until that silts up" {
   built = bridges_of(rivers.jumping())
   expect built.map(bridge => (bridge.built, bridge.at.y)) == [(1700, 300.0), (1800, 100.0)]
-  expect built[0].spells.map(spell => spell.cover) == [:river, :lake, :grass]
+  expect built[0].spells.map(spell => spell.state) == [:river, :lake, :grass]
   expect built[0].spells[0].until == 1799 and built[0].spells[1].from == 1800
   expect built.map(bridge => bridge.years_of_use()) == [100, 201]
 }

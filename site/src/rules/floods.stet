@@ -1,12 +1,12 @@
 // The years in which a point on the map is under water.
 import ./geometry { Point }
 import ./lakes { Lake }
+import ./runs { Run, runs_of }
 import ./sheet { Year, first_year, last_year }
 import ./survey { Survey }
 
-pub data Flood { from: Year, until: Year } where from <= until
-
-pub fn Flood.covers(self, year: Int) -> Bool { @from <= year <= @until }
+// Its state is that the point is under water.
+pub type Flood = Run<Bool>
 
 // Whether the year has a map, and it shows the river or one of these lakes over the point.
 pub spec fn is_wet(surveys: [Survey], lakes: [Lake], point: Point, year: Int) -> Bool {
@@ -35,23 +35,9 @@ pub fn find_floods(surveys: [Survey], lakes: [Lake], point: Point) -> List<Flood
       == if is_wet(surveys, lakes, point, year) { 1 } else { 0 }
   }
 
-  // The loop goes on for an extra year, to close a flood that lasts to the end.
-  var found = List<Flood>(), from = first_year
-  for year in first_year..=last_year + 1 {
-    invariant first_year <= from <= year and not is_wet(surveys, lakes, point, from - 1)
-    invariant every rising in from..year { is_wet(surveys, lakes, point, rising) }
-    invariant every past in first_year..=last_year {
-      found.count(flood => flood.covers(past))
-        == if past < from and is_wet(surveys, lakes, point, past) { 1 } else { 0 }
-    }
+  is_flooded = List.filled_by(sheet.year_count, age => {
+    is_under_water(point, surveys[age], lakes, first_year + age)
+  })
 
-    if year <= last_year and is_under_water(point, surveys[year - first_year], lakes, year) {
-      continue
-    }
-
-    if from < year { found.push(Flood { from, until: year - 1 }) }
-    from = year + 1
-  }
-
-  found
+  runs_of(is_flooded, first_year).filter(run => run.state)
 }

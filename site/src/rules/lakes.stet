@@ -3,8 +3,9 @@ import random
 import ./geometry { Point }
 import ./meander { river_width }
 import ./names
+import ./runs { runs_of, spans }
 import ./sheet { Year, first_year, last_year }
-import ./spells { Cover, Spell, spans, spells_of }
+import ./spells { Cover, Spell }
 import ./survey { Survey }
 
 // A lake lasts this many years for each node of its bed.
@@ -153,12 +154,12 @@ pub fn Lake.spells(self) -> List<Spell> {
   // It's told as a lake in just the years in which the map has water to draw.
   claim every spell in result {
     every year in spell.from..=spell.until {
-      (spell.cover == :river) == (year < @formed) and (spell.cover == :lake) == @has_water(year)
+      (spell.state == :river) == (year < @formed) and (spell.state == :lake) == @has_water(year)
     }
   }
 
   eve = @formed - 1
-  spells_of(List.filled_by(last_year - eve + 1, age => @cover_in(eve + age)), eve)
+  runs_of(List.filled_by(last_year - eve + 1, age => @cover_in(eve + age)), eve)
 }
 
 fn Lake.cover_in(self, year: Year) -> Cover {

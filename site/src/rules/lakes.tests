@@ -13,7 +13,7 @@ test "a lake fills its bed when it's cut off, and silts up from both ends" {
   expect lake.extents(1800) == [(0.0, 200.0)]
   expect lake.extents(1835) == [(50.0, 150.0)]
   expect not lake.has_water(1872)
-  expect lake.spells().map(spell => "{spell.from}-{spell.until} {spell.cover.name}")
+  expect lake.spells().map(spell => "{spell.from}-{spell.until} {spell.state.name}")
     == ["1799-1799 river", "1800-1860 lake", "1861-2000 grass"]
   expect lake.kilometers() == 1.0
 }
@@ -46,7 +46,7 @@ test "no lake has open water under the river, or fills again once it has closed"
   valley = Atlas(each(1, 93))
   for lake in valley.lakes {
     expect lake.bed.all(node => valley.survey(lake.formed - 1).is_in_river(node))
-    covers = lake.spells().map(spell => spell.cover)
+    covers = lake.spells().map(spell => spell.state)
     expect covers == [:river, :lake] or covers == [:river, :lake, :grass]
 
     for year in lake.formed + 1..=last_year {

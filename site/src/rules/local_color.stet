@@ -34,7 +34,7 @@ fn surname(place: Place, country: Country) -> Text {
 }
 
 pub fn founding(place: Place) -> Text {
-  country = place.story.chapters[0].standing.country
+  country = place.story.chapters[0].state.country
   produce = ["geese", "barley", "eels", "flax", "plums", "honey", "cheese"][lot(place) % 7]
   match place.kind {
     :farm => "The {surname(place, country)} family pays its rent in {produce}."
@@ -44,7 +44,7 @@ pub fn founding(place: Place) -> Text {
 
 // How the people took the change that begins this chapter.
 pub fn aftermath(place: Place, index: Int) -> Text {
-  (was, now) = (place.story.chapters[index - 1].standing, place.story.chapters[index].standing)
+  (was, now) = (place.story.chapters[index - 1].state, place.story.chapters[index].state)
   occasion: Occasion = if now.country != was.country {
     :changed_country
   } else if now.is_stranded() {

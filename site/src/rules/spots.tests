@@ -30,7 +30,7 @@ test "every spot comes back from its point, and from its address" (spot: Spot) {
 fn told(atlas: Atlas, spot: Spot) -> List<Text> {
   telling.passages(atlas.locality(spot), atlas.surveys, atlas.lakes).map(passage => {
     chapter = passage.chapter
-    "{chapter.from}–{chapter.until} {telling.standing_text(chapter.standing)}: {passage.text}"
+    "{chapter.from}–{chapter.until} {telling.standing_text(chapter.state)}: {passage.text}"
   })
 }
 

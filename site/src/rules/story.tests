@@ -4,7 +4,7 @@ const abroad = Standing { country: :serrava, bank: :south }
 
 test "a quiet place has one chapter" {
   story = Story.of(List.filled(301, at_home))
-  expect story.chapters == [Chapter { from: 1700, until: 2000, standing: at_home }]
+  expect story.chapters == [Chapter { from: 1700, until: 2000, state: at_home }]
   expect story.changes_of_country() == 0 and story.years_stranded() == 0
 }
 

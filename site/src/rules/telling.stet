@@ -157,7 +157,7 @@ fn year_told(flood: Flood, story: Story) -> Year {
 }
 
 fn opening(locality: Locality) -> List<Text> {
-  country = locality.story().chapters[0].standing.country
+  country = locality.story().chapters[0].state.country
   grant = "The treaty draws the border down the middle of the Wend, and gives the {locality.noun()} to {country.title}."
   if locality is :place(place) { [grant, local_color.founding(place)] } else { [grant] }
 }

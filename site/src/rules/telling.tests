@@ -15,7 +15,7 @@ fn told(place: Place, surveys: [Survey]) -> List<Text> {
   found = lakes.find_lakes(surveys, edit rng).map(lake => Lake { ..lake, name: "Eel Pool" })
   passages(:place(place), surveys, found).map(passage => {
     chapter = passage.chapter
-    "{years_text(chapter.from, chapter.until)} {standing_text(chapter.standing)}: {passage.text}"
+    "{years_text(chapter.from, chapter.until)} {standing_text(chapter.state)}: {passage.text}"
   })
 }
 
@@ -65,7 +65,7 @@ test "a farm that changes country on the same bank isn't said to be crossed by t
   written = passages(:place(farm), valley.surveys, valley.lakes)
   passage = written.first_where(one => one.chapter.from == 1959) else panic("a chapter starts then")
   expect farm.story.standing_in(1958) == Standing { country: :aldermark, bank: :north }
-  expect passage.chapter.standing == Standing { country: :serrava, bank: :north }
+  expect passage.chapter.state == Standing { country: :serrava, bank: :north }
   expect passage.text
     == "The border shifts in the riverbed, so the farm passes from Aldermark to Serrava, though "
       + "midstream doesn’t cross it."

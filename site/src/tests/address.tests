@@ -5,6 +5,15 @@ import ./helpers/reading { is_in_view }
 
 with test_tabs
 
+test "README.md's example opens Eelsby in the year in which it's stranded" {
+  set_time_limit(3m)
+  tab = open_atlas("/?valley=1&year=1741&story=Eelsby")
+  expect tab.texts(css(".story h2")) == ["Eelsby"]
+  expect tab.texts(css(".now")) == ["1741: Aldermark, stranded on the south bank"]
+  tab.press(",")
+  expect tab.texts(css(".now")) == ["1740: Aldermark, on the north bank"]
+}
+
 test "a reload comes back to the same year and story" {
   set_time_limit(3m)
   tab = open_atlas("/?valley=3")

@@ -1,7 +1,7 @@
 // Straight positions for a name, in bundles that a search can rule out at a stroke.
 import ../geometry { Point }
 import ./ink { Ink }
-import ./labels { Label, Footprint, half_height, overrun, rounded_end }
+import ./labels { Footprint, Label, half_height, overrun, rounded_end }
 
 // All the straight positions whose middle is in a square, and whose slant is in a range. `side` and
 // `spread` are the sizes of those, and the others are at their centers.

@@ -20,7 +20,7 @@ import ../sheet { Year, first_year, last_year }
 import ../signs { Footing }
 import ./cells { Cell }
 import ./ink { Ink }
-import ./labels { Label, Footprint }
+import ./labels { Footprint, Label }
 import ./lettering
 import ./scenes { Scene }
 import ./shore_lines

@@ -4,7 +4,7 @@ import ../geometry { Point }
 import ../lakes { Lake }
 import ../sheet { Year, meters_per_unit }
 import ./ink { Ink }
-import ./labels { Label, Footprint }
+import ./labels { Footprint, Label }
 import ./lettering
 
 pub const farthest = 200.0 / meters_per_unit
